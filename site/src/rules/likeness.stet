@@ -1,0 +1,40 @@
+// The two ways in which digits can be close: in shape, and on the keyboard.
+import json { Json }
+import ./bib { Digit }
+
+// These share most of their strokes, so a fold or a blur can turn one into the other.
+const lookalikes = [
+  (0, 6), (0, 8), (0, 9), (1, 7), (2, 7), (3, 5), (3, 8), (3, 9), (4, 9), (5, 6), (6, 8), (8, 9),
+]
+
+pub fn look_alike(a: Digit, b: Digit) -> Bool { lookalikes.has((min(a, b), max(a, b))) }
+
+pub table Keyboard | label: Str {
+  top_row          | "top row"
+  number_pad       | "number pad"
+}
+
+pub Keyboard is Json
+
+// Where a key is, counted in keys from the top left.
+pub data Key { row: Int, column: Int, width: Int = 1 }
+
+pub fn Keyboard.key(self, digit: Digit) -> Key {
+  match self {
+    :top_row => Key { row: 0, column: (digit + 9) % 10 }
+    :number_pad if digit == 0 => Key { row: 3, column: 0, width: 2 }
+    :number_pad => Key { row: 2 - (digit - 1) / 3, column: (digit - 1) % 3 }
+  }
+}
+
+// Two keys are neighbors if they share an edge.
+pub fn Keyboard.are_neighbors(self, a: Digit, b: Digit) -> Bool {
+  (one, other) = (@key(a), @key(b))
+  if one.row == other.row {
+    return one.column + one.width == other.column or other.column + other.width == one.column
+  }
+
+  (one.row - other.row).abs() == 1
+    and one.column < other.column + other.width
+    and other.column < one.column + one.width
+}
