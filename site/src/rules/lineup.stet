@@ -1,0 +1,124 @@
+// Lines one entry up with one bib, place by place, in the way that takes the fewest slips to
+// explain.
+import json { Json }
+import ./bib { Bib, Entry, Place, Symbol, answer_to }
+import ./likeness { look_alike }
+
+pub type Step = typed(Place, Symbol) | swapped(Place, Place) | dropped(Place) | extra(Symbol)
+
+pub Step is Json
+
+// The part of the bib that this step accounts for.
+pub fn Step.places(self) -> List<Place> {
+  match self {
+    :typed(place, _) | :dropped(place) => [place]
+    :swapped(first, second) => [first, second]
+    :extra(_) => []
+  }
+}
+
+// The part of the entry that this step accounts for.
+pub fn Step.symbols(self) -> List<Symbol> {
+  match self {
+    :typed(_, symbol) | :extra(symbol) => [symbol]
+    :swapped(first, second) => [second.answer(), first.answer()]
+    :dropped(_) => []
+  }
+}
+
+// A right step earns one point, and no other step earns any.
+pub fn Step.is_right(self) -> Bool {
+  claim every symbol: Symbol {
+    if self == :typed(:covered, symbol) { result == (symbol == :question_mark) }
+  }
+
+  self is :typed(place, symbol) and symbol == place.answer()
+}
+
+// How hard it is to believe in this step. Any one slip is likelier than two.
+pub fn Step.cost(self) -> Int {
+  match self {
+    :typed(place, symbol) => match (place.answer(), symbol) {
+      (answer, _) if answer == symbol => 0
+      (:digit(shown), :digit(typed)) => if look_alike(shown, typed) { 4 } else { 5 }
+      else => 3
+    }
+    else => 5
+  }
+}
+
+pub fn line_up(bib: Bib, entry: Entry) -> List<Step> {
+  // Every place and every symbol is accounted for, once and in order.
+  claim result.flat_map(step => step.places()) == bib
+  claim result.flat_map(step => step.symbols()) == entry
+  claim if entry == answer_to(bib) { result.all(step => step.is_right()) }
+
+  costs = costs_to_finish(bib, entry)
+  var steps = List<Step>(), place = 0, symbol = 0
+  while place < bib.size or symbol < entry.size {
+    invariant 0 <= place <= bib.size and steps.flat_map(step => step.places()) == bib[..place]
+    invariant 0 <= symbol <= entry.size
+      and steps.flat_map(step => step.symbols()) == entry[..symbol]
+    invariant if entry == answer_to(bib) { place == symbol and steps.all(step => step.is_right()) }
+
+    step = cheapest_step(bib[place..], entry[symbol..], costs, place, symbol)
+    place += step.places().size
+    symbol += step.symbols().size
+    steps.push(step)
+  }
+
+  steps
+}
+
+// For each place and symbol, the least that it costs to line up everything from there on.
+type Costs = List<List<Int>>
+
+fn costs_to_finish(bib: Bib, entry: Entry) -> Costs {
+  var costs = List.filled(bib.size + 1, List.filled(entry.size + 1, 0))
+  for place in reverse 0..=bib.size {
+    for symbol in reverse 0..=entry.size {
+      if place == bib.size and symbol == entry.size { continue }
+      step = cheapest_step(bib[place..], entry[symbol..], costs, place, symbol)
+      costs[place][symbol] = cost_by_way_of(step, costs, place, symbol)
+    }
+  }
+
+  costs
+}
+
+fn cost_by_way_of(step: Step, costs: Costs, place: Int, symbol: Int) -> Int {
+  step.cost() + costs[place + step.places().size][symbol + step.symbols().size]
+}
+
+fn cheapest_step(
+  places: [Place],
+  symbols: [Symbol],
+  costs: Costs,
+  place: Int,
+  symbol: Int,
+) -> Step {
+  first_steps(places, symbols).min_by(step => cost_by_way_of(step, costs, place, symbol))
+    else panic("something is left to line up")
+}
+
+// The ways that a lineup could begin, with the one that wins a tie first.
+fn first_steps(places: [Place], symbols: [Symbol]) -> List<Step> {
+  claim every step in result {
+    places.starts_with(step.places()) and symbols.starts_with(step.symbols())
+  }
+
+  var steps = List<Step>()
+  if places.first() is some(place) and symbols.first() is some(symbol) {
+    // Passing over a right answer never makes a lineup cheaper.
+    if symbol == place.answer() { return [:typed(place, symbol)] }
+    if places.get(1) is some(next) and symbols.starts_with([next.answer(), place.answer()]) {
+      steps.push(:swapped(place, next))
+    }
+
+    steps.push(:typed(place, symbol))
+  }
+
+  if places.first() is some(place) { steps.push(:dropped(place)) }
+  if symbols.first() is some(symbol) { steps.push(:extra(symbol)) }
+  steps
+}

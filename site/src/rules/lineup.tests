@@ -1,0 +1,64 @@
+import ./bib { spell }
+import ./notation { bib_of, entry_of }
+
+// Writes each step as what was shown and what was typed, or just once if it's right.
+fn lined_up(shown: Str, typed: Str) -> Text {
+  steps = line_up(bib_of(shown), entry_of(typed))
+  steps
+    .map(step => {
+      answer = spell(answer_to(step.places()))
+      if step.is_right() { answer } else { "{answer}>{spell(step.symbols())}" }
+    })
+    .join(" ")
+}
+
+expect lined_up("4821", "4821") == "4 8 2 1"
+expect lined_up("4821", "4321") == "4 8>3 2 1"
+expect lined_up("4821", "4281") == "4 82>28 1"
+expect lined_up("4821", "421") == "4 8> 2 1"
+expect lined_up("4821", "48821") == "4 8 >8 2 1"
+expect lined_up("4821", "4??1") == "4 8>? 2>? 1"
+expect lined_up("48", "") == "4> 8>"
+expect lined_up("4?21", "4?21") == "4 ? 2 1"
+expect lined_up("4?21", "4821") == "4 ?>8 2 1"
+expect lined_up("4?21", "421") == "4 ?> 2 1"
+
+test "a guess isn't slid along to stand for the digit beside it" {
+  expect lined_up("1?23", "1293") == "1 ?>2 2>9 3"
+}
+
+test "where either digit could be the dropped one, a lookalike explains the other" {
+  expect lined_up("4182", "432") == "4 1> 8>3 2"
+}
+
+// Tries every lineup, with no shortcuts.
+fn least_cost(places: [Place], symbols: [Symbol]) -> Int {
+  var costs = List<Int>()
+  if places.size > 0 { costs.push(5 + least_cost(places[1..], symbols)) }
+  if symbols.size > 0 { costs.push(5 + least_cost(places, symbols[1..])) }
+  if places.size > 0 and symbols.size > 0 {
+    costs.push(Step.typed(places[0], symbols[0]).cost() + least_cost(places[1..], symbols[1..]))
+  }
+
+  if places.size > 1
+      and symbols.size > 1
+      and places[0].answer() == symbols[1]
+      and places[1].answer() == symbols[0] {
+    costs.push(5 + least_cost(places[2..], symbols[2..]))
+  }
+
+  costs.min() else 0
+}
+
+// So few symbols are used that swaps, repeats and lookalikes come up often.
+type Choice = Int where 0 <= it <= 3
+
+fn text_of(choices: [Choice]) -> Text {
+  choices.map(choice => ["3", "8", "1", "?"][choice]).join("")
+}
+
+test "no lineup is cheaper than the one that's found" (shown: List<Choice>, typed: List<Choice>) {
+  places = bib_of(text_of(shown.first_items(5)))
+  symbols = entry_of(text_of(typed.first_items(6)))
+  expect line_up(places, symbols).sum(step => step.cost()) == least_cost(places, symbols)
+}
