@@ -1,0 +1,172 @@
+// Marks a round: which entry was meant for which bib, and how they line up.
+import json { Json }
+import ./bib { Bib, Entry, Symbol, answer_to }
+import ./likeness { look_alike }
+import ./lineup { Step, line_up }
+import ./pairing { Fit, pair_up }
+
+pub type RoundKind = photo | copying
+pub RoundKind is Json
+
+// What became of one bib. `entry` is a position in the marks' entries, or none if it was missed.
+pub data Verdict { bib: Bib, entry: Int?, steps: List<Step> }
+
+pub fn Verdict.points(self) -> Int { @steps.count(step => step.is_right()) }
+
+pub fn Verdict.is_tagged(self) -> Bool {
+  @entry is not none and @steps.all(step => step.is_right())
+}
+
+pub type Marks { pub readonly entries: List<Entry>, pub readonly verdicts: List<Verdict> }
+  // Each entry is matched to at most one bib.
+  claim every later in 0..@verdicts.size {
+    every earlier in 0..later {
+      @verdicts[later].entry is none or @verdicts[earlier].entry != @verdicts[later].entry
+    }
+  }
+  // Each verdict's steps are of its own bib and its own entry.
+  claim every verdict in @verdicts { is_faithful(verdict, @entries) }
+
+spec fn is_faithful(verdict: Verdict, entries: [Entry]) -> Bool {
+  symbols = verdict.steps.flat_map(step => step.symbols())
+  verdict.steps.flat_map(step => step.places()) == verdict.bib
+    and if verdict.entry is some(at) { entries.get(at) == symbols } else { symbols.is_empty() }
+}
+
+// The entries that weren't matched to any bib.
+pub fn Marks.strays(self) -> List<Entry> {
+  var strays = List<Entry>()
+  for at, entry in @entries {
+    if not @verdicts.any(verdict => verdict.entry == some(at)) { strays.push(entry) }
+  }
+
+  strays
+}
+
+pub fn mark(bibs: [Bib], entries: [Entry], kind: RoundKind) -> Marks {
+  claim result.verdicts.map(verdict => verdict.bib) == bibs
+  claim is_permutation(result.entries, entries)
+
+  // A right entry is never lost, whatever is entered with it.
+  claim every bib in bibs {
+    if entries.has(answer_to(bib)) { tags(result.verdicts, answer_to(bib)) }
+  }
+
+  mark_in_order(bibs, in_order(entries), kind)
+}
+
+spec fn tags(verdicts: [Verdict], answer: Entry) -> Bool {
+  any verdict in verdicts { verdict.is_tagged() and answer_to(verdict.bib) == answer }
+}
+
+// Ties between pairings are broken by position, so the entries are first put in an order that
+// doesn't depend on how they were typed.
+fn in_order(entries: [Entry]) -> List<Entry> {
+  var sorted = entries.list()
+  sorted.sort_with(comes_before)
+  sorted
+}
+
+fn comes_before(one: Entry, other: Entry) -> Bool { one.map(rank) < other.map(rank) }
+
+fn rank(symbol: Symbol) -> Int { symbol.to_digit() else 10 }
+
+fn mark_in_order(bibs: [Bib], take entries: List<Entry>, kind: RoundKind) -> Marks {
+  claim result.entries == old entries and result.verdicts.map(verdict => verdict.bib) == bibs
+  claim every at in 0..bibs.size {
+    if result.entries.has(answer_to(bibs[at])) { tags(result.verdicts, answer_to(bibs[at])) }
+  }
+
+  fits = bibs.map(bib => entries.map(entry => fit_of(bib, entry, bibs, kind)))
+  pairing = pair_up(fits)
+  verdicts = List.filled_by(bibs.size, at => verdict_on(bibs[at], pairing[at], entries))
+  Marks { entries, verdicts }
+}
+
+fn verdict_on(bib: Bib, entry: Int?, entries: [Entry]) -> Verdict {
+  claim result.bib == bib and result.entry == entry and is_faithful(result, entries)
+  claim if entry is some(at) and entries[at] == answer_to(bib) { result.is_tagged() }
+
+  steps = if entry is some(at) { line_up(bib, entries[at]) } else { line_up(bib, []) }
+  Verdict { bib, entry, steps }
+}
+
+// This is more than any lineup in a round costs, so that pairing more bibs always comes first.
+const worth_of_a_pair = 1000
+
+fn fit_of(bib: Bib, entry: Entry, crowd: [Bib], kind: RoundKind) -> Fit {
+  claim (result == :exact) == (entry == answer_to(bib))
+  claim if result is :close(_) {
+    every other in crowd { entry != answer_to(other) }
+  }
+
+  if entry == answer_to(bib) { return :exact }
+
+  // A bib that's entered twice doesn't count as a try at another one.
+  if crowd.any(other => entry == answer_to(other)) { return :unlike }
+
+  // When the numbers are in plain view, even a wild entry was meant for one of them.
+  steps = line_up(bib, entry)
+  if kind == :photo and not is_recognizable(steps) { return :unlike }
+  :close(worth_of_a_pair - steps.sum(step => step.cost()))
+}
+
+// An entry is a try at a bib if it has at least one of its digits, and no more against it than for
+// it.
+fn is_recognizable(steps: [Step]) -> Bool {
+  steps.any(step => evidence(step) > 0) and steps.sum(evidence) >= 0
+}
+
+fn evidence(step: Step) -> Int {
+  match step {
+    :typed(place, symbol) => match (place.answer(), symbol) {
+      (:digit(shown), :digit(typed)) if shown == typed => 2
+      (:digit(shown), :digit(typed)) => if look_alike(shown, typed) { -1 } else { -2 }
+      else => 0
+    }
+    :swapped(first, second) => 2 * [first, second].count(place => place != :covered)
+    :dropped(_) => 0
+    :extra(_) => -2
+  }
+}
+
+// Bibs may be entered in any order.
+pub proof fn order_makes_no_difference(bibs: [Bib], one: [Entry], other: [Entry], kind: RoundKind) {
+  require is_permutation(one, other)
+  claim if mark(bibs, one, kind) returns marks {
+    if mark(bibs, other, kind) returns other_marks { marks == other_marks }
+  }
+
+  prove every a: Entry {
+    every b: Entry {
+      if a.map(rank) == b.map(rank) { a == b }
+    }
+  }
+
+  permutation_sorted(in_order(one), in_order(other), comes_before)
+}
+
+// Without a question mark, a covered place earns nothing, whichever digits are typed.
+pub proof fn guesses_earn_nothing(marks: Marks) {
+  require every entry in marks.entries { not entry.has(:question_mark) }
+  claim every verdict in marks.verdicts { earns_nothing_for_covers(verdict) }
+
+  prove every verdict in marks.verdicts { earns_nothing_for_covers(verdict) } by {
+    only_visible_places_earn(verdict.steps)
+  }
+}
+
+spec fn earns_nothing_for_covers(verdict: Verdict) -> Bool {
+  verdict.points() <= verdict.bib.count(place => place != :covered)
+    and not (verdict.is_tagged() and verdict.bib.has(:covered))
+}
+
+proof fn only_visible_places_earn(steps: [Step]) {
+  require not steps.flat_map(step => step.symbols()).has(:question_mark)
+
+  spec places = steps.flat_map(step => step.places())
+  claim steps.count(step => step.is_right()) <= places.count(place => place != :covered)
+  claim if places.has(:covered) { not steps.all(step => step.is_right()) }
+
+  if steps.size > 0 { only_visible_places_earn(steps[..steps.size - 1]) }
+}

@@ -1,0 +1,53 @@
+import ./bib { spell }
+import ./notation { bibs_of, entries_of }
+
+// Writes the entry that each bib got and its points, and then any strays.
+fn marked(shown: Str, typed: Str, kind: RoundKind = :photo) -> Text {
+  marks = mark(bibs_of(shown), entries_of(typed), kind)
+  matches = marks.verdicts.map(verdict => {
+    at = verdict.entry else return "missed"
+    "{spell(marks.entries[at])}:{verdict.points()}"
+  })
+
+  (matches + marks.strays().map(entry => "stray {spell(entry)}")).join(" ")
+}
+
+test "bibs may be entered in any order" {
+  expect marked("482 917 305", "305 482 917") == "482:3 917:3 305:3"
+  expect marked("482 917 305", "35 432 971") == "432:2 971:1 35:2"
+}
+
+test "a tie is settled in the same way whichever entry came first" {
+  expect marked("482", "452 412") == marked("482", "412 452")
+}
+
+test "one entry can't tag two bibs" {
+  expect marked("4821 4829", "4821") == "4821:4 missed"
+  expect marked("4821 4829", "4821 4821") == "4821:4 missed stray 4821"
+  expect marked("4821 4829", "4828") == "missed 4828:3"
+}
+
+test "an exact entry isn't taken from its bib to help another" {
+  expect marked("1234 1235", "1234 7734") == "1234:4 missed stray 7734"
+}
+
+test "a question mark earns the covered digit's point, and no guess does" {
+  expect marked("4?21", "4?21") == "4?21:4"
+  for guess in 0..=9 { expect marked("4?21", "4{guess}21") == "4{guess}21:3" }
+}
+
+test "question marks alone earn nothing" {
+  expect marked("4?21", "????") == "missed stray ????"
+  expect marked("4821", "4???") == "4???:1"
+}
+
+test "an entry that shares a digit by chance isn't a try at the bib" {
+  expect marked("4821", "4067") == "missed stray 4067"
+  expect marked("386", "885") == "885:1"
+}
+
+test "in a copying round, a hand that's one key along still gets its number" {
+  expect marked("1357 2020", "2020 2468", :copying) == "2468:0 2020:4"
+}
+
+expect marked("482 917", "") == "missed missed"
