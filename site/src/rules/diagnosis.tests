@@ -1,0 +1,59 @@
+import ./marking { mark }
+import ./notation { bibs_of, entries_of }
+
+const on_top_row = Setting { kind: :photo, keyboard: :top_row }
+const on_pad = Setting { kind: :photo, keyboard: :number_pad }
+
+fn slips(shown: Str, typed: Str, setting: Setting = on_top_row) -> Text {
+  mark(bibs_of(shown), entries_of(typed), setting.kind).verdicts
+    .flat_map(verdict => diagnose(verdict, setting))
+    .map(slip => "{slip.pattern.name}:{slip.cause.name}")
+    .join(" ")
+}
+
+expect slips("4821", "4821") == ""
+expect slips("4821", "4321") == "lookalike:eyes"
+expect slips("4821", "4721") == "neighbor:fingers"
+expect slips("4821", "4521") == "unrelated:memory"
+expect slips("4821", "4281") == "swap:memory"
+expect slips("4821", "421") == "left_out:memory"
+expect slips("4821", "4?21") == "left_out:memory"
+expect slips("48", "") == "missed_bib:memory missed_bib:memory"
+
+test "which keys are neighbors depends on the keyboard" {
+  expect slips("4821", "4521", on_pad) == "neighbor:fingers"
+  expect slips("4821", "5821", on_pad) == "neighbor:fingers"
+  expect slips("4821", "3821", on_pad) == "unrelated:memory"
+}
+
+test "a creased or partly covered digit that's lost was misseen" {
+  for typed in ["4121", "4?21", "421"] { expect slips("4~821", typed) == "hard_to_read:eyes" }
+}
+
+test "a covered digit that's guessed or skipped isn't blamed on eyes, memory or fingers" {
+  for typed in ["4821", "421"] { expect slips("4?21", typed) == "unmarked_cover:cover" }
+}
+
+test "an extra digit is the fingers' if its key is at or beside one that was typed next to it" {
+  for typed in ["48821", "47821", "48321", "48211"] {
+    expect slips("4821", typed) == "brushed_key:fingers"
+  }
+
+  expect slips("4821", "46821") == "added:memory"
+}
+
+test "copying settles a slip that could have either of two causes" {
+  hits_neighbors = Setting { ..on_top_row, habits: Habits { hits_neighbors: true } }
+  swaps_keys = Setting { ..on_top_row, habits: Habits { swaps_keys: true } }
+  expect slips("4821", "4912") == "misread_or_neighbor:eyes swap:memory"
+  expect slips("4821", "4912", hits_neighbors) == "misread_or_neighbor:fingers swap:memory"
+  expect slips("4821", "4912", swaps_keys) == "misread_or_neighbor:eyes swap:fingers"
+  expect slips("4821", "4321", hits_neighbors) == "lookalike:eyes"
+  expect slips("4~821", "4721") == "misread_or_neighbor:eyes"
+}
+
+test "every slip in copying is the fingers', but a number that's passed over isn't" {
+  copying = Setting { kind: :copying, keyboard: :top_row }
+  expect slips("4821", "4312", copying) == "lookalike:fingers swap:fingers"
+  expect slips("4821 7705", "4821 4821", copying) == ""
+}
