@@ -62,14 +62,13 @@ spec fn tags(verdicts: [Verdict], answer: Entry) -> Bool {
 // Ties between pairings are broken by position, so the entries are first put in an order that
 // doesn't depend on how they were typed.
 fn in_order(entries: [Entry]) -> List<Entry> {
-  var sorted = entries.list()
-  sorted.sort_with(comes_before)
-  sorted
+  claim is_permutation(result, entries)
+  claim every at in 1..result.size { ranks(result[at - 1]) <= ranks(result[at]) }
+
+  entries.sorted_by(ranks)
 }
 
-fn comes_before(one: Entry, other: Entry) -> Bool { one.map(rank) < other.map(rank) }
-
-fn rank(symbol: Symbol) -> Int { symbol.to_digit() else 10 }
+fn ranks(entry: Entry) -> List<Int> { entry.map(symbol => symbol.to_digit() else 10) }
 
 fn mark_in_order(bibs: [Bib], take entries: List<Entry>, kind: RoundKind) -> Marks {
   claim result.entries == old entries and result.verdicts.map(verdict => verdict.bib) == bibs
@@ -137,13 +136,20 @@ pub proof fn order_makes_no_difference(bibs: [Bib], one: [Entry], other: [Entry]
     if mark(bibs, other, kind) returns other_marks { marks == other_marks }
   }
 
+  has_one_order(one, other)
+}
+
+proof fn has_one_order(one: [Entry], other: [Entry]) {
+  require is_permutation(one, other)
+  claim in_order(one) == in_order(other)
+
   prove every a: Entry {
     every b: Entry {
-      if a.map(rank) == b.map(rank) { a == b }
+      if ranks(a) == ranks(b) { a == b }
     }
   }
 
-  permutation_sorted(in_order(one), in_order(other), comes_before)
+  permutation_sorted(in_order(one), in_order(other), (a, b) => ranks(a) < ranks(b))
 }
 
 // Without a question mark, a covered place earns nothing, whichever digits are typed.
