@@ -1,0 +1,72 @@
+// How hard the photos are, and how that follows the tagger's slips.
+import json { Json }
+import ./diagnosis { Cause, Slip }
+
+// Each rung has more digits to hold in mind than the one before.
+const ladder = [(1, 3), (1, 4), (1, 5), (2, 3), (2, 4), (2, 5), (3, 4), (3, 5), (4, 4), (4, 5)]
+const top_rung = 9
+
+type Rung = Int where 0 <= it <= top_rung
+
+// The viewing time for each bib, in tenths of a second.
+pub const shortest_glance = 3
+pub const longest_glance = 30
+pub type Glance = Int where shortest_glance <= it <= longest_glance
+
+pub data Level { rung: Rung = 3, glance: Glance = 16, has_clean_photo: Bool = false }
+pub Level is Json
+
+pub fn Level.crowd(self) -> Int { ladder[@rung].0 }
+
+pub fn Level.bib_length(self) -> Int { ladder[@rung].1 }
+
+pub fn Level.load(self) -> Int { @crowd() * @bib_length() }
+
+pub fn Level.viewing_time(self) -> Duration { 100ms * @glance * @crowd() }
+
+// Trouble with seeing earns more time, and trouble with remembering earns fewer digits. A clean
+// photo shortens the time, and every second one in a row adds digits.
+pub fn Level.after(self, slips: [Slip]) -> Level {
+  spec is_misseen = has_cause(slips, :eyes)
+  spec is_forgotten = has_cause(slips, :memory)
+  spec is_clean = every slip in slips { slip.cause == :fingers }
+
+  claim if is_misseen { result.glance > @glance or result.glance == longest_glance }
+  claim if is_forgotten { result.load() < @load() or result.rung == 0 }
+  claim if not is_forgotten { result.load() >= @load() }
+
+  // A finger's slip never holds her back.
+  claim if is_clean { result == @after_clean_photo() }
+
+  // No other slip ever makes the next photo harder.
+  claim if not is_clean {
+    result.glance >= @glance and result.load() <= @load() and result.crowd() <= @crowd()
+  }
+
+  if slips.all(slip => slip.cause == :fingers) { return @after_clean_photo() }
+  has_forgotten = has_cause(slips, :memory)
+
+  // A bib that's missed altogether may never have been read. And on the lowest rung, more time is
+  // the only help that's left.
+  needs_time = has_cause(slips, :eyes)
+    or slips.any(slip => slip.pattern == :missed_bib)
+    or (has_forgotten and @rung == 0)
+
+  Level {
+    rung: if has_forgotten { max(@rung - 1, 0) } else { @rung },
+    glance: if needs_time { min(@glance + @glance.ceil_div(4), longest_glance) } else { @glance },
+  }
+}
+
+fn Level.after_clean_photo(self) -> Level {
+  claim result.glance < @glance or result.glance == shortest_glance
+  claim (result.load() > @load()) == (@has_clean_photo and @rung < top_rung)
+
+  Level {
+    rung: if @has_clean_photo { min(@rung + 1, top_rung) } else { @rung },
+    glance: max(@glance - max(@glance / 8, 1), shortest_glance),
+    has_clean_photo: not @has_clean_photo,
+  }
+}
+
+fn has_cause(slips: [Slip], cause: Cause) -> Bool { slips.any(slip => slip.cause == cause) }
