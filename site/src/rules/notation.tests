@@ -1,5 +1,10 @@
 // Tests write bibs and entries as text.
 import ./bib { Bib, Entry, Place, Symbol }
+import ./diagnosis { Setting }
+import ./level { Level }
+import ./likeness { Keyboard }
+import ./marking { RoundKind, mark }
+import ./outcome { Outcome }
 
 // In "4~8?", the 4 is clear, the 8 is obscured and the last place is covered.
 pub fn bib_of(text: Str) -> Bib {
@@ -27,3 +32,12 @@ pub fn entry_of(text: Str) -> Entry {
 pub fn bibs_of(text: Str) -> List<Bib> { text.words().list().map(word => bib_of(word)) }
 
 pub fn entries_of(text: Str) -> List<Entry> { text.words().list().map(word => entry_of(word)) }
+
+pub fn round_of(
+  shown: Str,
+  typed: Str,
+  kind: RoundKind = :photo,
+  keyboard: Keyboard = :top_row,
+) -> Outcome {
+  Outcome(mark(bibs_of(shown), entries_of(typed), kind), Setting { kind, keyboard }, Level {})
+}

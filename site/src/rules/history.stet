@@ -1,0 +1,55 @@
+// The rounds that have been played, in shifts, and the level that they've led to.
+import json { Json }
+import ./bib { Digit }
+import ./diagnosis { Habits }
+import ./level { Level }
+import ./marking { RoundKind }
+import ./outcome { Outcome, habits_in, weak_digits }
+
+pub const shift_length = 12
+pub const shifts_kept = 20
+
+// The third and ninth rounds of a shift are for copying.
+pub fn kind_of_round(position: Int) -> RoundKind {
+  if position is 2 | 8 { :copying } else { :photo }
+}
+
+pub data Shift { key number: Int, rounds: List<Outcome> }
+pub Shift is Json
+
+pub type History { pub readonly level: Level = Level {}, pub readonly shifts: List<Shift> = [] }
+  claim every shift in @shifts { 1 <= shift.rounds.size <= shift_length }
+
+pub History is Json
+
+pub fn History.new() -> History { History {} }
+
+// How many rounds of the shift that's under way are done. It's 0 between shifts.
+pub fn History.position(self) -> Int { (@shifts.last()?.rounds.size else 0) % shift_length }
+
+pub fn History.add(edit self, take round: Outcome) {
+  // The round is kept, and copying leaves the level alone.
+  claim @shifts.last()?.rounds.last() == old round
+  claim @level
+    == if (old round).kind == :photo { (old @level).after((old round).slips) } else { old @level }
+
+  if round.kind == :photo { @level = @level.after(round.slips) }
+  if @position() > 0 {
+    @shifts[@shifts.size - 1].rounds.push(round)
+    return
+  }
+
+  number = (@shifts.last()?.number else 0) + 1
+  if @shifts.size >= shifts_kept { _ = @shifts.remove(0) }
+  @shifts.push(Shift { number, rounds: [round] })
+}
+
+pub fn History.rounds(self) -> List<Outcome> { @shifts.flat_map(shift => shift.rounds) }
+
+// Fingers change slowly and slip seldom, so they're judged over three shifts.
+pub fn History.habits(self) -> Habits { habits_in(@rounds().last_items(3 * shift_length)) }
+
+// A digit stops being practiced once it has gone a shift's length without trouble.
+pub fn History.digits_to_practice(self) -> List<Digit> {
+  weak_digits(@rounds().last_items(shift_length))
+}

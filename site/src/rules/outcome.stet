@@ -1,0 +1,100 @@
+// What's kept of each round, and the figures that are worked out from several.
+import json { Json }
+import ./bib { Digit }
+import ./diagnosis { Cause, Habits, Setting, Slip, diagnose }
+import ./level { Level }
+import ./likeness { Keyboard }
+import ./marking { Marks, RoundKind }
+
+pub data Outcome {
+  kind: RoundKind,
+  level: Level,
+  keyboard: Keyboard,
+  bibs: u8,
+  tagged: u8,
+  points: u8,
+  possible: u8,
+  // The places of the bibs that got an entry, which are all that she had a chance to mistype.
+  keyed: u8,
+  slips: List<Slip>,
+  // The usual time from one digit's key to the next.
+  key_gap_ms: u16? = none,
+}
+
+pub Outcome is Json
+
+pub fn Outcome.new(
+  marks: Marks,
+  setting: Setting,
+  level: Level,
+  key_gap_ms: u16? = none,
+) -> Outcome {
+  verdicts = marks.verdicts
+  Outcome {
+    kind: setting.kind,
+    level,
+    keyboard: setting.keyboard,
+    bibs: u8(verdicts.size),
+    tagged: u8(verdicts.count(verdict => verdict.is_tagged())),
+    points: u8(verdicts.sum(verdict => verdict.points())),
+    possible: u8(verdicts.sum(verdict => verdict.bib.size)),
+    keyed: u8(verdicts.sum(verdict => if verdict.entry is none { 0 } else { verdict.bib.size })),
+    slips: verdicts.flat_map(verdict => diagnose(verdict, setting)),
+    key_gap_ms,
+  }
+}
+
+pub fn of_kind(rounds: [Outcome], kind: RoundKind) -> List<Outcome> {
+  rounds.filter(round => round.kind == kind)
+}
+
+pub fn slips_in(rounds: [Outcome]) -> List<Slip> { rounds.flat_map(round => round.slips) }
+
+pub fn digits_lost(rounds: [Outcome], cause: Cause) -> Int {
+  slips_in(rounds).sum(slip => if slip.cause == cause { slip.digits() } else { 0 })
+}
+
+pub fn digits_keyed(rounds: [Outcome]) -> Int { rounds.sum(round => Int(round.keyed)) }
+
+pub fn habits_in(rounds: [Outcome]) -> Habits {
+  Habits {
+    hits_neighbors: copying_explains(
+      rounds,
+      slip => slip.pattern is :neighbor | :misread_or_neighbor,
+    ),
+    swaps_keys: copying_explains(rounds, slip => slip.pattern == :swap),
+  }
+}
+
+// If she makes a slip at least half as often in copying as in photos, then her fingers alone
+// account for most of those in photos.
+fn copying_explains(rounds: [Outcome], is_counted: fn(Slip) -> Bool) -> Bool {
+  (copies, photos) = (of_kind(rounds, :copying), of_kind(rounds, :photo))
+  in_copies = slips_in(copies).count(is_counted)
+  in_photos = slips_in(photos).count(is_counted)
+  in_copies > 0 and 2 * in_copies * digits_keyed(photos) >= in_photos * digits_keyed(copies)
+}
+
+// How often each of the ten digits was on either side of a misreading or a wrong key.
+pub fn trouble_by_digit(rounds: [Outcome]) -> [Int; 10] {
+  var counts = [0; 10]
+  for slip in slips_in(rounds) {
+    if slip.cause != :memory and slip.mix_up() is some((shown, typed)) {
+      counts[shown] += 1
+      counts[typed] += 1
+    }
+  }
+
+  counts
+}
+
+// The digits that need practice most, which are at most four, in counting order.
+pub fn weak_digits(rounds: [Outcome]) -> List<Digit> {
+  trouble = trouble_by_digit(rounds)
+  var digits = List<Digit>()
+  for digit in 0..=9 {
+    if trouble[digit] > 0 { digits.push(digit) }
+  }
+
+  digits.sorted_by(digit => -trouble[digit]).first_items(4).sorted()
+}
