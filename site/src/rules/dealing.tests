@@ -1,0 +1,44 @@
+import ./bib { answer_to }
+import ./marking { mark }
+import ./notation { bib_of }
+
+fn worn(wear: Wear) -> Bib { Runner { number: [4, 8, 2, 1], wear }.bib() }
+
+expect worn(:smooth) == bib_of("4821")
+expect worn(:crease(1)) == bib_of("4~821")
+expect worn(:flap(2)) == bib_of("48~2~1")
+expect worn(:cover(0)) == bib_of("?821")
+
+test "a photo fits its level, and can be tagged in full" (
+  seed: u32,
+  level: Level,
+  practice: List<Digit>,
+) {
+  var rng = random.new(seed)
+  runners = deal_photo(edit rng, level, practice)
+  expect runners.size == level.crowd()
+  expect runners.all(runner => runner.number.size == level.bib_length() and runner.number[0] != 0)
+
+  bibs = runners.map(runner => runner.bib())
+  answers = bibs.map(bib => answer_to(bib))
+  expect Set.of(answers).size == runners.size
+  expect mark(bibs, answers.reversed(), :photo).verdicts.all(verdict => verdict.is_tagged())
+}
+
+test "numbers to copy are plain" (seed: u32) {
+  var rng = random.new(seed)
+  numbers = deal_copying(edit rng, [])
+  expect numbers.size == 4
+  expect numbers.all(runner => runner.bib().count(place => place is :clear(_)) == 5)
+}
+
+test "digits that need practice come up far more often" {
+  var rng = random.new(1), counts = [0; 10]
+  for _ in 0..500 {
+    for digit in deal_photo(edit rng, Level {}, [3, 8]).flat_map(runner => runner.number) {
+      counts[digit] += 1
+    }
+  }
+
+  for other in [0, 1, 2, 4, 5, 6, 7, 9] { expect 0 < 2 * counts[other] < min(counts[3], counts[8]) }
+}
