@@ -16,17 +16,16 @@ pub fn Runner.bib(self) -> Bib {
     if @wear == :cover(at) { result[at] == :covered } else { result[at].answer() == :digit(digit) }
   }
 
-  var places = List<Place>()
-  for at, digit in @number {
-    places.push(match @wear {
-      :cover(place) if at == place => :covered
-      :crease(place) if at == place => :obscured(digit)
-      :flap(place) if at == place or at - 1 == place => :obscured(digit)
-      else => :clear(digit)
-    })
-  }
+  List.filled_by(@number.size, at => place_of(@number[at], at, @wear))
+}
 
-  places
+fn place_of(digit: Digit, at: Int, wear: Wear) -> Place {
+  match wear {
+    :cover(place) if at == place => :covered
+    :crease(place) if at == place => :obscured(digit)
+    :flap(place) if at == place or at - 1 == place => :obscured(digit)
+    else => :clear(digit)
+  }
 }
 
 // What's under a cover makes no difference to the bib, and so none to its marks.
