@@ -1,0 +1,50 @@
+// The entries that are being typed, in a slot for each runner. With no more slots than runners, a
+// tagger can't try several spellings of one bib without giving up another.
+import ./bib { Entry, Symbol }
+
+// This leaves room for the longest bib and a couple of extra keys.
+const longest_entry = 7
+
+pub type Draft {
+  pub readonly slots: List<Entry>,
+  pub readonly cursor: Int = 0,
+  last_key_at: Duration? = none,
+  key_gaps: List<Duration> = [],
+}
+  claim 0 <= @cursor < @slots.size
+  claim every slot in @slots { slot.size <= longest_entry }
+
+pub fn Draft.new(runners: Int) -> Draft {
+  require runners > 0
+  claim result.slots.size == runners
+
+  Draft { slots: List.filled(runners, Entry()) }
+}
+
+pub fn Draft.entries(self) -> List<Entry> { @slots.filter(slot => not slot.is_empty()) }
+
+pub fn Draft.is_on_last_slot(self) -> Bool { @cursor == @slots.size - 1 }
+
+pub fn Draft.first_empty_slot(self) -> Int? { @slots.find_where(slot => slot.is_empty()) }
+
+pub fn Draft.add(edit self, symbol: Symbol, now: Duration) {
+  if @slots[@cursor].size == longest_entry { return }
+  if @last_key_at is some(then) { @key_gaps.push(now - then) }
+  @last_key_at = now
+  @slots[@cursor].push(symbol)
+}
+
+// In an empty slot, this goes back to the one before.
+pub fn Draft.erase(edit self) {
+  @last_key_at = none
+  if @slots[@cursor].pop() is none { @move_to(@cursor - 1) }
+}
+
+// The cursor stays where it is if there's no such slot.
+pub fn Draft.move_to(edit self, slot: Int) {
+  @last_key_at = none
+  if 0 <= slot < @slots.size { @cursor = slot }
+}
+
+// The median time between keys within an entry, which one pause doesn't spoil.
+pub fn Draft.usual_key_gap(self) -> Duration? { @key_gaps.sorted().get(@key_gaps.size / 2) }
