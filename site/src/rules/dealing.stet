@@ -3,8 +3,8 @@ import random { Rng }
 import ./bib { Bib, Digit, Place }
 import ./level { Level }
 
-// What's wrong with a bib, and at which place. A flap hides the feet of that digit and the next.
-pub type Wear = smooth | crease(Int) | flap(Int) | cover(Int)
+// What's wrong with a bib, and at which place. A pouch hides the feet of that digit and the next.
+pub type Wear = smooth | crease(Int) | pouch(Int) | cover(Int)
 
 // `look` picks the runner's clothes, face and stride, and `tilt` is the bib's, in degrees.
 pub data Runner { number: List<Digit>, wear: Wear = :smooth, tilt: Int = 0, look: Size = 0 }
@@ -23,7 +23,7 @@ fn place_of(digit: Digit, at: Int, wear: Wear) -> Place {
   match wear {
     :cover(place) if at == place => :covered
     :crease(place) if at == place => :obscured(digit)
-    :flap(place) if at == place or at - 1 == place => :obscured(digit)
+    :pouch(place) if at == place or at - 1 == place => :obscured(digit)
     else => :clear(digit)
   }
 }
@@ -56,7 +56,7 @@ pub fn deal_copying(edit rng: Rng, practice: [Digit]) -> List<Runner> {
 fn deal_wear(edit rng: Rng, length: Int) -> Wear {
   match rng.below(4) {
     0 => :crease(rng.below(length))
-    1 => :flap(rng.below(length - 1))
+    1 => :pouch(rng.below(length - 1))
     2 => :cover(rng.below(length))
     else => :smooth
   }

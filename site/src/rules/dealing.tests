@@ -6,7 +6,7 @@ fn worn(wear: Wear) -> Bib { Runner { number: [4, 8, 2, 1], wear }.bib() }
 
 expect worn(:smooth) == bib_of("4821")
 expect worn(:crease(1)) == bib_of("4~821")
-expect worn(:flap(2)) == bib_of("48~2~1")
+expect worn(:pouch(2)) == bib_of("48~2~1")
 expect worn(:cover(0)) == bib_of("?821")
 
 test "a photo fits its level, and can be tagged in full" (

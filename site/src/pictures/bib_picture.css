@@ -1,0 +1,10 @@
+.digit,
+.under-cover {
+  fill: none;
+  stroke: #17181c;
+  stroke-width: 4.6;
+}
+
+.under-cover {
+  stroke-width: 3;
+}
