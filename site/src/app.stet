@@ -1,10 +1,38 @@
+import ./drill
+import ./keys { command_for }
 import ./screens/home { Home }
+import ./screens/round { RoundScreen }
 
 view Page() {
-  <div class="page">
-    <header class="masthead">
-      <span class="wordmark"><img src="/icon.svg" alt=""/>"Bib Numbers at a Glance"</span>
-    </header>
-    <main><Home/></main>
+  <div class="page" on.keydown={if drill.screen == :round { take_key(event) }}>
+    <Masthead/>
+    <main>
+      match drill.screen {
+        :home => <Home/>
+        :round => <RoundScreen/>
+      }
+    </main>
   </div>
+}
+
+fn take_key(event: KeyEvent) {
+  command = command_for(event) else return
+  event.prevent_default()
+  if event.repeat and command != :erase { return }
+  match command {
+    :press(symbol, keyboard) => drill.press(symbol, keyboard)
+    :erase => drill.erase()
+    :go_on => drill.go_on()
+    :move(slots) => drill.move_to(drill.typed.cursor + slots)
+    :pause => drill.pause()
+  }
+}
+
+view Masthead() {
+  // These buttons keep Enter and Space, even during a round.
+  <header class="masthead" on.keydown={if event.key is "Enter" | " " { event.stop_propagation() }}>
+    <button class="plain wordmark" on.click={drill.leave_for(:home)}>
+      <img src="/icon.svg" alt=""/>"Bib Numbers at a Glance"
+    </button>
+  </header>
 }

@@ -1,5 +1,5 @@
 import test_tabs { open_tab }
-import ./reading { bibs_in_photo }
+import ./tagger { bibs_in_photo }
 
 with test_tabs
 

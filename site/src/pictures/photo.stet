@@ -13,14 +13,15 @@ fn placement(at: Int, runners: [Runner]) -> Text {
   "translate({x} {246 + look % 29}) rotate({look % 7 - 3})"
 }
 
-// On a narrow screen, the style sheet crops the photo to `--crowd-width`, which keeps the bibs
-// large.
+// A narrow screen crops the photo to this width, which keeps the bibs large.
+pub fn crowd_width(runners: Int) -> Int { max(runners * lane_width + 40, 600) }
+
 pub view Photo(runners: List<Runner>, is_uncovered: Bool = false) {
   <svg
     class="photo"
     viewBox="0 0 {width} 540"
     preserveAspectRatio="xMidYMid slice"
-    style.--crowd-width={max(runners.size * lane_width + 40, 560)}
+    style.--crowd-width={crowd_width(runners.size)}
     role="img"
     aria-label="A finish photo of {runners.size.with_noun("runner", "runners")}"
   >

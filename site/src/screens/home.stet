@@ -1,4 +1,5 @@
 // The first screen, which says what the drill is.
+import ../drill
 import ../pictures/photo { Photo }
 import ../rules/dealing { Runner }
 
@@ -15,6 +16,9 @@ pub view Home() {
       <p>
         "A finish photo flashes up, and you key in the bibs. Each slip is traced to its cause, and the next photo is fitted to you."
       </p>
+      <button class="primary start" autofocus on.click={drill.start_round()}>
+        if drill.past.position() == 0 { "Start a shift" } else { "Carry on with the shift" }
+      </button>
     </div>
     <div class="print"><Photo runners={sample_crowd}/></div>
   </section>

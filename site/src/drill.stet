@@ -1,0 +1,119 @@
+// The state of the drill, and all that a tagger can do to it.
+import random
+import storage
+import ./rules/bib { Symbol }
+import ./rules/dealing { Runner, deal_photo }
+import ./rules/diagnosis { Setting }
+import ./rules/draft { Draft }
+import ./rules/history { History }
+import ./rules/level { Level }
+import ./rules/likeness { Keyboard }
+import ./rules/marking { Marks, RoundKind, mark }
+import ./rules/outcome { Outcome }
+
+const focusing_time = 900ms
+
+// A review can't be left this soon, or a double press of Enter would skip it.
+const shortest_review = 400ms
+
+pub type Screen = home | round
+pub type Stage = focusing | viewing | paused | typing | marked(Review)
+
+pub data Round {
+  position: Int = 0,
+  kind: RoundKind = :photo,
+  level: Level = Level {},
+  runners: List<Runner> = [],
+}
+
+pub data Review { marks: Marks, setting: Setting, outcome: Outcome }
+
+live saved = storage.slot("bib-numbers-at-a-glance", History())
+pub live past = @saved.value
+
+pub var screen = Screen.home
+pub var stage = Stage.paused
+pub var round = Round {}
+pub var typed = Draft(1)
+
+// The keys that the latest digit was typed on.
+var keyboard = Keyboard.top_row
+var opened_at = Clock.monotonic()
+
+pub live can_type = @screen == :round and @stage is :viewing | :typing
+live is_flashing = @screen == :round and @stage is :focusing | :viewing
+
+// This always deals afresh, so no photo is flashed twice.
+pub fn start_round() {
+  var rng = random.new(Random.bytes(8).load_le64(0))
+  runners = deal_photo(edit rng, @past.level, @past.digits_to_practice())
+  @typed = Draft(runners.size)
+  @round = Round { position: @past.position(), level: @past.level, runners }
+  @stage = :focusing
+  @screen = :round
+}
+
+// A round that's left before it's marked doesn't count.
+pub fn leave_for(other: Screen) { @screen = other }
+
+task flash_photo {
+  run while @is_flashing
+
+  await sleep(focusing_time)
+  @stage = :viewing
+  await sleep(@round.level.viewing_time())
+  @stage = :typing
+}
+
+pub fn pause() {
+  if @is_flashing { @stage = :paused }
+}
+
+// A photo that she had no chance to see mustn't count against her.
+task pause_when_away {
+  loop {
+    await Window.wait_for(["blur", "visibilitychange"])
+    pause()
+  }
+}
+
+// The first key takes the photo away, or she could copy from it.
+pub fn press(symbol: Symbol, source: Keyboard) {
+  if not @can_type { return }
+  @stage = :typing
+  if symbol is :digit(_) { @keyboard = source }
+  @typed.add(symbol, Clock.monotonic() - @opened_at)
+}
+
+pub fn erase() {
+  if @stage == :typing { @typed.erase() }
+}
+
+pub fn move_to(slot: Int) {
+  if @stage == :typing { @typed.move_to(slot) }
+}
+
+// This is what Enter does.
+pub fn go_on() {
+  match @stage {
+    :focusing | :viewing => return
+    :paused => start_round()
+    :typing => if @typed.is_on_last_slot() { hand_in() } else { move_to(@typed.cursor + 1) }
+    :marked(_) => if not hold_review.running { start_round() }
+  }
+}
+
+fn hand_in() {
+  setting = Setting { kind: @round.kind, keyboard: @keyboard, habits: @past.habits() }
+  marks = mark(@round.runners.map(runner => runner.bib()), @typed.entries(), setting.kind)
+  outcome = Outcome(marks, setting, @round.level)
+  @saved.change(history => history.add(copy outcome))
+  @stage = :marked(Review { marks, setting, outcome })
+  hold_review()
+}
+
+action hold_review() {
+  restart if running
+
+  await sleep(shortest_review)
+}

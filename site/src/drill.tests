@@ -1,0 +1,108 @@
+import test_tabs { BrowserTab, css, open_tab, wait }
+import ./tagger { enter, glance, leave_review, start_shift, type_keys }
+
+with test_tabs
+
+fn shows_photo(tab: BrowserTab) -> Bool { tab.count(css(".photo")) == 1 }
+
+fn slots(tab: BrowserTab) -> List<Text> { tab.texts(css(".slot")) }
+
+test "a photo shows for its viewing time, and then has to be typed from memory" {
+  tab = start_shift()
+  wait(850ms)
+  expect tab.is_visible("2 runners, 3 digits") and not shows_photo(tab)
+  wait(3200ms)
+  expect shows_photo(tab)
+  wait(100ms)
+  expect not shows_photo(tab) and slots(tab) == ["", ""]
+}
+
+test "bibs that are entered backward are all tagged" {
+  tab = start_shift()
+  enter(tab, glance(tab).reversed())
+  expect tab.is_visible("2 of 2 tagged")
+}
+
+test "the same bib entered twice tags one runner" {
+  tab = start_shift()
+  bib = glance(tab)[0]
+  enter(tab, [bib, bib])
+  expect tab.is_visible("1 of 2 tagged")
+}
+
+test "keys do nothing before the photo, and the first one after it takes it away" {
+  tab = start_shift()
+  enter(tab, ["12"])
+  _ = glance(tab)
+  tab.press("enter")
+  expect shows_photo(tab)
+  tab.press("7")
+  expect not shows_photo(tab) and slots(tab) == ["7", ""]
+}
+
+test "a photo's timer doesn't outlive its round" {
+  tab = start_shift()
+  enter(tab, glance(tab))
+  wait(10s)
+  expect tab.is_visible("2 of 2 tagged")
+}
+
+test "an entry can be corrected until the round is handed in" {
+  tab = start_shift()
+  _ = glance(tab)
+  enter(tab, ["48x/"])
+  type_keys(tab, "91")
+  tab.press("backspace")
+  expect slots(tab) == ["48?", "9"]
+  tab.press("left")
+  tab.press("backspace")
+  tab.click("Entry 2: 9")
+  tab.press("5")
+  expect slots(tab) == ["48", "95"]
+}
+
+test "Enter that's pressed twice or held down doesn't skip the review" {
+  tab = start_shift()
+  enter(tab, glance(tab))
+  tab.key_down("enter")
+  wait(1s)
+  tab.key_repeat("enter")
+  tab.key_up("enter")
+  expect tab.is_visible("2 of 2 tagged")
+  tab.press("enter")
+  expect tab.is_visible("2 runners, 3 digits")
+}
+
+test "a photo that's interrupted is replaced, and doesn't count" {
+  by_escape = each(true, false)
+  tab = start_shift()
+  first = glance(tab)
+  if by_escape { tab.press("escape") } else { tab.hide() }
+  wait(1m)
+  tab.show()
+  expect tab.is_visible("Paused") and not shows_photo(tab)
+  tab.click("Carry on")
+  expect glance(tab) != first
+  tab.reload()
+  expect tab.is_visible("Start a shift")
+}
+
+test "looking away while typing loses nothing" {
+  tab = start_shift()
+  _ = glance(tab)
+  type_keys(tab, "48")
+  tab.hide()
+  tab.show()
+  expect slots(tab) == ["48", ""]
+}
+
+test "the level that was reached outlasts a reload" {
+  tab = start_shift()
+  _ = glance(tab)
+  wait(4s)
+  enter(tab, ["", ""])
+  expect tab.is_visible("0 of 2 tagged")
+  tab.reload()
+  tab.click("Carry on with the shift")
+  expect tab.is_visible("1 runner, 5 digits")
+}

@@ -1,0 +1,29 @@
+// What each key of a real keyboard means during a round.
+import ./rules/bib { Digit, Symbol }
+import ./rules/likeness { Keyboard }
+
+pub type Command = press(Symbol, Keyboard) | erase | go_on | move(by: Int) | pause
+
+pub fn command_for(event: KeyEvent) -> Command? {
+  // Some keyboards need AltGr, which is reported as Ctrl and Alt, for a question mark.
+  if event.meta or event.ctrl != event.alt { return none }
+
+  // With Num Lock off, the pad's keys have names such as "End", but their codes are the same.
+  if event.code.strip_prefix("Numpad") is some(name) {
+    if digit_named(name) is some(digit) { return :press(:digit(digit), :number_pad) }
+    if name == "Decimal" { return :press(:question_mark, :number_pad) }
+  }
+
+  if digit_named(event.key) is some(digit) { return :press(:digit(digit), :top_row) }
+  match event.key {
+    "?" | "/" | "*" | "." => :press(:question_mark, :top_row)
+    "Backspace" | "Delete" | "-" => :erase
+    "Enter" | " " | "+" => :go_on
+    "ArrowLeft" => :move(-1)
+    "ArrowRight" => :move(1)
+    "Escape" => :pause
+    else => none
+  }
+}
+
+fn digit_named(name: Str) -> Digit? { Digit.of(try name.parse_digits(10)) }

@@ -1,0 +1,24 @@
+fn meaning(key: Str, code: Str = "") -> Command? { command_for(KeyEvent { key, code }) }
+
+test "a digit says which keys it came from" {
+  expect meaning("7", "Digit7") == :press(:digit(7), :top_row)
+  expect meaning("7", "Numpad7") == :press(:digit(7), :number_pad)
+}
+
+test "the number pad works with Num Lock off" {
+  expect meaning("ArrowLeft", "Numpad4") == :press(:digit(4), :number_pad)
+  expect meaning("Delete", "NumpadDecimal") == :press(:question_mark, :number_pad)
+}
+
+test "a hand needn't leave the number pad" {
+  expect meaning("/", "NumpadDivide") is some(:press(:question_mark, _))
+  expect meaning("-", "NumpadSubtract") == :erase
+  expect meaning("Enter", "NumpadEnter") == :go_on
+}
+
+test "the browser keeps its own shortcuts" {
+  expect command_for(KeyEvent { key: "1", ctrl: true }) is none
+  expect command_for(KeyEvent { key: "-", meta: true }) is none
+  expect command_for(KeyEvent { key: "ArrowLeft", alt: true }) is none
+  expect meaning("F5") is none and meaning("Tab") is none
+}

@@ -1,0 +1,104 @@
+.viewfinder {
+  position: relative;
+  display: grid;
+  aspect-ratio: 960 / 540;
+  overflow: hidden;
+  border-radius: 14px;
+  background: radial-gradient(at 50% 40%, #343846, #1b1d25);
+  color: #f4f2ee;
+  box-shadow: 0 10px 30px #0002;
+  container-type: inline-size;
+}
+
+.message {
+  display: grid;
+  gap: clamp(0.5rem, 3cqw, 1.75rem);
+  place-content: center;
+  justify-items: center;
+  padding: 0.75rem;
+  text-align: center;
+
+  h2 {
+    font-size: clamp(1rem, 3.4cqw, 1.7rem);
+  }
+
+  p {
+    color: #c6c9d4;
+    font-size: clamp(0.8rem, 2.1cqw, 1.05rem);
+  }
+}
+
+.brackets {
+  width: 18cqw;
+  height: 12cqw;
+  border: 3px solid #ffd23f;
+  mask: conic-gradient(at 20px 20px, #0000 75%, #000 0) 0 0 / calc(100% - 20px) calc(100% - 20px);
+  animation: focus 0.9s ease-out;
+}
+
+@keyframes focus {
+  from {
+    scale: 1.7;
+    opacity: 0.2;
+  }
+}
+
+.time-left {
+  position: absolute;
+  inset: auto 0 0;
+  height: 7px;
+  background: #ffd23f;
+  animation: run-out linear forwards;
+}
+
+@keyframes run-out {
+  to {
+    scale: 0 1;
+  }
+}
+
+.slots {
+  display: flex;
+  flex-wrap: wrap;
+  gap: 2.4cqw;
+  justify-content: center;
+}
+
+.slot {
+  display: flex;
+  align-items: center;
+  justify-content: center;
+  width: 21cqw;
+  height: 13cqw;
+  border-top: 2.2cqw solid #8a8f9f;
+  border-radius: 8px;
+  background: #dcdad4;
+  color: #17181c;
+  font: 700 4.5cqw var(--font-digits);
+
+  &[aria-current] {
+    border-color: #d9432b;
+    background: #fffdf6;
+    box-shadow: 0 0 0 3px #ffd23f;
+
+    &::after {
+      content: "";
+      width: 2px;
+      height: 1.1em;
+      margin-right: -2px;
+      background: #d9432b;
+    }
+  }
+}
+
+@media (width < 44rem) {
+  .viewfinder {
+    aspect-ratio: var(--crowd-width) / 540;
+  }
+
+  .slot {
+    width: 42cqw;
+    height: 16cqw;
+    font-size: 8cqw;
+  }
+}

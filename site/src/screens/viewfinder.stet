@@ -1,0 +1,65 @@
+// The frame in which a photo is flashed, and then its bibs are typed.
+import ../drill
+import ../pictures/photo { Photo, crowd_width }
+import ../rules/bib { spell }
+
+pub view Viewfinder() {
+  runners = drill.round.runners
+
+  <div class="viewfinder" style.--crowd-width={crowd_width(runners.size)}>
+    match drill.stage {
+      :focusing => <Focusing/>
+      :viewing => {
+        <Photo runners={runners}/>
+        <div
+          class="time-left"
+          style.animation-duration="{drill.round.level.viewing_time().ms()}ms"
+        ></div>
+      }
+      :paused => <Paused/>
+      :typing => <Slots/>
+      :marked(_) => <Photo runners={runners} is_uncovered={true}/>
+    }
+  </div>
+}
+
+view Focusing() {
+  level = drill.round.level
+
+  <div class="message">
+    <div class="brackets"></div>
+    <p>"{level.crowd().with_noun("runner", "runners")}, {level.bib_length()} digits"</p>
+  </div>
+}
+
+view Paused() {
+  <div class="message">
+    <h2>"Paused"</h2>
+    <p>"That photo won't count. You'll get a new one."</p>
+    <button class="primary" on.click={drill.start_round()}>"Carry on"</button>
+  </div>
+}
+
+view Slots() {
+  <div class="message">
+    <h2>"What did you see?"</h2>
+    <div class="slots">
+      for at in 0..drill.typed.slots.size { <Slot at={at}/> }
+    </div>
+    <p>"Any order will do. Leave one empty if it's gone."</p>
+  </div>
+}
+
+view Slot(at: Int) {
+  entry = spell(drill.typed.slots.get(at) else return)
+
+  <button
+    class="plain slot"
+    tabindex="-1"
+    aria-label="Entry {at + 1}: {if entry.is_empty() { "empty" } else { entry }}"
+    aria-current={if at == drill.typed.cursor { "true" }}
+    on.click={drill.move_to(at)}
+  >
+    {entry}
+  </button>
+}

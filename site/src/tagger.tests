@@ -1,0 +1,47 @@
+// Reads and plays the page as a tagger would.
+import test_tabs { BrowserTab, becomes_true, css, open_tab, wait }
+import ./pictures/bib_picture { strokes }
+
+// Reads each bib from the strokes that are drawn on it, with a question mark where there are none.
+pub fn bibs_in_photo(tab: BrowserTab) -> List<Text> {
+  List.filled_by(tab.count(css(".bib")), lane => {
+    bib = ".lane:nth-child({lane + 1}) .bib"
+    List
+      .filled_by(tab.count(css("{bib} .place")), at => {
+        digit = css("{bib} .place:nth-child({at + 1}) .digit")
+        if tab.count(digit) == 0 { return "?" }
+        "{strokes.find(tab.attribute(digit, "d") else "") else panic("these strokes are no digit")}"
+      })
+      .join("")
+  })
+}
+
+pub fn start_shift() -> BrowserTab {
+  tab = open_tab("/")
+  tab.click("Start a shift")
+  tab
+}
+
+// Waits for the photo that's coming, and reads it.
+pub fn glance(tab: BrowserTab) -> List<Text> {
+  wait(910ms)
+  expect tab.count(css(".photo")) == 1
+  bibs_in_photo(tab)
+}
+
+pub fn type_keys(tab: BrowserTab, keys: Str) {
+  for key in keys.chars { tab.press("{key}") }
+}
+
+// Types each entry, and presses Enter after it.
+pub fn enter(tab: BrowserTab, entries: [Text]) {
+  for entry in entries {
+    type_keys(tab, entry)
+    tab.press("enter")
+  }
+}
+
+pub fn leave_review(tab: BrowserTab) {
+  wait(500ms)
+  tab.press("enter")
+}
