@@ -46,3 +46,24 @@ h3 {
     width: 2rem;
   }
 }
+
+/* Each cause has one color wherever it's shown. */
+.cause-eyes {
+  --cause: light-dark(#1f5fd0, #86b4ff);
+}
+
+.cause-memory {
+  --cause: light-dark(#9a5800, #f5b950);
+}
+
+.cause-fingers {
+  --cause: light-dark(#a8299b, #f091e3);
+}
+
+.cause-cover {
+  --cause: light-dark(#595d68, #b4b8c4);
+}
+
+[class*="cause-"] {
+  --cause-soft: color-mix(in oklab, var(--cause) 13%, transparent);
+}

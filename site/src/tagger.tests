@@ -45,3 +45,11 @@ pub fn leave_review(tab: BrowserTab) {
   wait(500ms)
   tab.press("enter")
 }
+
+// Random numbers are the same in every test, and so is the first photo.
+pub fn tag_first_photo(entries: [Text]) -> BrowserTab {
+  tab = start_shift()
+  expect glance(tab) == ["420", "286"]
+  enter(tab, entries)
+  tab
+}

@@ -1,0 +1,60 @@
+// Lays out and explains a verdict for the tagger.
+import ./bib { answer_to, spell }
+import ./diagnosis { Cause, Setting, Slip, diagnose }
+import ./marking { RoundKind, Verdict }
+
+// One step of a lineup, with what the bib had above what she typed. Either may be empty.
+pub data Column { shown: Text, typed: Text, is_right: Bool, cause: Cause? }
+
+pub fn columns(verdict: Verdict, setting: Setting) -> List<Column> {
+  slips = diagnose(verdict, setting)
+  var laid_out = List<Column>(), slips_used = 0
+  for step in verdict.steps {
+    is_right = step.is_right()
+    cause = if is_right { none } else { slips.get(slips_used)?.cause }
+    if not is_right { slips_used += 1 }
+    laid_out.push(Column {
+      shown: spell(answer_to(step.places())),
+      typed: spell(step.symbols()),
+      is_right,
+      cause,
+    })
+  }
+
+  laid_out
+}
+
+pub data Remark { cause: Cause, sentence: Text }
+
+// A missed bib gets one remark, and not one for each digit.
+pub fn remarks(verdict: Verdict, setting: Setting) -> List<Remark> {
+  slips = diagnose(verdict, setting)
+  slips.first_items(if verdict.entry is none { 1 } else { slips.size })
+    .map(slip => Remark { cause: slip.cause, sentence: explain(slip, setting.kind) })
+}
+
+fn explain(slip: Slip, kind: RoundKind) -> Text {
+  shown = spell(answer_to(slip.step.places()))
+  typed = spell(slip.step.symbols())
+  is_fingers = slip.cause == :fingers
+  is_habit = is_fingers and kind == :photo
+  match slip.pattern {
+    :lookalike | :unrelated if is_fingers => "You typed {typed} for {shown}."
+    :lookalike => "{shown} looks like {typed}."
+    :unrelated => "{typed} is nothing like {shown}, in shape or on the keys."
+    :hard_to_read => "The {shown} was creased or partly hidden, but could be read."
+    :misread_or_neighbor if is_habit =>
+      "{typed} is next to {shown}, and you slip like that when copying."
+    :neighbor | :misread_or_neighbor if is_fingers => "{typed} is the key next to {shown}."
+    :neighbor | :misread_or_neighbor =>
+      "{typed} is next to {shown}, but your copying doesn't blame your fingers."
+    :swap if is_habit => "{shown} became {typed}, and you swap keys when copying."
+    :swap => "{shown} became {typed}: the order was swapped."
+    :left_out => "The {shown} was left out."
+    :missed_bib => "No entry came close to this bib."
+    :brushed_key => "A finger bounced or caught an extra {typed}."
+    :added => "There was no {typed} there."
+    :unmarked_cover if typed.is_empty() => "A covered digit still needs its question mark."
+    :unmarked_cover => "That digit was covered. A guess earns nothing, even a lucky one."
+  }
+}

@@ -1,0 +1,32 @@
+import ./diagnosis { Habits }
+import ./marking { mark }
+import ./notation { bibs_of, entries_of }
+
+const usual = Setting { kind: :photo, keyboard: :top_row }
+
+fn verdict_of(shown: Str, typed: Str) -> Verdict {
+  mark(bibs_of(shown), entries_of(typed), :photo).verdicts[0]
+}
+
+fn said(shown: Str, typed: Str, setting: Setting = usual) -> Text {
+  remarks(verdict_of(shown, typed), setting).map(remark => remark.sentence).join(" ")
+}
+
+test "each column has its own slip's cause" {
+  laid_out = columns(verdict_of("84?217", "34?122"), usual)
+  expect laid_out.map(column => "{column.shown}/{column.typed} {column.cause?.name else "right"}")
+    == ["8/3 eyes", "4/4 right", "?/? right", "21/12 memory", "7/2 eyes"]
+}
+
+expect said("4821", "4821") == ""
+expect said("4821", "") == "No entry came close to this bib."
+expect said("4821", "4312") == "8 looks like 3. 21 became 12: the order was swapped."
+expect said("4821", "582") == "5 is the key next to 4. The 1 was left out."
+expect said("4?21", "4821") == "That digit was covered. A guess earns nothing, even a lucky one."
+
+test "a slip with two possible causes says what settled it" {
+  habitual = Setting { ..usual, habits: Habits { hits_neighbors: true } }
+  expect said("4821", "4921") == "9 is next to 8, but your copying doesn't blame your fingers."
+  expect said("4821", "4921", habitual) == "9 is next to 8, and you slip like that when copying."
+  expect said("4821", "4921", Setting { ..usual, kind: :copying }) == "9 is the key next to 8."
+}

@@ -1,0 +1,29 @@
+// What's shown beside the photo once a round is marked.
+import ../drill { Review }
+import ../rules/bib { spell }
+import ./lineup_card { LineupCard }
+
+pub view ReviewPanel(review: Review) {
+  outcome = review.outcome
+  strays = review.marks.strays().map(entry => spell(entry))
+
+  <div class="review">
+    <header>
+      <hgroup role="status">
+        <h2>"{outcome.tagged} of {outcome.bibs} tagged"</h2>
+        <p>"{outcome.points} of {outcome.possible} points"</p>
+      </hgroup>
+      <button class="primary" on.click={drill.go_on()}>
+        "Next"<kbd aria-hidden="true" class="wide-only">"Enter"</kbd>
+      </button>
+    </header>
+    <ul>
+      for at, verdict in review.marks.verdicts key at {
+        <LineupCard verdict={verdict} setting={review.setting}/>
+      }
+    </ul>
+    if not strays.is_empty() {
+      <p class="strays muted">"Matched to no bib: {strays.join(", ")}"</p>
+    }
+  </div>
+}
