@@ -1,5 +1,6 @@
 // The screen on which a round is played.
 import ../drill
+import ./keypad { Keypad }
 import ./review { ReviewPanel }
 import ./viewfinder { Viewfinder }
 
@@ -7,7 +8,7 @@ pub view RoundScreen() {
   <section class="round">
     <Viewfinder/>
     <aside>
-      if drill.stage is :marked(review) { <ReviewPanel review={review}/> }
+      if drill.stage is :marked(review) { <ReviewPanel review={review}/> } else { <Keypad/> }
     </aside>
   </section>
 }
