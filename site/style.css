@@ -17,6 +17,7 @@ body {
 h1,
 h2,
 h3 {
+  margin: 0;
   font-weight: 800;
   letter-spacing: -0.02em;
 }

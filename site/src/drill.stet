@@ -1,7 +1,7 @@
 // The state of the drill, and all that a tagger can do to it.
 import random
 import storage
-import ./rules/bib { Symbol }
+import ./rules/bib { Digit, Symbol }
 import ./rules/dealing { Runner, deal_photo }
 import ./rules/diagnosis { Setting }
 import ./rules/draft { Draft }
@@ -23,6 +23,7 @@ pub data Round {
   position: Int = 0,
   kind: RoundKind = :photo,
   level: Level = Level {},
+  practice: List<Digit> = [],
   runners: List<Runner> = [],
 }
 
@@ -46,9 +47,10 @@ live is_flashing = @screen == :round and @stage is :focusing | :viewing
 // This always deals afresh, so no photo is flashed twice.
 pub fn start_round() {
   var rng = random.new(Random.bytes(8).load_le64(0))
-  runners = deal_photo(edit rng, @past.level, @past.digits_to_practice())
+  practice = @past.digits_to_practice()
+  runners = deal_photo(edit rng, @past.level, practice)
   @typed = Draft(runners.size)
-  @round = Round { position: @past.position(), level: @past.level, runners }
+  @round = Round { position: @past.position(), level: @past.level, practice, runners }
   @stage = :focusing
   @screen = :round
 }

@@ -1,6 +1,7 @@
 // Lays out and explains a verdict for the tagger.
 import ./bib { answer_to, spell }
 import ./diagnosis { Cause, Setting, Slip, diagnose }
+import ./level { Level }
 import ./marking { RoundKind, Verdict }
 
 // One step of a lineup, with what the bib had above what she typed. Either may be empty.
@@ -56,5 +57,26 @@ fn explain(slip: Slip, kind: RoundKind) -> Text {
     :added => "There was no {typed} there."
     :unmarked_cover if typed.is_empty() => "A covered digit still needs its question mark."
     :unmarked_cover => "That digit was covered. A guess earns nothing, even a lucky one."
+  }
+}
+
+// Says how the next photo will differ from this one, and why.
+pub fn reason_for_change(before: Level, after: Level, slips: [Slip]) -> Text {
+  var changes = List<Text>()
+  if after.load() > before.load() { changes.push("more digits to hold") }
+  if after.load() < before.load() { changes.push("fewer digits to hold") }
+  if after.glance > before.glance { changes.push("more time for each bib") }
+  if after.glance < before.glance { changes.push("less time for each bib") }
+  if changes.is_empty() { return "The next photo is just as hard." }
+  "{how_it_went(slips)}, so the next photo has {changes.join(" and ")}."
+}
+
+fn how_it_went(slips: [Slip]) -> Str {
+  if slips.any(slip => slip.pattern == :missed_bib) { return "A whole bib got away" }
+  match (slips.any(slip => slip.cause == :eyes), slips.any(slip => slip.cause == :memory)) {
+    (true, true) => "Your eyes and your memory both slipped"
+    (true, false) => "Your eyes slipped"
+    (false, true) => "Your memory slipped"
+    (false, false) => if slips.is_empty() { "That was clean" } else { "Only your fingers slipped" }
   }
 }

@@ -15,6 +15,16 @@ button {
   touch-action: manipulation;
 }
 
+button:not(.primary) {
+  border: 1px solid var(--border);
+  border-bottom-width: 3px;
+  background: var(--card);
+
+  &:active {
+    background: var(--accent);
+  }
+}
+
 .zero {
   grid-column: span 2;
 }

@@ -1,13 +1,24 @@
 .round {
   display: grid;
   grid-template-columns: minmax(0, 1fr) 22rem;
+  grid-template-rows: auto auto 1fr;
   gap: 1rem 1.5rem;
   align-items: start;
+}
+
+aside {
+  grid-area: 1 / 2 / span 3;
 }
 
 @media (width < 62rem) {
   .round {
     grid-template-columns: minmax(0, 1fr);
     gap: 0.75rem;
+    max-width: 44rem;
+    margin-inline: auto;
+  }
+
+  aside {
+    grid-area: auto;
   }
 }

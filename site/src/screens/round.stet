@@ -1,14 +1,18 @@
 // The screen on which a round is played.
 import ../drill
+import ./dials { Dials }
 import ./keypad { Keypad }
+import ./progress { Progress }
 import ./review { ReviewPanel }
 import ./viewfinder { Viewfinder }
 
 pub view RoundScreen() {
   <section class="round">
+    <Progress/>
     <Viewfinder/>
     <aside>
       if drill.stage is :marked(review) { <ReviewPanel review={review}/> } else { <Keypad/> }
     </aside>
+    <Dials/>
   </section>
 }

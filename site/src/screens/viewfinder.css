@@ -66,6 +66,7 @@
 
 .slot {
   display: flex;
+  gap: 0;
   align-items: center;
   justify-content: center;
   width: 21cqw;

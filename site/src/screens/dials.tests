@@ -1,0 +1,35 @@
+import test_tabs { BrowserTab, css }
+import ../tagger { enter, glance, leave_review, tag_first_photo }
+
+with test_tabs
+
+fn dials(tab: BrowserTab) -> List<Text> { tab.texts(css(".dial dd")) }
+
+fn reason(tab: BrowserTab) -> Text { tab.texts(css(".reason")).join("") }
+
+test "a misread digit earns more time, and extra practice" {
+  tab = tag_first_photo(["420", "236"])
+  expect dials(tab) == ["2", "3", "3.2 s → 4.0 s", "None → 3 8"]
+  expect reason(tab) == "Your eyes slipped, so the next photo has more time for each bib."
+  leave_review(tab)
+  expect dials(tab) == ["2", "3", "4.0 s", "3 8"]
+}
+
+test "a forgotten digit earns a smaller crowd" {
+  tab = tag_first_photo(["420", "26"])
+  expect dials(tab) == ["2 → 1", "3 → 5", "3.2 s → 1.6 s", "None"]
+  expect reason(tab) == "Your memory slipped, so the next photo has fewer digits to hold."
+  leave_review(tab)
+  expect glance(tab).map(bib => bib.size) == [5]
+}
+
+test "a wrong key doesn't hold her back" {
+  tab = tag_first_photo(["520", "286"])
+  expect reason(tab) == "Only your fingers slipped, so the next photo has less time for each bib."
+  leave_review(tab)
+  enter(tab, glance(tab))
+  expect dials(tab) == ["2", "3 → 4", "2.8 s → 2.6 s", "4 5"]
+  expect tab.is_visible("Round 2 of 12")
+  expect (tab.count(css(".pip.some")), tab.count(css(".pip.all")), tab.count(css(".pip.ahead")))
+    == (1, 1, 10)
+}

@@ -1,0 +1,28 @@
+// How far the shift has got, as a mark for each round.
+import ../drill
+import ../rules/history { kind_of_round, shift_length }
+import ../rules/outcome { Outcome }
+
+fn grade(round: Outcome?) -> Literal {
+  played = round else return "ahead"
+  if played.tagged == played.bibs { "all" } else if played.tagged > 0 { "some" } else { "none" }
+}
+
+pub view Progress() {
+  position = drill.round.position
+  done = if drill.stage is :marked(_) { position + 1 } else { position }
+  played = drill.past.rounds().last_items(done).list()
+
+  <div class="progress">
+    <h1>"Round {position + 1} of {shift_length}"</h1>
+    <div class="pips" aria-hidden="true">
+      for at in 0..shift_length {
+        <span
+          class="pip {grade(played.get(at))}"
+          class.current={at == position}
+          class.copying={kind_of_round(at) == :copying}
+        ></span>
+      }
+    </div>
+  </div>
+}
