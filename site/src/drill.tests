@@ -11,7 +11,7 @@ test "a photo shows for its viewing time, and then has to be typed from memory" 
   tab = start_shift()
   wait(850ms)
   expect tab.is_visible("2 runners, 3 digits") and not shows_photo(tab)
-  wait(3200ms)
+  wait(3s)
   expect shows_photo(tab)
   wait(100ms)
   expect not shows_photo(tab) and slots(tab) == ["", ""]

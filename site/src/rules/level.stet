@@ -8,12 +8,12 @@ const top_rung = 9
 
 type Rung = Int where 0 <= it <= top_rung
 
-// The viewing time for each bib, in tenths of a second.
-pub const shortest_glance = 3
-pub const longest_glance = 30
+// The viewing time for each digit, in hundredths of a second.
+pub const shortest_glance = 8
+pub const longest_glance = 100
 pub type Glance = Int where shortest_glance <= it <= longest_glance
 
-pub data Level { rung: Rung = 3, glance: Glance = 16, has_clean_photo: Bool = false }
+pub data Level { rung: Rung = 3, glance: Glance = 50, has_clean_photo: Bool = false }
 pub Level is Json
 
 pub fn Level.crowd(self) -> Int { ladder[@rung].0 }
@@ -22,7 +22,7 @@ pub fn Level.bib_length(self) -> Int { ladder[@rung].1 }
 
 pub fn Level.load(self) -> Int { @crowd() * @bib_length() }
 
-pub fn Level.viewing_time(self) -> Duration { 100ms * @glance * @crowd() }
+pub fn Level.viewing_time(self) -> Duration { 10ms * @glance * @load() }
 
 // Trouble with seeing earns more time, and trouble with remembering earns fewer digits. A clean
 // photo shortens the time, and every second one in a row adds digits.
@@ -54,7 +54,7 @@ pub fn Level.after(self, slips: [Slip]) -> Level {
 
   Level {
     rung: if has_forgotten { max(@rung - 1, 0) } else { @rung },
-    glance: if needs_time { min(@glance + @glance.ceil_div(4), longest_glance) } else { @glance },
+    glance: if needs_time { min(@glance + @glance.ceil_div(5), longest_glance) } else { @glance },
   }
 }
 
@@ -64,7 +64,7 @@ fn Level.after_clean_photo(self) -> Level {
 
   Level {
     rung: if @has_clean_photo { min(@rung + 1, top_rung) } else { @rung },
-    glance: max(@glance - max(@glance / 8, 1), shortest_glance),
+    glance: max(@glance - @glance.ceil_div(10), shortest_glance),
     has_clean_photo: not @has_clean_photo,
   }
 }

@@ -65,8 +65,8 @@ pub fn reason_for_change(before: Level, after: Level, slips: [Slip]) -> Text {
   var changes = List<Text>()
   if after.load() > before.load() { changes.push("more digits to hold") }
   if after.load() < before.load() { changes.push("fewer digits to hold") }
-  if after.glance > before.glance { changes.push("more time for each bib") }
-  if after.glance < before.glance { changes.push("less time for each bib") }
+  if after.glance > before.glance { changes.push("more time for each digit") }
+  if after.glance < before.glance { changes.push("less time for each digit") }
   if changes.is_empty() { return "The next photo is just as hard." }
   "{how_it_went(slips)}, so the next photo has {changes.join(" and ")}."
 }

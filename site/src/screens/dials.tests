@@ -9,15 +9,15 @@ fn reason(tab: BrowserTab) -> Text { tab.texts(css(".reason")).join("") }
 
 test "a misread digit earns more time, and extra practice" {
   tab = tag_first_photo(["420", "236"])
-  expect dials(tab) == ["2", "3", "3.2 s → 4.0 s", "None → 3 8"]
-  expect reason(tab) == "Your eyes slipped, so the next photo has more time for each bib."
+  expect dials(tab) == ["2", "3", "3.0 s → 3.6 s", "None → 3 8"]
+  expect reason(tab) == "Your eyes slipped, so the next photo has more time for each digit."
   leave_review(tab)
-  expect dials(tab) == ["2", "3", "4.0 s", "3 8"]
+  expect dials(tab) == ["2", "3", "3.6 s", "3 8"]
 }
 
 test "a forgotten digit earns a smaller crowd" {
   tab = tag_first_photo(["420", "26"])
-  expect dials(tab) == ["2 → 1", "3 → 5", "3.2 s → 1.6 s", "None"]
+  expect dials(tab) == ["2 → 1", "3 → 5", "3.0 s → 2.5 s", "None"]
   expect reason(tab) == "Your memory slipped, so the next photo has fewer digits to hold."
   leave_review(tab)
   expect glance(tab).map(bib => bib.size) == [5]
@@ -25,10 +25,10 @@ test "a forgotten digit earns a smaller crowd" {
 
 test "a wrong key doesn't hold her back" {
   tab = tag_first_photo(["520", "286"])
-  expect reason(tab) == "Only your fingers slipped, so the next photo has less time for each bib."
+  expect reason(tab) == "Only your fingers slipped, so the next photo has less time for each digit."
   leave_review(tab)
   enter(tab, glance(tab))
-  expect dials(tab) == ["2", "3 → 4", "2.8 s → 2.6 s", "4 5"]
+  expect dials(tab) == ["2", "3 → 4", "2.7 s → 3.2 s", "4 5"]
   expect tab.is_visible("Round 2 of 12")
   expect (tab.count(css(".pip.some")), tab.count(css(".pip.all")), tab.count(css(".pip.ahead")))
     == (1, 1, 10)
