@@ -2,10 +2,10 @@
 import random
 import storage
 import ./rules/bib { Digit, Symbol }
-import ./rules/dealing { Runner, deal_photo }
+import ./rules/dealing { Runner, deal_copying, deal_photo }
 import ./rules/diagnosis { Setting }
 import ./rules/draft { Draft }
-import ./rules/history { History }
+import ./rules/history { History, kind_of_round }
 import ./rules/level { Level }
 import ./rules/likeness { Keyboard }
 import ./rules/marking { Marks, RoundKind, mark }
@@ -42,16 +42,29 @@ var keyboard = Keyboard.top_row
 var opened_at = Clock.monotonic()
 
 pub live can_type = @screen == :round and @stage is :viewing | :typing
+
+// Where Enter goes, or none if it hands the round in. A bib may be left out, but a number to copy
+// can't.
+pub live slot_after_this: Int? = match @round.kind {
+  :photo => if @typed.is_on_last_slot() { none } else { @typed.cursor + 1 }
+  :copying => @typed.first_empty_slot()
+}
+
 live is_flashing = @screen == :round and @stage is :focusing | :viewing
 
 // This always deals afresh, so no photo is flashed twice.
 pub fn start_round() {
   var rng = random.new(Random.bytes(8).load_le64(0))
   practice = @past.digits_to_practice()
-  runners = deal_photo(edit rng, @past.level, practice)
+  kind = kind_of_round(@past.position())
+  runners = match kind {
+    :photo => deal_photo(edit rng, @past.level, practice)
+    :copying => deal_copying(edit rng, practice)
+  }
+
   @typed = Draft(runners.size)
-  @round = Round { position: @past.position(), level: @past.level, practice, runners }
-  @stage = :focusing
+  @round = Round { position: @past.position(), kind, level: @past.level, practice, runners }
+  @stage = if kind == :photo { :focusing } else { :typing }
   @screen = :round
 }
 
@@ -100,7 +113,7 @@ pub fn go_on() {
   match @stage {
     :focusing | :viewing => return
     :paused => start_round()
-    :typing => if @typed.is_on_last_slot() { hand_in() } else { move_to(@typed.cursor + 1) }
+    :typing => if @slot_after_this is some(slot) { move_to(slot) } else { hand_in() }
     :marked(_) => if not hold_review.running { start_round() }
   }
 }
@@ -108,7 +121,8 @@ pub fn go_on() {
 fn hand_in() {
   setting = Setting { kind: @round.kind, keyboard: @keyboard, habits: @past.habits() }
   marks = mark(@round.runners.map(runner => runner.bib()), @typed.entries(), setting.kind)
-  outcome = Outcome(marks, setting, @round.level)
+  key_gap_ms = @typed.usual_key_gap().map(gap => u16(gap.ms().clamp(1, 60_000)))
+  outcome = Outcome(marks, setting, @round.level, key_gap_ms)
   @saved.change(history => history.add(copy outcome))
   @stage = :marked(Review { marks, setting, outcome })
   hold_review()

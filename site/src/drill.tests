@@ -1,5 +1,7 @@
 import test_tabs { BrowserTab, css, open_tab, wait }
-import ./tagger { enter, glance, leave_review, start_shift, type_keys }
+import ./tagger {
+  enter, glance, leave_review, numbers_to_copy, play_cleanly, start_shift, type_keys,
+}
 
 with test_tabs
 
@@ -105,4 +107,51 @@ test "the level that was reached outlasts a reload" {
   tab.reload()
   tab.click("Carry on with the shift")
   expect tab.is_visible("1 runner, 5 digits")
+}
+
+fn start_copying() -> BrowserTab {
+  tab = start_shift()
+  play_cleanly(tab, 2)
+  tab
+}
+
+test "the third round's numbers stay in view, and her pace is measured" {
+  tab = start_copying()
+  numbers = numbers_to_copy(tab)
+  wait(1m)
+  expect numbers.size == 4 and numbers_to_copy(tab) == numbers
+  for number in numbers {
+    for key in number.chars {
+      tab.press("{key}")
+      wait(250ms)
+    }
+
+    tab.press("enter")
+  }
+
+  expect tab.is_visible("4 of 4 copied") and tab.is_visible("240 digits a minute")
+}
+
+test "a copying round isn't handed in until every number has an entry" {
+  tab = start_copying()
+  numbers = numbers_to_copy(tab)
+  enter(tab, ["", "", "", "", ""])
+  tab.press("right")
+  enter(tab, [numbers[1], numbers[0], numbers[2]])
+  expect slots(tab) == numbers[..3].list() + [""]
+  enter(tab, [numbers[3]])
+  expect tab.is_visible("4 of 4 copied")
+}
+
+fn swap_first_two(number: Str) -> Text { "{number[1..2]}{number[..1]}{number[2..]}" }
+
+test "a swap in copying leaves the level alone, and puts later swaps down to her fingers" {
+  tab = start_copying()
+  enter(tab, numbers_to_copy(tab).map(swap_first_two))
+  expect tab.count(css(".remark.cause-fingers")) == tab.count(css(".remark")) > 0
+  leave_review(tab)
+  expect tab.texts(css(".dial dd")) == ["2", "4", "3.2 s", "None"]
+  enter(tab, glance(tab).map(swap_first_two))
+  expect tab.has_text(css(".review"), "you swap keys when copying")
+  expect tab.count(css(".remark.cause-memory")) == 0
 }

@@ -53,3 +53,13 @@ pub fn tag_first_photo(entries: [Text]) -> BrowserTab {
   enter(tab, entries)
   tab
 }
+
+pub fn numbers_to_copy(tab: BrowserTab) -> List<Text> { tab.texts(css(".to-copy")) }
+
+// Plays this many rounds without a slip, and leaves each one's review.
+pub fn play_cleanly(tab: BrowserTab, rounds: Int) {
+  for _ in 0..rounds {
+    enter(tab, if numbers_to_copy(tab).is_empty() { glance(tab) } else { numbers_to_copy(tab) })
+    leave_review(tab)
+  }
+}

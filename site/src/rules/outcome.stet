@@ -56,6 +56,13 @@ pub fn digits_lost(rounds: [Outcome], cause: Cause) -> Int {
 
 pub fn digits_keyed(rounds: [Outcome]) -> Int { rounds.sum(round => Int(round.keyed)) }
 
+// Digits a minute, at the average of her copying rounds' usual gaps.
+pub fn copying_pace(rounds: [Outcome]) -> Int? {
+  gaps = of_kind(rounds, :copying).filter_map(round => round.key_gap_ms)
+  total_ms = gaps.sum(gap => Int(gap))
+  if total_ms == 0 { none } else { 60_000 * gaps.size / total_ms }
+}
+
 pub fn habits_in(rounds: [Outcome]) -> Habits {
   Habits {
     hits_neighbors: copying_explains(

@@ -28,12 +28,14 @@ pub view Keypad() {
       <Icon name={icons.delete}/>
     </button>
     <button tabindex="-1" class="enter primary" on.click={drill.go_on()}>
-      if drill.typed.is_on_last_slot() { "Check" } else { "Next bib" }
+      if drill.slot_after_this is none { "Check" } else { "Next bib" }
     </button>
   </fieldset>
   <ul class="hints muted">
     <li><kbd>"Enter"</kbd>" or "<kbd>"Space"</kbd>" ends a bib."</li>
-    <li><kbd>"?"</kbd>" or "<kbd>"/"</kbd>" stands for a covered digit."</li>
-    <li>"The photo goes as soon as you type."</li>
+    if drill.round.kind == :photo {
+      <li><kbd>"?"</kbd>" or "<kbd>"/"</kbd>" stands for a covered digit."</li>
+      <li>"The photo goes as soon as you type."</li>
+    }
   </ul>
 }

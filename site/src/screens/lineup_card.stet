@@ -23,7 +23,9 @@ pub view Lineup(verdict: Verdict, setting: Setting) {
       </div>
     }
     if verdict.is_tagged() {
-      <span class="tagged"><Icon name={icons.check}/>"Tagged"</span>
+      <span class="tagged">
+        <Icon name={icons.check}/>if setting.kind == :photo { "Tagged" } else { "Copied" }
+      </span>
     }
   </div>
 }

@@ -1,6 +1,7 @@
 // What's shown beside the photo once a round is marked.
 import ../drill { Review }
 import ../rules/bib { spell }
+import ../rules/outcome { copying_pace }
 import ./lineup_card { LineupCard }
 
 pub view ReviewPanel(review: Review) {
@@ -10,8 +11,13 @@ pub view ReviewPanel(review: Review) {
   <div class="review">
     <header>
       <hgroup role="status">
-        <h2>"{outcome.tagged} of {outcome.bibs} tagged"</h2>
-        <p>"{outcome.points} of {outcome.possible} points"</p>
+        if outcome.kind == :photo {
+          <h2>"{outcome.tagged} of {outcome.bibs} tagged"</h2>
+          <p>"{outcome.points} of {outcome.possible} points"</p>
+        } else {
+          <h2>"{outcome.tagged} of {outcome.bibs} copied"</h2>
+          if copying_pace([outcome]) is some(pace) { <p>"{pace} digits a minute"</p> }
+        }
       </hgroup>
       <button class="primary" on.click={drill.go_on()}>
         "Next"<kbd aria-hidden="true" class="wide-only">"Enter"</kbd>

@@ -13,6 +13,6 @@ pub view RoundScreen() {
     <aside>
       if drill.stage is :marked(review) { <ReviewPanel review={review}/> } else { <Keypad/> }
     </aside>
-    <Dials/>
+    if drill.round.kind == :photo { <Dials/> }
   </section>
 }

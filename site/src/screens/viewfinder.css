@@ -92,7 +92,19 @@
   }
 }
 
+.to-copy {
+  font: 700 5.4cqw / 1.5 var(--font-digits);
+}
+
 @media (width < 44rem) {
+  .viewfinder.copying {
+    aspect-ratio: auto;
+  }
+
+  .to-copy {
+    font-size: 8cqw;
+  }
+
   .viewfinder {
     aspect-ratio: var(--crowd-width) / 540;
   }

@@ -1,13 +1,18 @@
 // The frame in which a photo is flashed, and then its bibs are typed.
 import ../drill
 import ../pictures/photo { Photo, crowd_width }
-import ../rules/bib { spell }
+import ../rules/bib { answer_to, spell }
 
 pub view Viewfinder() {
   runners = drill.round.runners
 
-  <div class="viewfinder" style.--crowd-width={crowd_width(runners.size)}>
+  <div
+    class="viewfinder"
+    class.copying={drill.round.kind == :copying}
+    style.--crowd-width={crowd_width(runners.size)}
+  >
     match drill.stage {
+      _ if drill.round.kind == :copying => <Copying/>
       :focusing => <Focusing/>
       :viewing => {
         <Photo runners={runners}/>
@@ -50,6 +55,21 @@ view Slots() {
   </div>
 }
 
+view Copying() {
+  <div class="message">
+    <h2>"Fingers only: copy these numbers"</h2>
+    <div class="slots">
+      for at, runner in drill.round.runners key at {
+        <div>
+          <div class="to-copy">{spell(answer_to(runner.bib()))}</div>
+          <Slot at={at}/>
+        </div>
+      }
+    </div>
+    <p>"They won't go away. Type at your working pace."</p>
+  </div>
+}
+
 view Slot(at: Int) {
   entry = spell(drill.typed.slots.get(at) else return)
 
@@ -57,7 +77,7 @@ view Slot(at: Int) {
     class="plain slot"
     tabindex="-1"
     aria-label="Entry {at + 1}: {if entry.is_empty() { "empty" } else { entry }}"
-    aria-current={if at == drill.typed.cursor { "true" }}
+    aria-current={if drill.can_type and at == drill.typed.cursor { "true" }}
     on.click={drill.move_to(at)}
   >
     {entry}
