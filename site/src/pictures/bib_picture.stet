@@ -62,9 +62,9 @@ view Printed(place: Place, is_creased: Bool) {
     <path
       class="digit"
       d={strokes[digit]}
-      transform="translate(5 -2) skewX(-7) skewY(20) scale(.72 .98)"
+      transform="translate(4 -2) skewX(-7) skewY(18) scale(.8 .98)"
     />
-    <path d="M-2 27l21 -17" stroke="#fffdf6" stroke-width="2.6"/>
+    <path d="M-2 27l21 -17" stroke="#fffdf6" stroke-width="1.6"/>
     <path d="M-2 29l21 -17" stroke="#0003" stroke-width="1"/>
   } else {
     <path class="digit" d={strokes[digit]}/>

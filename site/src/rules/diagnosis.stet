@@ -10,7 +10,7 @@ pub table Cause | label: Str {
   eyes          | "Misseen"
   memory        | "Forgotten"
   fingers       | "Wrong key"
-  cover         | "Needed a ?"
+  cover         | "Covered"
 }
 
 pub Cause is Json

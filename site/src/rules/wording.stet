@@ -55,8 +55,8 @@ fn explain(slip: Slip, kind: RoundKind) -> Text {
     :missed_bib => "No entry came close to this bib."
     :brushed_key => "A finger bounced or caught an extra {typed}."
     :added => "There was no {typed} there."
-    :unmarked_cover if typed.is_empty() => "A covered digit still needs its question mark."
-    :unmarked_cover => "That digit was covered. A guess earns nothing, even a lucky one."
+    :unmarked_cover if typed.is_empty() => "It still needed a question mark."
+    :unmarked_cover => "It needed a question mark. A guess earns nothing, even a lucky one."
   }
 }
 

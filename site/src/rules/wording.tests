@@ -22,7 +22,7 @@ expect said("4821", "4821") == ""
 expect said("4821", "") == "No entry came close to this bib."
 expect said("4821", "4312") == "8 looks like 3. 21 became 12: the order was swapped."
 expect said("4821", "582") == "5 is the key next to 4. The 1 was left out."
-expect said("4?21", "4821") == "That digit was covered. A guess earns nothing, even a lucky one."
+expect said("4?21", "4821") == "It needed a question mark. A guess earns nothing, even a lucky one."
 
 test "a slip with two possible causes says what settled it" {
   habitual = Setting { ..usual, habits: Habits { hits_neighbors: true } }

@@ -1,5 +1,6 @@
 import test_tabs { BrowserTab, css }
-import ../tagger { tag_first_photo }
+import ../pictures/bib_picture { strokes }
+import ../tagger { enter, glance, play_cleanly, start_shift, tag_first_photo }
 
 with test_tabs
 
@@ -20,4 +21,25 @@ test "an entry that's like no bib is listed apart" {
   expect row(tab, "typed") == "4 2 0 – – –"
   expect tab.count(css(".tagged")) == 1
   expect tab.is_visible("Matched to no bib: 777")
+}
+
+fn answer_covered_digit(answer: Str) -> BrowserTab {
+  tab = start_shift()
+  play_cleanly(tab, 1)
+  expect glance(tab) == ["?49", "427"] and tab.count(css(".under-cover")) == 0
+  enter(tab, ["{answer}49", "427"])
+  tab
+}
+
+test "a question mark is the right answer for a covered digit" {
+  tab = answer_covered_digit("?")
+  expect tab.is_visible("2 of 2 tagged") and tab.is_visible("6 of 6 points")
+}
+
+test "a guess at a covered digit earns nothing, even if it's the digit that's then uncovered" {
+  tab = answer_covered_digit(each("5", "1"))
+  expect tab.attribute(css(".under-cover"), "d") == strokes[5]
+  expect tab.is_visible("1 of 2 tagged") and tab.is_visible("5 of 6 points")
+  expect tab.texts(css(".remark"))
+    == ["Covered. It needed a question mark. A guess earns nothing, even a lucky one."]
 }
