@@ -1,6 +1,8 @@
+import icons { Icon }
 import ./drill
 import ./keys { command_for }
 import ./screens/home { Home }
+import ./screens/report { Report }
 import ./screens/round { RoundScreen }
 
 view Page() {
@@ -10,6 +12,7 @@ view Page() {
       match drill.screen {
         :home => <Home/>
         :round => <RoundScreen/>
+        :report => <Report/>
       }
     </main>
   </div>
@@ -34,5 +37,10 @@ view Masthead() {
     <button class="plain wordmark" on.click={drill.leave_for(:home)}>
       <img src="/icon.svg" alt=""/>"Bib Numbers at a Glance"
     </button>
+    if drill.screen != :report {
+      <button class="ghost" on.click={drill.leave_for(:report)}>
+        <Icon name={icons.chart_column}/>"My report"
+      </button>
+    }
   </header>
 }

@@ -16,7 +16,7 @@ const focusing_time = 900ms
 // A review can't be left this soon, or a double press of Enter would skip it.
 const shortest_review = 400ms
 
-pub type Screen = home | round
+pub type Screen = home | round | report
 pub type Stage = focusing | viewing | paused | typing | marked(Review)
 
 pub data Round {
@@ -114,8 +114,12 @@ pub fn go_on() {
     :focusing | :viewing => return
     :paused => start_round()
     :typing => if @slot_after_this is some(slot) { move_to(slot) } else { hand_in() }
-    :marked(_) => if not hold_review.running { start_round() }
+    :marked(_) => if not hold_review.running { play_on() }
   }
+}
+
+fn play_on() {
+  if @past.position() == 0 { @screen = :report } else { start_round() }
 }
 
 fn hand_in() {

@@ -1,6 +1,9 @@
 // Reads and plays the page as a tagger would.
+import json
 import test_tabs { BrowserTab, becomes_true, css, open_tab, wait }
 import ./pictures/bib_picture { strokes }
+import ./rules/history { History }
+import ./rules/outcome { Outcome }
 
 // Reads each bib from the strokes that are drawn on it, with a question mark where there are none.
 pub fn bibs_in_photo(tab: BrowserTab) -> List<Text> {
@@ -62,4 +65,13 @@ pub fn play_cleanly(tab: BrowserTab, rounds: Int) {
     enter(tab, if numbers_to_copy(tab).is_empty() { glance(tab) } else { numbers_to_copy(tab) })
     leave_review(tab)
   }
+}
+
+// Opens the page as if these rounds had been played.
+pub fn open_after(rounds: [Outcome]) -> BrowserTab {
+  var history = History()
+  for round in rounds { history.add(copy round) }
+  tab = open_tab("/")
+  tab.store(:local, "bib-numbers-at-a-glance", json.encode(history))
+  tab
 }

@@ -21,13 +21,6 @@ h1 {
   font-size: 1.1rem;
 }
 
-.start {
-  min-height: 3.2rem;
-  padding-inline: 1.75rem;
-  font-size: 1.15rem;
-  font-weight: 700;
-}
-
 .print {
   padding: 0.7rem;
   border-radius: 4px;

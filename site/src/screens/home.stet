@@ -1,7 +1,7 @@
 // The first screen, which says what the drill is.
-import ../drill
 import ../pictures/photo { Photo }
 import ../rules/dealing { Runner }
+import ./start_button { StartButton }
 
 const sample_crowd: List<Runner> = [
   Runner { number: [4, 8, 2, 1], wear: :crease(1), tilt: -9, look: 11 },
@@ -16,9 +16,7 @@ pub view Home() {
       <p>
         "A finish photo flashes up, and you key in the bibs. Each slip is traced to its cause, and the next photo is fitted to you."
       </p>
-      <button class="primary start" autofocus on.click={drill.start_round()}>
-        if drill.past.position() == 0 { "Start a shift" } else { "Carry on with the shift" }
-      </button>
+      <StartButton autofocus/>
     </div>
     <div class="print"><Photo runners={sample_crowd}/></div>
   </section>

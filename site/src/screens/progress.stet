@@ -3,7 +3,7 @@ import ../drill
 import ../rules/history { kind_of_round, shift_length }
 import ../rules/outcome { Outcome }
 
-fn grade(round: Outcome?) -> Literal {
+fn grade(round: read Outcome?) -> Literal {
   played = round else return "ahead"
   if played.tagged == played.bibs { "all" } else if played.tagged > 0 { "some" } else { "none" }
 }

@@ -20,7 +20,8 @@ pub view ReviewPanel(review: Review) {
         }
       </hgroup>
       <button class="primary" on.click={drill.go_on()}>
-        "Next"<kbd aria-hidden="true" class="wide-only">"Enter"</kbd>
+        if drill.past.position() == 0 { "Report" } else { "Next" }
+        <kbd aria-hidden="true" class="wide-only">"Enter"</kbd>
       </button>
     </header>
     <ul>

@@ -1,0 +1,61 @@
+// The report on one cause: how many digits it lost, and how.
+import ../pictures/key_map { KeyMap }
+import ../rules/diagnosis { Cause }
+import ../rules/outcome { Outcome, digits_keyed, digits_lost, of_kind }
+import ../rules/summary { findings, mix_ups, wrong_keys }
+import ./lineup_card { CauseIcon }
+
+table lost_as(cause: Cause) -> Str {
+  :eyes    => "misseen"
+  :memory  => "forgotten"
+  :fingers => "mistyped"
+  :cover   => "unmarked"
+}
+
+pub view CauseCard(cause: Cause, rounds: List<Outcome>) {
+  lost = digits_lost(of_kind(rounds, :photo), cause)
+
+  <article class="cause-card cause-{cause.name}">
+    <h2><CauseIcon cause={cause}/>"Your {cause.name}"</h2>
+    <p class="lost">
+      <strong>"{lost}"</strong>
+      " {if lost == 1 { "digit" } else { "digits" }} {lost_as(cause)} in photos"
+    </p>
+    <ul class="findings">
+      for finding in findings(rounds, cause) {
+        <li>
+          <span>"{finding.topic} "</span>
+          <b>"{finding.digits}"</b>
+          <span class="share" style.width="{100 * finding.digits / lost}%"></span>
+        </li>
+      }
+    </ul>
+    if cause == :eyes { <Misreadings rounds={rounds}/> }
+    if cause == :fingers { <Fingerwork rounds={rounds}/> }
+  </article>
+}
+
+view Misreadings(rounds: List<Outcome>) {
+  <ul class="mix-ups">
+    for mix_up in mix_ups(rounds, :eyes).first_items(6) key (mix_up.shown, mix_up.typed) {
+      <li>
+        <b>"{mix_up.shown}"</b>" read as "<b>"{mix_up.typed}"</b>
+        if mix_up.times > 1 { " ×{mix_up.times}" }
+      </li>
+    }
+  </ul>
+}
+
+view Fingerwork(rounds: List<Outcome>) {
+  keyboard = rounds.last()?.keyboard else return
+  copies = of_kind(rounds, :copying)
+
+  <KeyMap keyboard={keyboard} wrong_keys={wrong_keys(rounds, keyboard)}/>
+  <p class="copying muted">
+    if copies.is_empty() {
+      "A copying round will measure your fingers alone."
+    } else {
+      "In plain copying, you mistyped {digits_lost(copies, :fingers)} of {digits_keyed(copies)} digits."
+    }
+  </p>
+}

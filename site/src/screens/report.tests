@@ -1,0 +1,72 @@
+import test_tabs { BrowserTab, css, open_tab }
+import ../rules/likeness { Keyboard }
+import ../rules/notation { round_of }
+import ../tagger { open_after, play_cleanly, start_shift }
+
+with test_tabs
+
+fn mixed_rounds() -> List<Outcome> {
+  [
+    round_of("482 917", "917 482"),
+    round_of("4821 9?73", "4321 9573"),
+    Outcome { ..round_of("48215 73066", "48215 73067", :copying), key_gap_ms: 400 },
+    round_of("8012 7355", "3021 1355"),
+    round_of("4821 7305", "3821"),
+  ]
+}
+
+fn report_after(rounds: [Outcome]) -> BrowserTab {
+  tab = open_after(rounds)
+  tab.click("My report")
+  tab
+}
+
+test "there's nothing to report at first" {
+  tab = open_tab("/")
+  tab.click("My report")
+  expect tab.is_visible("Nothing to report yet")
+  tab.click("Start a shift")
+  expect tab.is_visible("Round 1 of 12")
+}
+
+test "the figures leave copying out of the score" {
+  tab = report_after(mixed_rounds())
+  expect tab.is_visible("Shift 1, after 5 of 12 rounds")
+  expect tab.texts(css("h1")) == ["It was mostly your memory."]
+  expect tab.texts(css(".stats dd")) == ["2 of 8", "19 of 30", "6 digits", "1", "150"]
+}
+
+test "each cause's card has its own slips" {
+  tab = report_after(mixed_rounds())
+  expect tab.texts(css(".lost"))
+    == ["3 digits misseen in photos", "6 digits forgotten in photos", "1 digit mistyped in photos"]
+  expect tab.texts(css(".findings li"))
+    == ["Lookalike digits 3", "In bibs that got away 4", "Swapped order 2", "Neighboring keys 1"]
+  expect tab.texts(css(".mix-ups li")) == ["8 read as 3 ×2", "7 read as 1"]
+  expect tab.is_visible("In plain copying, you mistyped 1 of 10 digits.")
+  expect tab.name_of(css(".key-map")) == "On the top row, you hit 3 for 4, 7 for 6"
+  expect tab.texts(css(".key-map .missed")) == ["4", "6"]
+}
+
+test "an arrow runs from the key that was meant to the one that was hit" {
+  (typed, keyboard, placement) = each(
+    ("382", Keyboard.top_row, "translate(120 20) rotate(180)"),
+    ("582", Keyboard.number_pad, "translate(40 60) rotate(0)"),
+    ("782", Keyboard.number_pad, "translate(20 40) rotate(270)"),
+    ("480", Keyboard.number_pad, "translate(60 120) rotate(90)"),
+  )
+  tab = report_after([round_of("482", typed, :photo, keyboard)])
+  expect tab.attribute(css(".arrow"), "transform") == placement
+}
+
+test "a clean shift climbs the ladder, and ends in its report" {
+  tab = start_shift()
+  play_cleanly(tab, 12)
+  expect tab.is_visible("Shift 1 is done")
+  expect tab.texts(css("h1")) == ["Your eyes, memory and fingers all held up."]
+
+  // There are two photos each of 2 by 3, 2 by 4, 2 by 5, 3 by 4 and 3 by 5.
+  expect tab.texts(css(".stats dd"))[..4] == ["24 of 24", "102 of 102", "15 digits", "0"]
+  tab.click("Start a shift")
+  expect tab.is_visible("Round 1 of 12") and tab.is_visible("4 runners, 4 digits")
+}
