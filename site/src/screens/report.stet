@@ -5,6 +5,7 @@ import ../rules/history { shift_length }
 import ../rules/outcome { Outcome, copying_pace, digits_lost }
 import ../rules/summary { main_causes, totals_of, worst_causes }
 import ./cause_card { CauseCard }
+import ./shift_chart { ShiftChart }
 import ./start_button { StartButton }
 
 pub view Report() {
@@ -18,6 +19,7 @@ pub view Report() {
         }
       </p>
       <Findings rounds={shift.rounds}/>
+      <ShiftChart rounds={shift.rounds}/>
     } else {
       <div class="empty">
         <h1>"Nothing to report yet"</h1>

@@ -1,4 +1,5 @@
 import test_tabs { BrowserTab, css, open_tab }
+import ../rules/level { Level }
 import ../rules/likeness { Keyboard }
 import ../rules/notation { round_of }
 import ../tagger { open_after, play_cleanly, start_shift }
@@ -69,4 +70,16 @@ test "a clean shift climbs the ladder, and ends in its report" {
   expect tab.texts(css(".stats dd"))[..4] == ["24 of 24", "102 of 102", "15 digits", "0"]
   tab.click("Start a shift")
   expect tab.is_visible("Round 1 of 12") and tab.is_visible("4 runners, 4 digits")
+}
+
+test "the chart has a stack for each photo, with a block for each digit" {
+  var rounds = mixed_rounds()
+  rounds[3].level = Level { rung: 4, glance: 45 }
+  tab = report_after(rounds)
+  expect tab.texts(css(".photo-stack b")) == ["2×3", "2×3", "2×4", "2×3"]
+  expect tab.texts(css(".photo-stack small")) == ["3.0 s", "3.0 s", "3.6 s", "3.0 s"]
+  blocks = ["right", "cause-eyes", "cause-memory", "cause-fingers", "cause-cover"].map(
+    kind => List.filled_by(4, at => tab.count(css(".photo-stack:nth-child({at + 1}) .{kind}")))
+  )
+  expect blocks == [[6, 6, 4, 3], [0, 1, 2, 0], [0, 0, 2, 4], [0, 0, 0, 1], [0, 1, 0, 0]]
 }
