@@ -1,4 +1,5 @@
 import icons { Icon }
+import widgets/dialog
 import ./drill
 import ./keys { command_for }
 import ./screens/home { Home }
@@ -15,6 +16,7 @@ view Page() {
         :report => <Report/>
       }
     </main>
+    <dialog.ConfirmDialog/>
   </div>
 }
 

@@ -71,6 +71,8 @@ pub fn start_round() {
 // A round that's left before it's marked doesn't count.
 pub fn leave_for(other: Screen) { @screen = other }
 
+pub fn start_over() { @saved.set(History()) }
+
 task flash_photo {
   run while @is_flashing
 

@@ -5,7 +5,8 @@
   outline: none;
 }
 
-header {
+header,
+footer {
   display: flex;
   flex-wrap: wrap;
   gap: 1rem 2rem;

@@ -1,25 +1,46 @@
 // What the rounds so far say about her eyes, her memory and her fingers.
+import widgets/dialog
+import widgets/tabs
 import ../drill
 import ../rules/diagnosis { Cause }
-import ../rules/history { shift_length }
+import ../rules/history { Shift, shift_length, shifts_kept }
 import ../rules/outcome { Outcome, copying_pace, digits_lost }
 import ../rules/summary { main_causes, totals_of, worst_causes }
 import ./cause_card { CauseCard }
 import ./shift_chart { ShiftChart }
+import ./shift_table { ShiftTable }
 import ./start_button { StartButton }
 
+type Span = latest_shift | all_shifts
+
 pub view Report() {
+  var span = Span.latest_shift
+
   <section class="report" tabindex="-1" autofocus>
     if drill.past.shifts.last() is some(shift) {
-      <p class="muted">
-        if shift.rounds.size == shift_length {
-          "Shift {shift.number} is done"
-        } else {
-          "Shift {shift.number}, after {shift.rounds.size} of {shift_length} rounds"
+      <tabs.Tabs
+        id="span"
+        aria-label="Report on"
+        items={Span.all}
+        selected={@span}
+        on.select={@span = value}
+      >
+        view label(tab) {
+          {if tab == :latest_shift { title_of(shift) } else { "All shifts" }}
         }
-      </p>
-      <Findings rounds={shift.rounds}/>
-      <ShiftChart rounds={shift.rounds}/>
+      </tabs.Tabs>
+      <tabs.Panel id="span">
+        <div class="report">
+          if @span == :latest_shift {
+            <Findings rounds={shift.rounds}/>
+            <ShiftChart rounds={shift.rounds}/>
+          } else {
+            <Findings rounds={drill.past.rounds()}/>
+            <ShiftTable shifts={drill.past.shifts}/>
+          }
+        </div>
+      </tabs.Panel>
+      <Footer/>
     } else {
       <div class="empty">
         <h1>"Nothing to report yet"</h1>
@@ -28,6 +49,27 @@ pub view Report() {
       </div>
     }
   </section>
+}
+
+fn title_of(shift: Shift) -> Text {
+  if shift.rounds.size == shift_length { return "Shift {shift.number}" }
+  "Shift {shift.number} so far"
+}
+
+view Footer() {
+  <footer>
+    <p class="muted">
+      "Your latest {shifts_kept} shifts are kept in this browser, and nowhere else."
+    </p>
+    <button class="ghost" on.click={await ask_to_start_over()}>"Start over"</button>
+  </footer>
+}
+
+fn ask_to_start_over() {
+  detail = "This erases all your shifts, and puts the photos back to the first level."
+  if await dialog.confirm("Start over?", detail: detail, accept: "Erase", is_destructive: true) {
+    drill.start_over()
+  }
 }
 
 table advice(cause: Cause?) -> Str {

@@ -32,7 +32,7 @@ test "there's nothing to report at first" {
 
 test "the figures leave copying out of the score" {
   tab = report_after(mixed_rounds())
-  expect tab.is_visible("Shift 1, after 5 of 12 rounds")
+  expect tab.is_visible("Shift 1 so far")
   expect tab.texts(css("h1")) == ["It was mostly your memory."]
   expect tab.texts(css(".stats dd")) == ["2 of 8", "19 of 30", "6 digits", "1", "150"]
 }
@@ -63,7 +63,7 @@ test "an arrow runs from the key that was meant to the one that was hit" {
 test "a clean shift climbs the ladder, and ends in its report" {
   tab = start_shift()
   play_cleanly(tab, 12)
-  expect tab.is_visible("Shift 1 is done")
+  expect tab.is_visible("Shift 1")
   expect tab.texts(css("h1")) == ["Your eyes, memory and fingers all held up."]
 
   // There are two photos each of 2 by 3, 2 by 4, 2 by 5, 3 by 4 and 3 by 5.
@@ -82,4 +82,26 @@ test "the chart has a stack for each photo, with a block for each digit" {
     kind => List.filled_by(4, at => tab.count(css(".photo-stack:nth-child({at + 1}) .{kind}")))
   )
   expect blocks == [[6, 6, 4, 3], [0, 1, 2, 0], [0, 0, 2, 4], [0, 0, 0, 1], [0, 1, 0, 0]]
+}
+
+test "all the shifts can be seen together, with the latest first" {
+  tab = report_after(List.filled(12, round_of("482 917", "582 917")) + mixed_rounds())
+  expect tab.texts(css("h1")) == ["It was mostly your memory."]
+  tab.click("All shifts")
+  expect tab.texts(css("h1")) == ["It was mostly your fingers."]
+  expect tab.texts(css(".stats dd"))[..2] == ["14 of 32", "79 of 102"]
+  expect tab.texts(css("tbody tr > *")).join(",") == "2,8,2,3,6,1,150,1,24,12,0,0,12,"
+}
+
+test "starting over has to be confirmed" {
+  tab = report_after(mixed_rounds())
+  tab.click("Start over")
+  tab.click("Cancel")
+  expect tab.is_visible("Shift 1 so far")
+  tab.click("Start over")
+  tab.click("Erase")
+  expect tab.is_visible("Nothing to report yet")
+  tab.reload()
+  tab.click("Start a shift")
+  expect tab.is_visible("2 runners, 3 digits")
 }
