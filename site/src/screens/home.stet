@@ -1,6 +1,7 @@
 // The first screen, which says what the drill is.
 import ../pictures/photo { Photo }
 import ../rules/dealing { Runner }
+import ./examples { Examples }
 import ./start_button { StartButton }
 
 const sample_crowd: List<Runner> = [
@@ -14,10 +15,14 @@ pub view Home() {
     <div class="pitch">
       <h1>"Was it your eyes, your memory or your fingers?"</h1>
       <p>
-        "A finish photo flashes up, and you key in the bibs. Each slip is traced to its cause, and the next photo is fitted to you."
+        "A finish photo flashes up, and you key in the bibs, in any order. Each slip is traced to its cause, and the next photo is fitted to you."
       </p>
       <StartButton autofocus/>
+      <small class="muted">
+        "A shift is ten photos and two copying rounds, in about three minutes."
+      </small>
     </div>
     <div class="print"><Photo runners={sample_crowd}/></div>
   </section>
+  <Examples/>
 }
