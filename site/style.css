@@ -11,7 +11,7 @@
 
 html,
 body {
-  background: light-dark(#f7f3ec, #17161a);
+  background: light-dark(#f7f3ec, #0f0e0c);
 }
 
 h1,
@@ -20,6 +20,10 @@ h3 {
   margin: 0;
   font-weight: 800;
   letter-spacing: -0.02em;
+}
+
+p {
+  margin: 0;
 }
 
 .page {
@@ -37,11 +41,26 @@ h3 {
   min-height: 4rem;
 }
 
+.masthead button {
+  white-space: nowrap;
+}
+
+.panel {
+  padding: 1rem clamp(0.8rem, 2vw, 1.2rem);
+  border: 1px solid var(--border);
+  border-radius: var(--radius);
+  background: var(--card);
+
+  &[class*="cause-"] {
+    border-top: 4px solid var(--cause);
+  }
+}
+
 .wordmark {
   display: flex;
   gap: 0.6rem;
   align-items: center;
-  font: 800 1.1rem var(--font-heading);
+  font: 800 clamp(0.9rem, 3.8vw, 1.1rem) var(--font-heading);
 
   img {
     width: 2rem;

@@ -17,7 +17,7 @@
   text-anchor: middle;
 }
 
-@media (width < 44rem) {
+@media (width < 44rem) and (orientation: portrait) {
   .photo {
     aspect-ratio: var(--crowd-width) / 540;
   }

@@ -2,11 +2,6 @@
   display: grid;
   gap: 0.8rem;
   align-content: start;
-  padding: 1rem 1.2rem 1.2rem;
-  border: 1px solid var(--border);
-  border-top: 4px solid var(--cause);
-  border-radius: var(--radius);
-  background: var(--card);
 }
 
 h2 {
@@ -71,6 +66,16 @@ li {
   }
 }
 
-.copying {
+.fingerwork {
+  display: flex;
+  flex-wrap: wrap;
+  gap: 0.8rem 1rem;
+  align-items: center;
+}
+
+.notes {
+  display: grid;
+  flex: 1 8rem;
+  gap: 0.4rem;
   font-size: 0.9rem;
 }

@@ -15,7 +15,7 @@ table lost_as(cause: Cause) -> Str {
 pub view CauseCard(cause: Cause, rounds: List<Outcome>) {
   lost = digits_lost(of_kind(rounds, :photo), cause)
 
-  <article class="cause-card cause-{cause.name}">
+  <article class="cause-card panel cause-{cause.name}">
     <h2><CauseIcon cause={cause}/>"Your {cause.name}"</h2>
     <p class="lost">
       <strong>"{lost}"</strong>
@@ -49,13 +49,21 @@ view Misreadings(rounds: List<Outcome>) {
 view Fingerwork(rounds: List<Outcome>) {
   keyboard = rounds.last()?.keyboard else return
   copies = of_kind(rounds, :copying)
+  slips = wrong_keys(rounds, keyboard)
 
-  <KeyMap keyboard={keyboard} wrong_keys={wrong_keys(rounds, keyboard)}/>
-  <p class="copying muted">
-    if copies.is_empty() {
-      "A copying round will measure your fingers alone."
-    } else {
-      "In plain copying, you mistyped {digits_lost(copies, :fingers)} of {digits_keyed(copies)} digits."
-    }
-  </p>
+  <div class="fingerwork">
+    <KeyMap keyboard={keyboard} wrong_keys={slips}/>
+    <div class="notes muted">
+      if not slips.is_empty() {
+        <p>"Arrows point to the keys you hit, in photos or copying."</p>
+      }
+      if copies.is_empty() {
+        <p>"A copying round will measure your fingers alone."</p>
+      } else {
+        <p>
+          "In plain copying, you mistyped {digits_lost(copies, :fingers)} of {digits_keyed(copies)} digits."
+        </p>
+      }
+    </div>
+  </div>
 }

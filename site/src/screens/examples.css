@@ -11,11 +11,6 @@ li {
   gap: 0.7rem;
   align-content: start;
   margin: 0;
-  padding: 1rem 1.2rem;
-  border: 1px solid var(--border);
-  border-top: 4px solid var(--cause);
-  border-radius: var(--radius);
-  background: var(--card);
 }
 
 h2 {

@@ -20,7 +20,7 @@ const examples: List<Example> = [
     bib: [:clear(3), :clear(0), :obscured(6), :obscured(5)],
     typed: [3, 6, 0, 5],
     title: "Swapped or lost",
-    lesson: "That's your memory. You get fewer digits to hold, and a smaller crowd.",
+    lesson: "That's your memory. You get shorter bibs or a smaller crowd.",
   },
   Example {
     cause: :fingers,
@@ -33,7 +33,7 @@ const examples: List<Example> = [
     cause: :cover,
     bib: [:clear(9), :covered, :clear(7), :clear(3)],
     typed: [9, 5, 7, 3],
-    title: "Covered? Type ?",
+    title: "Covered digits",
     lesson: "A question mark is the right answer. A lucky guess earns nothing.",
   },
 ]
@@ -44,7 +44,7 @@ pub view Examples() {
   <ul class="examples">
     for example in examples {
       entry = example.typed.map(digit => Symbol.digit(digit))
-      <li class="cause-{example.cause.name}">
+      <li class="panel cause-{example.cause.name}">
         <h2><CauseIcon cause={example.cause}/>{example.title}</h2>
         <Lineup verdict={mark([example.bib], [entry], :photo).verdicts[0]} setting={setting}/>
         <p class="muted">{example.lesson}</p>

@@ -35,8 +35,9 @@
     color: var(--cause);
   }
 
-  &.right .typed {
-    color: var(--success);
+  &.right {
+    --cause: var(--success);
+    background: none;
   }
 }
 

@@ -15,6 +15,7 @@ footer {
 }
 
 h1 {
+  margin-bottom: 0.4rem;
   font-size: clamp(1.7rem, 3.4vw, 2.5rem);
   line-height: 1.1;
 }

@@ -75,7 +75,7 @@ fn ask_to_start_over() {
 table advice(cause: Cause?) -> Str {
   some(:eyes)    => "Look twice at digits that are creased or half hidden. The ones that you mix up will come round more often."
   some(:memory)  => "Try saying each bib to yourself in pairs, as in “forty-eight, twenty-one”, and type the last one you read first."
-  some(:fingers) => "You're reading well. The typing isn't timed, so slow down, and check each entry before Enter."
+  some(:fingers) => "Once the photo has gone there's no hurry, so read each entry back before you press Enter."
   else           => "The photos will keep getting harder until something gives."
 }
 
@@ -83,7 +83,7 @@ fn headline(worst: [Cause]) -> Text {
   names = worst.map(cause => "your {cause.name}")
   match names.size {
     0 => "Your eyes, memory and fingers all held up."
-    1 => "It was mostly {names[0]}."
+    1 => "It was mainly {names[0]}."
     2 => "It was {names[0]} and {names[1]} equally."
     else => "It was all three equally."
   }
@@ -117,7 +117,7 @@ view Figures(rounds: List<Outcome>) {
         if totals.biggest_photo is some(digits) { "{digits} digits" } else { "None yet" }
       </dd>
     </div>
-    <div><dt>"Covers without a ?"</dt><dd>"{digits_lost(rounds, :cover)}"</dd></div>
+    <div><dt>"Unmarked covers"</dt><dd>"{digits_lost(rounds, :cover)}"</dd></div>
     <div>
       <dt>"Digits copied a minute"</dt>
       <dd>

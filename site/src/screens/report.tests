@@ -33,7 +33,7 @@ test "there's nothing to report at first" {
 test "the figures leave copying out of the score" {
   tab = report_after(mixed_rounds())
   expect tab.is_visible("Shift 1 so far")
-  expect tab.texts(css("h1")) == ["It was mostly your memory."]
+  expect tab.texts(css("h1")) == ["It was mainly your memory."]
   expect tab.texts(css(".stats dd")) == ["2 of 8", "19 of 30", "6 digits", "1", "150"]
 }
 
@@ -86,11 +86,11 @@ test "the chart has a stack for each photo, with a block for each digit" {
 
 test "all the shifts can be seen together, with the latest first" {
   tab = report_after(List.filled(12, round_of("482 917", "582 917")) + mixed_rounds())
-  expect tab.texts(css("h1")) == ["It was mostly your memory."]
+  expect tab.texts(css("h1")) == ["It was mainly your memory."]
   tab.click("All shifts")
-  expect tab.texts(css("h1")) == ["It was mostly your fingers."]
+  expect tab.texts(css("h1")) == ["It was mainly your fingers."]
   expect tab.texts(css(".stats dd"))[..2] == ["14 of 32", "79 of 102"]
-  expect tab.texts(css("tbody tr > *")).join(",") == "2,8,2,3,6,1,150,1,24,12,0,0,12,"
+  expect tab.texts(css("tbody tr > *")).join(",") == "Shift 2,8,2,3,6,1,150,Shift 1,24,12,0,0,12,"
 }
 
 test "starting over has to be confirmed" {

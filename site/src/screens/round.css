@@ -1,6 +1,6 @@
 .round {
   display: grid;
-  grid-template-columns: minmax(0, 1fr) 22rem;
+  grid-template-columns: minmax(0, 1fr) min(22rem, 38%);
   grid-template-rows: auto auto 1fr;
   gap: 1rem 1.5rem;
   align-items: start;
@@ -10,7 +10,7 @@ aside {
   grid-area: 1 / 2 / span 3;
 }
 
-@media (width < 62rem) {
+@media (width < 62rem) and (orientation: portrait) {
   .round {
     grid-template-columns: minmax(0, 1fr);
     gap: 0.75rem;

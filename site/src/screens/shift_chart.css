@@ -1,10 +1,6 @@
 .shift-chart {
   display: grid;
   gap: 1rem;
-  padding: 1rem clamp(0.6rem, 2vw, 1.2rem);
-  border: 1px solid var(--border);
-  border-radius: var(--radius);
-  background: var(--card);
 }
 
 header,
@@ -51,6 +47,10 @@ ol {
   font-size: clamp(0.65rem, 2.4vw, 0.95rem);
   text-align: center;
   white-space: nowrap;
+}
+
+.photo-stack small {
+  font-size: inherit;
 }
 
 .blocks {

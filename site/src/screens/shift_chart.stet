@@ -5,7 +5,7 @@ import ../rules/summary { fates }
 import ./dials { seconds_of }
 
 pub view ShiftChart(rounds: List<Outcome>) {
-  <section class="shift-chart">
+  <section class="shift-chart panel">
     <header>
       <h2>"Photo by photo"</h2>
       <ul class="key">

@@ -44,5 +44,11 @@ pub view ShiftTable(shifts: List<Shift>) {
   live rows = shifts.reversed().map(row_for)
   live table = data_table.table(@rows, row => "{row.shift}", @columns)
 
-  <data_table.Table table={@table} label="Shifts"/>
+  <div class="panel shifts">
+    <data_table.Table table={@table} label="Shifts">
+      view cell(row, field) {
+        if field == "shift" { "Shift {row.shift}" } else { "{@table.cell_text(row, field)}" }
+      }
+    </data_table.Table>
+  </div>
 }

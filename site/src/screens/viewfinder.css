@@ -96,7 +96,7 @@
   font: 700 5.4cqw / 1.5 var(--font-digits);
 }
 
-@media (width < 44rem) {
+@media (width < 44rem) and (orientation: portrait) {
   .viewfinder.copying {
     aspect-ratio: auto;
   }

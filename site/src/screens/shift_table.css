@@ -1,0 +1,3 @@
+.shifts {
+  --background: var(--card);
+}
