@@ -124,7 +124,7 @@ fn evidence(step: Step) -> Int {
       else => 0
     }
     :swapped(first, second) => 2 * [first, second].count(place => place != :covered)
-    :dropped(_) => 0
+    :dropped(place) => if place == :covered { 0 } else { -1 }
     :extra(_) => -2
   }
 }

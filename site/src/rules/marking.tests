@@ -43,6 +43,8 @@ test "question marks alone earn nothing" {
 
 test "an entry that shares a digit by chance isn't a try at the bib" {
   expect marked("4821", "4067") == "missed stray 4067"
+  expect marked("42018", "1") == "missed stray 1"
+  expect marked("42018", "42") == "42:2"
   expect marked("386", "885") == "885:1"
 }
 
