@@ -36,11 +36,11 @@ fn take_key(event: KeyEvent) {
 view Masthead() {
   // These buttons keep Enter and Space, even during a round.
   <header class="masthead" on.keydown={if event.key is "Enter" | " " { event.stop_propagation() }}>
-    <button class="plain wordmark" on.click={drill.leave_for(:home)}>
+    <button class="plain wordmark" on.click={drill.go_to(:home)}>
       <img src="/icon.svg" alt=""/>"Bib Numbers at a Glance"
     </button>
     if drill.screen != :report {
-      <button class="ghost" on.click={drill.leave_for(:report)}>
+      <button class="ghost" on.click={drill.go_to(:report)}>
         <Icon name={icons.chart_column}/>"My report"
       </button>
     }

@@ -1,5 +1,5 @@
-import test_tabs { css, open_tab }
-import ./tagger { bibs_in_photo, enter, glance, leave_review, start_shift }
+import test_tabs { BrowserTab, css, open_tab, wait }
+import ./tagger { bibs_in_photo, enter, glance, leave_review, play_cleanly, start_shift }
 
 with test_tabs
 
@@ -13,4 +13,60 @@ test "each example on the first screen is marked with the cause that it's there 
     cause => tab.texts(css("li.cause-{cause} .step.cause-{cause} .typed")).join("")
   )
   expect slips == ["3", "60", "5", "5"]
+}
+
+fn fits_across(tab: BrowserTab) -> Bool { not tab.overflows_horizontally(css("html")) }
+
+test "on a small phone, each screen fits and each photo is flashed in full view" {
+  tab = open_tab("/")
+  tab.resize(360, 560)
+  expect fits_across(tab)
+  tab.click("Start a shift")
+  enter(tab, [glance(tab)[0], "1"])
+  expect fits_across(tab)
+  tab.scroll_by(css("html"), 0, 400)
+  expect tab.bounding_box(css(".viewfinder")).y < 0.0
+  leave_review(tab)
+  _ = glance(tab)
+  expect tab.bounding_box(css(".photo")).y >= 0.0
+  tab.click("My report")
+  expect fits_across(tab)
+}
+
+test "Enter works the masthead's buttons during a round, and the round that's left doesn't count" {
+  tab = start_shift()
+  _ = glance(tab)
+  tab.press_in("My report", "enter")
+  wait(1m)
+  expect tab.is_visible("Nothing to report yet")
+}
+
+test "rounds that are played in two tabs at once are both kept" {
+  (one, other) = (start_shift(), start_shift())
+  (bibs, other_bibs) = (glance(one), bibs_in_photo(other))
+  enter(one, bibs)
+  enter(other, other_bibs)
+  one.click("My report")
+  expect one.texts(css(".stats dd"))[0] == "4 of 4"
+}
+
+test "a shift goes on when the browser has no room to save it" {
+  tab = open_tab("/")
+  tab.set_storage_full(true)
+  tab.click("Start a shift")
+  play_cleanly(tab, 2)
+  expect tab.is_visible("Round 3 of 12")
+}
+
+test "a saved history that's damaged gives a fresh start" {
+  tab = open_tab("/")
+  tab.store(:local, "bib-numbers-at-a-glance", `{"level":{"rung":99}}`)
+  tab.reload()
+  tab.click("Start a shift")
+  expect tab.is_visible("2 runners, 3 digits")
+}
+
+test "nothing that's done at random makes the page panic" {
+  set_time_limit(120s)
+  start_shift().run_random_steps(60)
 }

@@ -65,11 +65,16 @@ pub fn start_round() {
   @typed = Draft(runners.size)
   @round = Round { position: @past.position(), kind, level: @past.level, practice, runners }
   @stage = if kind == :photo { :focusing } else { :typing }
-  @screen = :round
+  go_to(:round)
 }
 
 // A round that's left before it's marked doesn't count.
-pub fn leave_for(other: Screen) { @screen = other }
+pub fn go_to(next: Screen) {
+  @screen = next
+
+  // After a long review, the next photo would otherwise be flashed above the top of a phone.
+  Window.scroll("html", 0, 0)
+}
 
 pub fn start_over() { @saved.set(History()) }
 
@@ -121,7 +126,7 @@ pub fn go_on() {
 }
 
 fn play_on() {
-  if @past.position() == 0 { @screen = :report } else { start_round() }
+  if @past.position() == 0 { go_to(:report) } else { start_round() }
 }
 
 fn hand_in() {
