@@ -1,6 +1,7 @@
 import test_tabs { BrowserTab, css, open_tab, wait }
+import ./rules/notation { round_of }
 import ./tagger {
-  enter, glance, leave_review, numbers_to_copy, play_cleanly, start_shift, type_keys,
+  open_after, enter, glance, leave_review, numbers_to_copy, play_cleanly, start_shift, type_keys,
 }
 
 with test_tabs
@@ -15,6 +16,7 @@ test "a photo shows for its viewing time, and then has to be typed from memory" 
   expect tab.is_visible("2 runners, 3 digits") and not shows_photo(tab)
   wait(3s)
   expect shows_photo(tab)
+  expect tab.attribute(css(".time-left"), "style")?.contains("3000ms") == true
   wait(100ms)
   expect not shows_photo(tab) and slots(tab) == ["", ""]
 }
@@ -154,4 +156,17 @@ test "a swap in copying leaves the level alone, and puts later swaps down to her
   enter(tab, glance(tab).map(swap_first_two))
   expect tab.has_text(css(".review"), "you swap keys when copying")
   expect tab.count(css(".remark.cause-memory")) == 0
+}
+
+test "two digits that she mixed up make up far more than a fifth of the next photos" {
+  tab = open_after([round_of("482", "432")])
+  tab.click("Carry on with the shift")
+  var seen = ""
+  for _ in 0..30 {
+    seen.add(glance(tab).join(""))
+    tab.press("escape")
+    tab.press("enter")
+  }
+
+  expect 3 * seen.bytes.count(byte => byte is '3' | '8') > seen.size
 }

@@ -58,7 +58,7 @@ view Printed(place: Place, is_creased: Bool) {
   digit = place.answer().to_digit() else return
 
   if is_creased {
-    <path d="M-4 -8l12 -1l13 51l-13 1z" fill="#0002"/>
+    <path class="crease" d="M-4 -8l12 -1l13 51l-13 1z" fill="#0002"/>
     <path
       class="digit"
       d={strokes[digit]}
@@ -97,7 +97,7 @@ view Cover(look: Int) {
 
 // The pouch hides the lowest quarter of two digits, which leaves enough to tell any from the rest.
 view Pouch(left: F64) {
-  <g transform="translate({left} 0)">
+  <g class="pouch" transform="translate({left} 0)">
     <rect x="-5" y="27" width="50" height="24" rx="7" fill="#33607a"/>
     <path d="M1 35h38" stroke="#cfe3ee" stroke-width="1.5" stroke-dasharray="2 2"/>
     <path d="M33 35v7" stroke="#ffd23f" stroke-width="3"/>

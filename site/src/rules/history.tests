@@ -36,3 +36,8 @@ test "a history reads back as it was saved" {
   history.add(round_of("4~821 9?73 3055", "9573 43821 3505"))
   expect json.try_decode<History>(json.encode(history)) == history
 }
+
+expect List
+    .filled_by(shift_length, at => at + 1)
+    .filter(round => kind_of_round(round - 1) == :copying)
+  == [3, 9]

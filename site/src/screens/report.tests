@@ -43,6 +43,7 @@ test "each cause's card has its own slips" {
     == ["3 digits misseen in photos", "6 digits forgotten in photos", "1 digit mistyped in photos"]
   expect tab.texts(css(".findings li"))
     == ["Lookalike digits 3", "In bibs that got away 4", "Swapped order 2", "Neighboring keys 1"]
+  expect tab.attribute(css(".cause-memory li:first-child .share"), "style")?.contains("66%") == true
   expect tab.texts(css(".mix-ups li")) == ["8 read as 3 ×2", "7 read as 1"]
   expect tab.is_visible("In plain copying, you mistyped 1 of 10 digits.")
   expect tab.name_of(css(".key-map")) == "On the top row, you hit 3 for 4, 7 for 6"
