@@ -29,7 +29,11 @@ pub fn Place.answer(self) -> Symbol {
   }
 }
 
-pub fn answer_to(bib: Bib) -> Entry { bib.map(place => place.answer()) }
+pub fn answer_to(bib: Bib) -> Entry {
+  claim result.size == bib.size and every at, place in bib { result[at] == place.answer() }
+
+  bib.map(place => place.answer())
+}
 
 pub fn Symbol.to_digit(self) -> Digit? {
   if self is :digit(digit) { digit } else { none }

@@ -27,8 +27,8 @@ pub fn Level.viewing_time(self) -> Duration { 10ms * @glance * @load() }
 // Trouble with seeing earns more time, and trouble with remembering earns fewer digits. A clean
 // photo shortens the time, and every second one in a row adds digits.
 pub fn Level.after(self, slips: [Slip]) -> Level {
-  spec is_misseen = has_cause(slips, :eyes)
-  spec is_forgotten = has_cause(slips, :memory)
+  spec is_misseen = any slip in slips { slip.cause == :eyes }
+  spec is_forgotten = any slip in slips { slip.cause == :memory }
   spec is_clean = every slip in slips { slip.cause == :fingers }
 
   claim if is_misseen { result.glance > @glance or result.glance == longest_glance }
