@@ -48,7 +48,7 @@ fn explain(slip: Slip, kind: RoundKind) -> Text {
       "{typed} is next to {shown}, and you slip like that when copying."
     :neighbor | :misread_or_neighbor if is_fingers => "{typed} is the key next to {shown}."
     :neighbor | :misread_or_neighbor =>
-      "{typed} is next to {shown}, but your copying doesn't blame your fingers."
+      "{shown} can pass for {typed}. Their keys touch too, but copying hasn't shown that habit."
     :swap if is_habit => "{shown} became {typed}, and you swap keys when copying."
     :swap => "{shown} became {typed}: the order was swapped."
     :left_out => "The {shown} was left out."

@@ -26,7 +26,8 @@ expect said("4?21", "4821") == "It needed a question mark. A guess earns nothing
 
 test "a slip with two possible causes says what settled it" {
   habitual = Setting { ..usual, habits: Habits { hits_neighbors: true } }
-  expect said("4821", "4921") == "9 is next to 8, but your copying doesn't blame your fingers."
+  expect said("4821", "4921")
+    == "8 can pass for 9. Their keys touch too, but copying hasn't shown that habit."
   expect said("4821", "4921", habitual) == "9 is next to 8, and you slip like that when copying."
   expect said("4821", "4921", Setting { ..usual, kind: :copying }) == "9 is the key next to 8."
 }
