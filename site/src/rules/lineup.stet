@@ -28,8 +28,10 @@ pub fn Step.symbols(self) -> List<Symbol> {
 
 // A right step earns one point, and no other step earns any.
 pub fn Step.is_right(self) -> Bool {
-  claim every symbol: Symbol {
-    if self == :typed(:covered, symbol) { result == (symbol == :question_mark) }
+  claim result == match self {
+    :typed(:covered, symbol) => symbol == :question_mark
+    :typed(:clear(shown), symbol) | :typed(:obscured(shown), symbol) => symbol == :digit(shown)
+    else => false
   }
 
   self is :typed(place, symbol) and symbol == place.answer()
@@ -51,7 +53,7 @@ pub fn line_up(bib: Bib, entry: Entry) -> List<Step> {
   // Every place and every symbol is accounted for, once and in order.
   claim result.flat_map(step => step.places()) == bib
   claim result.flat_map(step => step.symbols()) == entry
-  claim if entry == answer_to(bib) { result.all(step => step.is_right()) }
+  claim result.all(step => step.is_right()) == (entry == answer_to(bib))
 
   costs = costs_to_finish(bib, entry)
   var steps = List<Step>(), place = 0, symbol = 0

@@ -26,6 +26,12 @@ pub type Marks { pub readonly entries: List<Entry>, pub readonly verdicts: List<
   }
   // Each verdict's steps are of its own bib and its own entry.
   claim every verdict in @verdicts { is_faithful(verdict, @entries) }
+  // A bib is tagged if its entry is exactly right, and only then.
+  claim every verdict in @verdicts { verdict.is_tagged() == has_exact_entry(verdict, @entries) }
+
+spec fn has_exact_entry(verdict: Verdict, entries: [Entry]) -> Bool {
+  verdict.entry is some(at) and entries.get(at) == answer_to(verdict.bib)
+}
 
 spec fn is_faithful(verdict: Verdict, entries: [Entry]) -> Bool {
   symbols = verdict.steps.flat_map(step => step.symbols())
@@ -52,11 +58,19 @@ pub fn mark(bibs: [Bib], entries: [Entry], kind: RoundKind) -> Marks {
     if entries.has(answer_to(bib)) { tags(result.verdicts, answer_to(bib)) }
   }
 
+  // Nor does it, or a repeat of it, count as a try at another bib.
+  claim every verdict in result.verdicts { is_no_repeat(verdict, result.entries, bibs) }
+
   mark_in_order(bibs, in_order(entries), kind)
 }
 
 spec fn tags(verdicts: [Verdict], answer: Entry) -> Bool {
   any verdict in verdicts { verdict.is_tagged() and answer_to(verdict.bib) == answer }
+}
+
+spec fn is_no_repeat(verdict: Verdict, entries: [Entry], bibs: [Bib]) -> Bool {
+  at = verdict.entry else return true
+  verdict.is_tagged() or every bib in bibs { entries.get(at) != answer_to(bib) }
 }
 
 // Ties between pairings are broken by position, so the entries are first put in an order that
@@ -76,6 +90,8 @@ fn mark_in_order(bibs: [Bib], take entries: List<Entry>, kind: RoundKind) -> Mar
     if result.entries.has(answer_to(bibs[at])) { tags(result.verdicts, answer_to(bibs[at])) }
   }
 
+  claim every verdict in result.verdicts { is_no_repeat(verdict, result.entries, bibs) }
+
   fits = bibs.map(bib => entries.map(entry => fit_of(bib, entry, bibs, kind)))
   pairing = pair_up(fits)
   verdicts = List.filled_by(bibs.size, at => verdict_on(bibs[at], pairing[at], entries))
@@ -84,7 +100,7 @@ fn mark_in_order(bibs: [Bib], take entries: List<Entry>, kind: RoundKind) -> Mar
 
 fn verdict_on(bib: Bib, entry: Int?, entries: [Entry]) -> Verdict {
   claim result.bib == bib and result.entry == entry and is_faithful(result, entries)
-  claim if entry is some(at) and entries[at] == answer_to(bib) { result.is_tagged() }
+  claim result.is_tagged() == has_exact_entry(result, entries)
 
   steps = if entry is some(at) { line_up(bib, entries[at]) } else { line_up(bib, []) }
   Verdict { bib, entry, steps }
@@ -150,6 +166,57 @@ proof fn has_one_order(one: [Entry], other: [Entry]) {
   }
 
   permutation_sorted(in_order(one), in_order(other), (a, b) => ranks(a) < ranks(b))
+}
+
+// A place earns its point only if its answer was typed, and a key earns one only if it's the answer
+// to some place. An exact entry earns them all, and no other of its length does.
+pub proof fn only_right_answers_earn(marks: Marks, verdict: Verdict) {
+  require marks.verdicts.has(verdict)
+
+  spec entry = entry_for(verdict, marks.entries)
+  spec answer = answer_to(verdict.bib)
+  claim verdict.points() <= verdict.bib.count(place => entry.has(place.answer()))
+  claim verdict.points() <= entry.count(symbol => answer.has(symbol))
+  claim if entry.size == answer.size { (verdict.points() == answer.size) == (entry == answer) }
+
+  prove is_faithful(verdict, marks.entries)
+  prove verdict.steps.flat_map(step => step.symbols()) == entry
+  prove verdict.steps.flat_map(step => step.places()) == verdict.bib
+  prove entry.count(key => not entry.has(key)) == 0
+  prove verdict.bib.count(place => not answer.has(place.answer())) == 0
+  each_point_takes_a_place_and_a_key(verdict.steps, entry)
+  each_point_takes_a_place_and_a_key(verdict.steps, answer)
+  full_points_leave_only_extras(verdict.steps)
+}
+
+// However the symbols are split in two, the bib limits the points for one part, and the entry those
+// for the other.
+proof fn each_point_takes_a_place_and_a_key(steps: [Step], part: [Symbol]) {
+  spec points = steps.count(step => step.is_right())
+  spec places = steps.flat_map(step => step.places())
+  spec symbols = steps.flat_map(step => step.symbols())
+  claim points
+    <= places.count(place => part.has(place.answer())) + symbols.count(key => not part.has(key))
+  claim points
+    <= places.count(place => not part.has(place.answer())) + symbols.count(key => part.has(key))
+
+  if steps.size > 0 {
+    each_point_takes_a_place_and_a_key(steps[..steps.size - 1], part)
+  }
+}
+
+proof fn full_points_leave_only_extras(steps: [Step]) {
+  spec points = steps.count(step => step.is_right())
+  spec places = steps.flat_map(step => step.places()).size
+  spec symbols = steps.flat_map(step => step.symbols()).size
+  claim points <= places and points <= symbols
+  claim (points == places and points == symbols) == steps.all(step => step.is_right())
+
+  if steps.size > 0 { full_points_leave_only_extras(steps[..steps.size - 1]) }
+}
+
+spec fn entry_for(verdict: Verdict, entries: [Entry]) -> [Symbol] {
+  if verdict.entry is some(at) and 0 <= at < entries.size { entries[at] } else { [] }
 }
 
 // Without a question mark, a covered place earns nothing, whichever digits are typed.

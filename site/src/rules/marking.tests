@@ -31,6 +31,18 @@ test "an exact entry isn't taken from its bib to help another" {
   expect marked("1234 1235", "1234 7734") == "1234:4 missed stray 7734"
 }
 
+test "one wrong key loses the tag and just that point, however the digit was shown" {
+  (shown, typed) =
+    each(("4821", "4321"), ("4821", "4721"), ("4821", "4?21"), ("4~821", "4321"), ("4~821", "4?21"))
+  verdict = mark(bibs_of(shown), entries_of(typed), each(RoundKind.photo, :copying)).verdicts[0]
+  expect verdict.points() == 3 and not verdict.is_tagged()
+}
+
+test "an extra key loses the tag, though every digit earns its point" {
+  verdict = mark(bibs_of("4821"), entries_of(each("48221", "48?21", "48210")), :photo).verdicts[0]
+  expect verdict.points() == 4 and not verdict.is_tagged()
+}
+
 test "a question mark earns the covered digit's point, and no guess does" {
   expect marked("4?21", "4?21") == "4?21:4"
   for guess in 0..=9 { expect marked("4?21", "4{guess}21") == "4{guess}21:3" }
