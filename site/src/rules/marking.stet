@@ -219,27 +219,20 @@ spec fn entry_for(verdict: Verdict, entries: [Entry]) -> [Symbol] {
   if verdict.entry is some(at) and 0 <= at < entries.size { entries[at] } else { [] }
 }
 
-// Without a question mark, a covered place earns nothing, whichever digits are typed.
-pub proof fn guesses_earn_nothing(marks: Marks) {
-  require every entry in marks.entries { not entry.has(:question_mark) }
-  claim every verdict in marks.verdicts { earns_nothing_for_covers(verdict) }
+// A bib's covers earn no more points than its own entry has question marks, whatever the other
+// entries have. A digit in a cover's place always loses the tag.
+pub proof fn guesses_earn_nothing(marks: Marks, verdict: Verdict) {
+  require marks.verdicts.has(verdict)
 
-  prove every verdict in marks.verdicts { earns_nothing_for_covers(verdict) } by {
-    only_visible_places_earn(verdict.steps)
+  spec entry = entry_for(verdict, marks.entries)
+  spec visible_digits = verdict.bib.count(place => place != :covered)
+  claim verdict.points() <= visible_digits + entry.count(symbol => symbol == :question_mark)
+  claim every at, place in verdict.bib {
+    if place == :covered and entry.get(at) != :question_mark { not verdict.is_tagged() }
   }
-}
 
-spec fn earns_nothing_for_covers(verdict: Verdict) -> Bool {
-  verdict.points() <= verdict.bib.count(place => place != :covered)
-    and not (verdict.is_tagged() and verdict.bib.has(:covered))
-}
-
-proof fn only_visible_places_earn(steps: [Step]) {
-  require not steps.flat_map(step => step.symbols()).has(:question_mark)
-
-  spec places = steps.flat_map(step => step.places())
-  claim steps.count(step => step.is_right()) <= places.count(place => place != :covered)
-  claim if places.has(:covered) { not steps.all(step => step.is_right()) }
-
-  if steps.size > 0 { only_visible_places_earn(steps[..steps.size - 1]) }
+  prove is_faithful(verdict, marks.entries)
+  prove verdict.steps.flat_map(step => step.symbols()) == entry
+  prove verdict.steps.flat_map(step => step.places()) == verdict.bib
+  each_point_takes_a_place_and_a_key(verdict.steps, [:question_mark])
 }

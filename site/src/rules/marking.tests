@@ -48,6 +48,16 @@ test "a question mark earns the covered digit's point, and no guess does" {
   for guess in 0..=9 { expect marked("4?21", "4{guess}21") == "4{guess}21:3" }
 }
 
+test "a question mark for one bib's cover doesn't pay for a guess at another's" {
+  for guess in 0..=9 {
+    expect marked("4?21 ?305", "?305 4{guess}21") == "4{guess}21:3 ?305:4"
+  }
+}
+
+test "a question mark in the wrong place doesn't pay for a guess either" {
+  expect marked("4?21", "482?") == "482?:2"
+}
+
 test "question marks alone earn nothing" {
   expect marked("4?21", "????") == "missed stray ????"
   expect marked("4821", "4???") == "4???:1"
