@@ -65,6 +65,18 @@ pub fn diagnose(verdict: Verdict, setting: Setting) -> List<Slip> {
     every slip in result { slip.cause == :fingers }
   }
 
+  // In a photo, each slip gets the cause that README.md's table gives it.
+  claim if setting.kind == :photo {
+    result.map(slip => slip.cause) == due_causes(verdict, setting, verdict.steps.size)
+  }
+
+  claim if setting.kind == :photo and verdict.entry is not none {
+    every slip in result { is_fair(slip, setting) }
+  }
+
+  // The level and her habits go by these patterns.
+  claim every slip in result { has_true_pattern(slip, verdict, setting.keyboard) }
+
   if setting.kind == :copying and verdict.entry is none { return [] }
   var slips = List<Slip>()
   for at, step in verdict.steps {
@@ -74,6 +86,86 @@ pub fn diagnose(verdict: Verdict, setting: Setting) -> List<Slip> {
   }
 
   slips
+}
+
+// The causes of the slips among a photo's first `count` steps.
+spec fn due_causes(verdict: Verdict, setting: Setting, count: Int) -> [Cause] {
+  range_list(0, count)
+    .filter(at => not verdict.steps[at].is_right())
+    .map(at => due_cause(verdict, at, setting))
+}
+
+// This is README.md's table. It's kept apart from the patterns, so that it can check them.
+spec fn due_cause(verdict: Verdict, at: Int, setting: Setting) -> Cause {
+  if verdict.entry is none { return :memory }
+  match verdict.steps[at] {
+    :typed(:covered, _) | :dropped(:covered) => :cover
+    :typed(:clear(shown), :digit(typed)) =>
+      wrong_digit_cause(shown, typed, look_alike(shown, typed), setting)
+    :typed(:obscured(shown), :digit(typed)) => wrong_digit_cause(shown, typed, true, setting)
+    :typed(:obscured(_), :question_mark) | :dropped(:obscured(_)) => :eyes
+    :typed(:clear(_), :question_mark) | :dropped(:clear(_)) => :memory
+    :swapped(_, _) => if setting.habits.swaps_keys { :fingers } else { :memory }
+    :extra(key) => {
+      before = verdict.steps[..at].flat_map(step => step.symbols())
+      after = verdict.steps[at + 1..].flat_map(step => step.symbols())
+      is_brushed = (before.last() is some(other) and is_at_or_beside(key, other, setting.keyboard))
+        or (after.first() is some(other) and is_at_or_beside(key, other, setting.keyboard))
+      if is_brushed { :fingers } else { :memory }
+    }
+  }
+}
+
+spec fn wrong_digit_cause(
+  shown: Digit,
+  typed: Digit,
+  could_be_misread: Bool,
+  setting: Setting,
+) -> Cause {
+  match (could_be_misread, setting.keyboard.are_neighbors(shown, typed)) {
+    (true, true) => if setting.habits.hits_neighbors { :fingers } else { :eyes }
+    (true, false) => :eyes
+    (false, true) => :fingers
+    (false, false) => :memory
+  }
+}
+
+spec fn is_at_or_beside(key: Symbol, other: Symbol, keyboard: Keyboard) -> Bool {
+  match (key, other) {
+    (:digit(a), :digit(b)) => a == b or keyboard.are_neighbors(a, b)
+    else => key == other
+  }
+}
+
+// The wrong cause would send her to practice the wrong thing.
+spec fn is_fair(slip: Slip, setting: Setting) -> Bool {
+  is_cover = slip.step is :typed(:covered, _) | :dropped(:covered)
+  is_doubtful = slip.step is :typed(:obscured(_), _) | :dropped(:obscured(_))
+    or (slip.step is :typed(:clear(shown), :digit(typed)) and look_alike(shown, typed))
+  is_next_key = hits_next_key(slip, setting.keyboard)
+
+  match slip.cause {
+    :cover => is_cover
+    // Her eyes aren't blamed for a plain digit, nor her memory where there's another reason.
+    :eyes => is_doubtful
+    :memory => not is_cover and not is_doubtful and not is_next_key
+    // This makes the next photo harder, so it takes a key that's to blame, or a habit.
+    :fingers => slip.step is :extra(_)
+      or (is_next_key and (not is_doubtful or setting.habits.hits_neighbors))
+      or (slip.step is :swapped(_, _) and setting.habits.swaps_keys)
+  }
+}
+
+spec fn has_true_pattern(slip: Slip, verdict: Verdict, keyboard: Keyboard) -> Bool {
+  if verdict.entry is none { return slip.pattern == :missed_bib }
+  slip.pattern != :missed_bib
+    and (slip.pattern == :swap) == (slip.step is :swapped(_, _))
+    and (slip.pattern is :neighbor | :misread_or_neighbor) == hits_next_key(slip, keyboard)
+}
+
+spec fn hits_next_key(slip: Slip, keyboard: Keyboard) -> Bool {
+  slip.step is :typed(:clear(shown) | :obscured(shown), :digit(typed))
+    and keyboard.are_neighbors(shown, typed)
 }
 
 table cause_of(pattern: Pattern, kind: RoundKind, habits: Habits) -> Cause {

@@ -9,6 +9,10 @@ const lookalikes = [
 
 pub fn look_alike(a: Digit, b: Digit) -> Bool { lookalikes.has((min(a, b), max(a, b))) }
 
+pub proof fn lookalikes_go_both_ways(a: Digit, b: Digit) {
+  claim look_alike(a, b) == look_alike(b, a) and not look_alike(a, a)
+}
+
 pub table Keyboard | label: Str {
   top_row          | "top row"
   number_pad       | "number pad"
@@ -29,6 +33,8 @@ pub fn Keyboard.key(self, digit: Digit) -> Key {
 
 // Two keys are neighbors if they share an edge.
 pub fn Keyboard.are_neighbors(self, a: Digit, b: Digit) -> Bool {
+  claim result == (touches_next(self, a, b) or touches_next(self, b, a))
+
   (one, other) = (@key(a), @key(b))
   if one.row == other.row {
     return one.column + one.width == other.column or other.column + other.width == one.column
@@ -37,4 +43,14 @@ pub fn Keyboard.are_neighbors(self, a: Digit, b: Digit) -> Bool {
   (one.row - other.row).abs() == 1
     and one.column < other.column + other.width
     and other.column < one.column + one.width
+}
+
+// Whether `next` is the key to the right of `key`, or above it, as they're found on a desk.
+spec fn touches_next(keyboard: Keyboard, key: Digit, next: Digit) -> Bool {
+  match keyboard {
+    :top_row => (1 <= key <= 8 and next == key + 1) or (key == 9 and next == 0)
+    :number_pad => (key is 1 | 2 | 4 | 5 | 7 | 8 and next == key + 1)
+      or (1 <= key <= 6 and next == key + 3)
+      or (key == 0 and next is 1 | 2)
+  }
 }
