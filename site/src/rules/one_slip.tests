@@ -1,0 +1,54 @@
+// The cause of a step is proved, but not that the lineup finds the step that she really took. So
+// these make every single slip in dealt photos, and see that it's found.
+import random
+import ./bib { Bib, Entry, Symbol, answer_to }
+import ./dealing { deal_photo }
+import ./level { Level }
+import ./lineup { Step }
+import ./marking { mark }
+import ./notation { entry_of }
+
+// Where digits repeat, nobody can tell which of them was dropped, so this leaves out the wear.
+fn shown_and_typed(step: Step) -> (Entry, Entry) { (answer_to(step.places()), step.symbols()) }
+
+fn slips_at(at: Int, bib: Bib) -> List<Step> {
+  keys = entry_of("0123456789?")
+  var slips = keys.map(key => Step.extra(key))
+  place = bib.get(at) else return slips
+  slips.push(:dropped(place))
+  for key in keys {
+    if key != place.answer() { slips.push(:typed(place, key)) }
+  }
+
+  if bib.get(at + 1) is some(next) and next.answer() != place.answer() {
+    slips.push(:swapped(place, next))
+  }
+
+  slips
+}
+
+fn entry_with(slip: Step, at: Int, bib: Bib) -> Entry {
+  answer = answer_to(bib)
+  answer[..at].list() + slip.symbols() + answer[at + slip.places().size..].list()
+}
+
+test "a single slip is found in its own bib, and costs no other" (seed: u32, level: Level) {
+  var rng = random.new(seed)
+  bibs = deal_photo(edit rng, level, []).map(runner => runner.bib())
+  runner = rng.below(bibs.size)
+  at = rng.below(bibs[runner].size + 1)
+
+  for slip in slips_at(at, bibs[runner]) {
+    var entries = bibs.map(bib => answer_to(bib))
+    entry = entry_with(slip, at, bibs[runner])
+
+    // A slip that spells another runner's bib is a repeat of it, which has its own rule.
+    if entries.has(entry) { continue }
+    entries[runner] = entry
+
+    for other, verdict in mark(bibs, entries, :photo).verdicts {
+      found = verdict.steps.filter(step => not step.is_right()).map(shown_and_typed)
+      expect found == if other == runner { [shown_and_typed(slip)] } else { [] }
+    }
+  }
+}
