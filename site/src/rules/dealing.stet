@@ -1,6 +1,6 @@
 // Makes up the photos, and the numbers to copy.
 import random { Rng }
-import ./bib { Bib, Digit, Place }
+import ./bib { Bib, Digit, Place, answer_to }
 import ./level { Level }
 
 // What's wrong with a bib, and at which place. A pouch hides the feet of that digit and the next.
@@ -41,12 +41,32 @@ pub proof fn covered_digit_is_unknown(runner: Runner, other_number: List<Digit>)
 const most_tilt = 16
 
 pub fn deal_photo(edit rng: Rng, level: Level, practice: [Digit]) -> List<Runner> {
+  claim result.size == level.crowd()
+  claim every runner in result { runner.number.size == level.bib_length() }
+
+  // No two bibs read the same, so an entry that's right is right for just one.
+  claim every later in 0..result.size {
+    every earlier in 0..later { read_differently(result[earlier], result[later]) }
+  }
+
   deal_numbers(edit rng, level.crowd(), level.bib_length(), practice).map(number => Runner {
     number,
     wear: deal_wear(edit rng, number.size),
     tilt: rng.between(-most_tilt, most_tilt),
     look: Size(rng.below(1_000_000)),
   })
+}
+
+spec fn read_differently(one: Runner, other: Runner) -> Bool {
+  answer_to(one.bib()) != answer_to(other.bib())
+}
+
+// Only one place of a bib is covered, so if that hides the difference at one end, the other shows.
+proof fn one_end_shows(one: Runner, other: Runner) {
+  about read_differently(one, other)
+  claim if one.number.size >= 2 and differ_at_both_ends(one.number, other.number) {
+    read_differently(one, other)
+  }
 }
 
 pub fn deal_copying(edit rng: Rng, practice: [Digit]) -> List<Runner> {
@@ -64,31 +84,81 @@ fn deal_wear(edit rng: Rng, length: Int) -> Wear {
 
 // No two numbers begin or end alike, so no two bibs read the same, whatever is covered.
 fn deal_numbers(edit rng: Rng, count: Int, length: Int, practice: [Digit]) -> List<List<Digit>> {
+  require count >= 0 and length >= 2
+  claim result.size == count and are_distinct_numbers(result, length)
+
   var numbers = List<List<Digit>>()
   for _ in 0..count {
-    var firsts: List<Digit> = [0], lasts = List<Digit>()
-    for other in numbers {
-      firsts.push(other[0])
-      lasts.push(other[length - 1])
-    }
+    invariant are_distinct_numbers(numbers, length)
 
-    var number: List<Digit> = [deal_digit(edit rng, practice, firsts)]
-    for _ in 2..length { number.push(deal_digit(edit rng, practice, [])) }
-    number.push(deal_digit(edit rng, practice, lasts))
-    numbers.push(number)
+    numbers.push(deal_number(edit rng, length, practice, numbers))
   }
 
   numbers
 }
 
-// A digit that needs practice is three times as likely as another.
+spec fn are_distinct_numbers(numbers: [List<Digit>], length: Int) -> Bool {
+  length >= 2
+    and (every number in numbers { number.size == length and number[0] != 0 })
+    and every later in 0..numbers.size {
+      every earlier in 0..later { differ_at_both_ends(numbers[earlier], numbers[later]) }
+    }
+}
+
+spec fn differ_at_both_ends(one: [Digit], other: [Digit]) -> Bool {
+  one.first() != other.first() and one.last() != other.last()
+}
+
+fn deal_number(
+  edit rng: Rng,
+  length: Int,
+  practice: [Digit],
+  others: [List<Digit>],
+) -> List<Digit> {
+  require length >= 2
+  claim result.size == length and result[0] != 0
+  claim every other in others { differ_at_both_ends(other, result) }
+
+  var firsts: List<Digit> = [0], lasts = List<Digit>()
+  for other in others {
+    firsts.push(other[0])
+    lasts.push(other[other.size - 1])
+  }
+
+  var number: List<Digit> = [deal_digit(edit rng, practice, firsts)]
+  for _ in 2..length { number.push(deal_digit(edit rng, practice, [])) }
+  number.push(deal_digit(edit rng, practice, lasts))
+  number
+}
+
 fn deal_digit(edit rng: Rng, practice: [Digit], barred: [Digit]) -> Digit {
+  claim not barred.has(result)
+
+  pool = pool_of(practice, barred)
+  pool[rng.below(pool.size)]
+}
+
+// A digit that needs practice is three times as likely as another.
+fn pool_of(practice: [Digit], barred: [Digit]) -> List<Digit> {
+  claim every digit: Digit {
+    result.count(other => other == digit) == chances(digit, practice, barred)
+  }
+
   var pool = List<Digit>()
-  for digit in 0..=9 {
+  for digit in 0..10 {
+    invariant every done: Digit {
+      pool.count(other => other == done)
+        == if done < digit { chances(done, practice, barred) } else { 0 }
+    }
+
     if not barred.has(digit) {
       pool.grow_by(if practice.has(digit) { 3 } else { 1 }, digit)
     }
   }
 
-  pool[rng.below(pool.size)]
+  pool
+}
+
+spec fn chances(digit: Digit, practice: [Digit], barred: [Digit]) -> Int {
+  if barred.has(digit) { 0 } else if practice.has(digit) { 3 } else { 1 }
 }

@@ -1,4 +1,3 @@
-import ./bib { answer_to }
 import ./marking { mark }
 import ./notation { bib_of }
 
@@ -41,4 +40,47 @@ test "digits that need practice come up far more often" {
   }
 
   for other in [0, 1, 2, 4, 5, 6, 7, 9] { expect 0 < 2 * counts[other] < min(counts[3], counts[8]) }
+}
+
+test "a digit that needs practice comes up three times as often, in photos and in copying" {
+  is_photo = each(true, false)
+  var rng = random.new(1), counts = [0; 10]
+  for _ in 0..2000 {
+    runners = if is_photo {
+      deal_photo(edit rng, Level { rung: 9 }, [3, 8])
+    } else {
+      deal_copying(edit rng, [3, 8])
+    }
+
+    // The ends are left out, since some digits are barred there.
+    for digit in runners.flat_map(runner => runner.number[1..4].list()) { counts[digit] += 1 }
+  }
+
+  // Each of the 14 chances in the pool should get a 14th of these 24,000 digits.
+  expect counts.map(count => (count * 14 + 12_000) / 24_000) == [1, 1, 1, 3, 1, 1, 1, 1, 3, 1]
+}
+
+fn many_runners() -> List<Runner> {
+  var rng = random.new(1), runners = List<Runner>()
+  for _ in 0..500 { runners.extend(deal_photo(edit rng, Level {}, [])) }
+  runners
+}
+
+test "bibs are tilted both ways, by up to 16 degrees" {
+  expect Set.of(many_runners().map(runner => runner.tilt))
+    == Set.of(List.filled_by(33, at => at - 16))
+}
+
+test "each kind of wear comes up at each place that it fits, and nowhere else" {
+  expect Set.of(many_runners().map(runner => runner.wear)) == Set.of([
+    Wear.smooth,
+    :crease(0),
+    :crease(1),
+    :crease(2),
+    :pouch(0),
+    :pouch(1),
+    :cover(0),
+    :cover(1),
+    :cover(2),
+  ])
 }
