@@ -33,6 +33,11 @@ pub fn History.add(edit self, take round: Outcome) {
   claim @level
     == if (old round).kind == :photo { (old @level).after((old round).slips) } else { old @level }
 
+  // No earlier round is lost, but for the oldest shift's when a 21st begins.
+  spec dropped = if (old self).position() == 0 and (old @shifts).size >= 20 { 1 } else { 0 }
+  claim @shifts.flat_map(shift => shift.rounds)
+    == (old @shifts)[dropped..].flat_map(shift => shift.rounds) + [old round]
+
   if round.kind == :photo { @level = @level.after(round.slips) }
   if @position() > 0 {
     @shifts[@shifts.size - 1].rounds.push(round)

@@ -22,6 +22,12 @@ pub fn Level.bib_length(self) -> Int { ladder[@rung].1 }
 
 pub fn Level.load(self) -> Int { @crowd() * @bib_length() }
 
+pub proof fn ladder_has_its_limits(level: Level) {
+  claim 1 <= level.crowd() <= 4 and 3 <= level.bib_length() <= 5
+  claim (level.rung == 0) == (level.load() == 3)
+    and (level.rung == top_rung) == (level.load() == 20)
+}
+
 pub fn Level.viewing_time(self) -> Duration { 10ms * @glance * @load() }
 
 // Trouble with seeing earns more time, and trouble with remembering earns fewer digits. A clean
@@ -29,11 +35,22 @@ pub fn Level.viewing_time(self) -> Duration { 10ms * @glance * @load() }
 pub fn Level.after(self, slips: [Slip]) -> Level {
   spec is_misseen = any slip in slips { slip.cause == :eyes }
   spec is_forgotten = any slip in slips { slip.cause == :memory }
+  spec is_missed = any slip in slips { slip.pattern == :missed_bib and slip.cause == :memory }
   spec is_clean = every slip in slips { slip.cause == :fingers }
 
   claim if is_misseen { result.glance > @glance or result.glance == longest_glance }
   claim if is_forgotten { result.load() < @load() or result.rung == 0 }
   claim if not is_forgotten { result.load() >= @load() }
+
+  // The steps are a fifth of the time, rounded up, and one rung.
+  claim if is_misseen or is_missed or (is_forgotten and @rung == 0) {
+    result.glance == min((6 * @glance).ceil_div(5), 100)
+  }
+
+  claim if not is_clean {
+    result.rung == (if is_forgotten { max(@rung - 1, 0) } else { @rung })
+      and not result.has_clean_photo
+  }
 
   // A finger's slip never holds her back.
   claim if is_clean { result == @after_clean_photo() }
@@ -61,6 +78,8 @@ pub fn Level.after(self, slips: [Slip]) -> Level {
 fn Level.after_clean_photo(self) -> Level {
   claim result.glance < @glance or result.glance == shortest_glance
   claim (result.load() > @load()) == (@has_clean_photo and @rung < top_rung)
+  claim result.glance == max(9 * @glance / 10, 8) and @rung <= result.rung <= @rung + 1
+  claim result.has_clean_photo != @has_clean_photo
 
   Level {
     rung: if @has_clean_photo { min(@rung + 1, top_rung) } else { @rung },

@@ -1,7 +1,7 @@
 // What's kept of each round, and the figures that are worked out from several.
 import json { Json }
 import ./bib { Digit }
-import ./diagnosis { Cause, Habits, Setting, Slip, diagnose }
+import ./diagnosis { Cause, Habits, Pattern, Setting, Slip, diagnose }
 import ./level { Level }
 import ./likeness { Keyboard }
 import ./marking { Marks, RoundKind }
@@ -29,6 +29,13 @@ pub fn Outcome.new(
   level: Level,
   key_gap_ms: u16? = none,
 ) -> Outcome {
+  // What's kept is what was marked.
+  claim result.kind == setting.kind and result.keyboard == setting.keyboard
+  claim result.bibs == marks.verdicts.size
+    and result.tagged == marks.verdicts.count(verdict => verdict.is_tagged())
+  claim result.points == marks.verdicts.sum(verdict => verdict.points())
+  claim result.slips == marks.verdicts.flat_map(verdict => diagnose(verdict, setting))
+
   verdicts = marks.verdicts
   Outcome {
     kind: setting.kind,
@@ -64,12 +71,24 @@ pub fn copying_pace(rounds: [Outcome]) -> Int? {
 }
 
 pub fn habits_in(rounds: [Outcome]) -> Habits {
+  // No number of slips in photos is taken for a habit of the fingers, unless copying has shown it.
+  claim if result.swaps_keys { is_seen_in_copying(rounds, :swap) }
+  claim if result.hits_neighbors {
+    is_seen_in_copying(rounds, :neighbor) or is_seen_in_copying(rounds, :misread_or_neighbor)
+  }
+
   Habits {
     hits_neighbors: copying_explains(
       rounds,
       slip => slip.pattern is :neighbor | :misread_or_neighbor,
     ),
     swaps_keys: copying_explains(rounds, slip => slip.pattern == :swap),
+  }
+}
+
+spec fn is_seen_in_copying(rounds: [Outcome], pattern: Pattern) -> Bool {
+  any round in rounds {
+    round.kind == :copying and any slip in round.slips { slip.pattern == pattern }
   }
 }
 
@@ -97,6 +116,9 @@ pub fn trouble_by_digit(rounds: [Outcome]) -> [Int; 10] {
 
 // The digits that need practice most, which are at most four, in counting order.
 pub fn weak_digits(rounds: [Outcome]) -> List<Digit> {
+  claim result.size <= 4
+  claim every digit in result { trouble_by_digit(rounds)[digit] > 0 }
+
   trouble = trouble_by_digit(rounds)
   var digits = List<Digit>()
   for digit in 0..=9 {
