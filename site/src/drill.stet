@@ -94,10 +94,13 @@ pub fn pause() {
 // A photo that she had no chance to see mustn't count against her.
 task pause_when_away {
   loop {
-    await Window.wait_for(["blur", "visibilitychange"])
+    await wait_until_away()
     pause()
   }
 }
+
+// Another window can take the focus and hide the photo while this tab still counts as showing.
+pub fn wait_until_away() { await Window.wait_for(["blur", "visibilitychange"]) }
 
 // The first key takes the photo away, or she could copy from it.
 pub fn press(symbol: Symbol, source: Keyboard) {

@@ -27,6 +27,17 @@ test "bibs that are entered backward are all tagged" {
   expect tab.is_visible("2 of 2 tagged")
 }
 
+test "Space and + end a bib and hand in the round, as Enter does" {
+  key = each("space", "+")
+  tab = start_shift()
+  for bib in glance(tab) {
+    type_keys(tab, bib)
+    tab.press(key)
+  }
+
+  expect tab.is_visible("2 of 2 tagged")
+}
+
 test "the same bib entered twice tags one runner" {
   tab = start_shift()
   bib = glance(tab)[0]
@@ -89,6 +100,28 @@ test "a photo that's interrupted is replaced, and doesn't count" {
   expect glance(tab) != first
   tab.reload()
   expect tab.is_visible("Start a shift")
+}
+
+test "a photo that's interrupted before it appears is never shown" {
+  by_escape = each(true, false)
+  tab = start_shift()
+  wait(500ms)
+  if by_escape { tab.press("escape") } else { tab.hide() }
+  wait(1s)
+  tab.show()
+  expect tab.is_visible("Paused") and not shows_photo(tab)
+}
+
+test "each time that she leaves, the photo is paused" {
+  tab = start_shift()
+  for _ in 0..3 {
+    _ = glance(tab)
+    tab.hide()
+    tab.show()
+    tab.click("Carry on")
+  }
+
+  expect tab.is_visible("Round 1 of 12")
 }
 
 test "looking away while typing loses nothing" {

@@ -22,3 +22,16 @@ test "the browser keeps its own shortcuts" {
   expect command_for(KeyEvent { key: "ArrowLeft", alt: true }) is none
   expect meaning("F5") is none and meaning("Tab") is none
 }
+
+test "every key that README.md names does what it says" {
+  for key in ["?", "/", "*", "."] { expect meaning(key) is some(:press(:question_mark, _)) }
+  for key in ["Enter", " ", "+"] { expect meaning(key) == :go_on }
+  for key in ["Backspace", "Delete", "-"] { expect meaning(key) == :erase }
+  expect meaning("+", "NumpadAdd") == :go_on
+  expect meaning("*", "NumpadMultiply") is some(:press(:question_mark, _))
+}
+
+test "a question mark may need AltGr" {
+  expect command_for(KeyEvent { key: "?", ctrl: true, alt: true })
+    is some(:press(:question_mark, _))
+}

@@ -1,5 +1,5 @@
-import test_tabs { css }
-import ../tagger { glance, start_shift }
+import test_tabs { BrowserTab, css }
+import ../tagger { enter, glance, start_shift, type_keys }
 
 with test_tabs
 
@@ -12,6 +12,34 @@ test "a round can be played on the keypad alone, and its keys count as a number 
   }
 
   expect tab.texts(css(".remark")) == ["Wrong key. 1 is the key next to 4."]
+}
+
+fn first_remark(tab: BrowserTab) -> Text { tab.texts(css(".remark"))[0] }
+
+// The 1 is next to the 4 only on a number pad. A real pad's slash is read like the main one.
+test "a slash doesn't turn a round on the number pad into one on the top row" {
+  tab = start_shift()
+  expect glance(tab) == ["420", "286"]
+  for key in ["1", "2", "0", "Next bib", "2", "8"] { tab.click(key) }
+  enter(tab, ["/"])
+  expect first_remark(tab) == "Wrong key. 1 is the key next to 4."
+}
+
+// The 3 is next to the 4 only on the top row.
+test "the keypad's question mark doesn't turn a round on the top row into one on the pad" {
+  tab = start_shift()
+  expect glance(tab) == ["420", "286"]
+  type_keys(tab, "320 28")
+  for key in ["Question mark", "Check"] { tab.click(key) }
+  expect first_remark(tab) == "Wrong key. 3 is the key next to 4."
+}
+
+test "the round's last digit says which keys count as neighbors" {
+  tab = start_shift()
+  expect glance(tab) == ["420", "286"]
+  for key in ["1", "2", "0", "Next bib", "2", "8"] { tab.click(key) }
+  enter(tab, ["6"])
+  expect first_remark(tab) == "Forgotten. 1 is nothing like 4, in shape or on the keys."
 }
 
 test "Enter doesn't press the last key that was clicked again" {
