@@ -42,7 +42,7 @@ pub view BibPicture(runner: Runner, band: Literal, is_uncovered: Bool) {
           <Printed place={place} is_creased={runner.wear == :crease(at)}/>
           if place == :covered {
             if is_uncovered { <path class="under-cover" d={strokes[runner.number[at]]}/> }
-            <g opacity={if is_uncovered { 0.4 } else { 1.0 }}>
+            <g class="covering" opacity={if is_uncovered { 0.4 } else { 1.0 }}>
               <Cover look={runner.look}/>
             </g>
           }
