@@ -1,0 +1,125 @@
+#!/usr/bin/env node
+// What a page test can't do: take the focus from the window, press a real number pad's keys, and
+// look at the pixels of a flashed photo.
+import assert from "node:assert/strict";
+import { runChecks } from "./support/chromium.mjs";
+
+// The hardest photo at the longest glance shows for 20 seconds, which is enough on a slow machine.
+async function startSlowShift(tab) {
+  await tab.run(() => {
+    localStorage["bib-numbers-at-a-glance"] = JSON.stringify({ level: { rung: 9, glance: 100 } });
+
+    // Without this, the old page could be taken for the new one.
+    document.querySelector(".hero").remove();
+  });
+  await tab.send("Page.reload");
+  await tab.waitFor(".hero button:focus");
+  await tab.run(() => document.activeElement.click());
+}
+
+async function pausesOnBlur(tab) {
+  await startSlowShift(tab);
+  await tab.waitFor(".time-left");
+
+  // A frame takes the focus from its window, just as another program would.
+  const visibility = await tab.run(() => {
+    document.body.appendChild(document.createElement("iframe")).contentWindow.focus();
+    return document.visibilityState;
+  });
+
+  assert.equal(visibility, "visible");
+  assert.deepEqual(await tab.waitFor(".message h2"), ["Paused"]);
+}
+
+async function giveUpOnPhoto(tab) {
+  await tab.waitFor(".time-left");
+  await tab.press("/", "NumpadDivide");
+  const slots = await tab.waitFor(".slot");
+  for (const _ of slots) await tab.press("+", "NumpadAdd");
+  await tab.waitFor(".review");
+
+  // A review ignores Enter at first.
+  while (await tab.run(() => document.querySelector(".review") !== null)) {
+    await tab.press("Enter", "NumpadEnter");
+    await new Promise((resolve) => setTimeout(resolve, 100));
+  }
+}
+
+const namesWithNumLockOff =
+  ["Insert", "End", "ArrowDown", "PageDown", "ArrowLeft", "Clear", "ArrowRight", "Home", "ArrowUp", "PageUp"];
+
+async function copiesOnTheNumberPad(tab) {
+  await startSlowShift(tab);
+  await giveUpOnPhoto(tab);
+  await giveUpOnPhoto(tab);
+
+  // The last number's first digit is a row out, which is a neighbor only on the pad.
+  const numbers = await tab.waitFor(".to-copy");
+  const meant = Number(numbers[3][0]);
+  const hit = meant > 3 ? meant - 3 : meant + 3;
+  for (const [at, entry] of numbers.with(3, `${hit}${numbers[3].slice(1, 4)}/`).entries()) {
+    for (const key of entry) {
+      if (key === "/") await tab.press(key, "NumpadDivide");
+      else await tab.press(at === 0 ? namesWithNumLockOff[key] : key, `Numpad${key}`);
+    }
+
+    await tab.press("+", "NumpadAdd");
+  }
+
+  assert.deepEqual(await tab.waitFor(".review h2"), ["3 of 4 copied"]);
+  assert.equal((await tab.waitFor(".remark"))[0], `Wrong key. ${hit} is the key next to ${meant}.`);
+}
+
+// This runs in the page. It gives the share of each cover's place that isn't bare paper, and the
+// share of each digit's stroke that shows as ink.
+async function measure(screenshot) {
+  const picture = await createImageBitmap(new Blob([Uint8Array.from(atob(screenshot), (c) => c.charCodeAt(0))]));
+  const canvas = new OffscreenCanvas(picture.width, picture.height).getContext("2d");
+  canvas.drawImage(picture, 0, 0);
+
+  const share = (element, points, isCounted) => points.filter((point) => {
+    const { x, y } = point.matrixTransform(element.getScreenCTM());
+    return isCounted(canvas.getImageData(x * devicePixelRatio, y * devicePixelRatio, 1, 1).data.slice(0, 3));
+  }).length / points.length;
+
+  const box = Array.from({ length: 16 * 34 }, (_, at) => new DOMPoint(at % 16, Math.floor(at / 16)));
+  const along = (path) =>
+    Array.from({ length: 100 }, (_, at) => path.getPointAtLength((path.getTotalLength() * at) / 100));
+
+  return {
+    isFlashing: document.querySelector(".time-left") !== null,
+    covers: [...document.querySelectorAll(".covering")].map((cover) => ({
+      shape: cover.firstElementChild.getAttribute("d"),
+      hidden: share(cover.parentElement, box, (color) => Math.min(...color) < 128),
+    })),
+    digits: [...document.querySelectorAll(".digit")].map((digit) =>
+      share(digit, along(digit), (color) => Math.max(...color) < 80)),
+  };
+}
+
+async function drawsCoversAndDigits(tab) {
+  await startSlowShift(tab);
+  const shapes = new Set();
+
+  // One runner in twelve has each kind of cover, so 80 photos miss one less than once in 10^11 runs.
+  for (let photo = 0; photo < 80 && shapes.size < 3; photo++) {
+    await tab.waitFor(".time-left");
+    const { isFlashing, covers, digits } = await tab.run(measure, (await tab.send("Page.captureScreenshot")).data);
+    assert.ok(isFlashing);
+    assert.equal(covers.length + digits.length, 20);
+    for (const { hidden } of covers) assert.ok(hidden > 0.7, `a cover hides only ${hidden} of its place`);
+    for (const inked of digits) assert.ok(inked > 0.5, `only ${inked} of a digit shows`);
+    for (const { shape } of covers) shapes.add(shape);
+    await tab.press("Escape");
+    await tab.press("Enter");
+    await tab.waitFor(".brackets, .time-left");
+  }
+
+  assert.equal(shapes.size, 3);
+}
+
+await runChecks({
+  "a window that loses the focus pauses the photo, though its tab still shows": pausesOnBlur,
+  "a round on a real number pad is judged by the pad's neighbors": copiesOnTheNumberPad,
+  "each kind of cover can be seen in the flash, and so can most of every other digit": drawsCoversAndDigits,
+});
