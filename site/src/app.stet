@@ -6,6 +6,10 @@ import ./screens/home { Home }
 import ./screens/report { Report }
 import ./screens/round { RoundScreen }
 
+// Her shifts are erased only once she has said yes, and only a round that's handed in adds to them.
+claim before drill.start_over() { dialog.confirm returned true }
+claim never uses Storage.set except [drill.start_over, drill.hand_in]
+
 view Page() {
   <div class="page" on.keydown={if drill.screen == :round { take_key(event) }}>
     <Masthead/>
