@@ -203,3 +203,29 @@ test "two digits that she mixed up make up far more than a fifth of the next pho
 
   expect 3 * seen.bytes.count(byte => byte is '3' | '8') > seen.size
 }
+
+test "numbers to copy have her practice digits too" {
+  tab = open_after([round_of("482", "432"), round_of("482", "482")])
+  var seen = ""
+  for _ in 0..10 {
+    tab.click("Carry on with the shift")
+    seen.add(numbers_to_copy(tab).join(""))
+    tab.click("Bib Numbers at a Glance")
+  }
+
+  expect 3 * seen.bytes.count(byte => byte is '3' | '8') > seen.size
+}
+
+test "in copying, even a wild entry is taken as a try at the number that's left" {
+  tab = start_copying()
+  enter(tab, numbers_to_copy(tab)[..3].list() + ["?"])
+  expect tab.is_visible("3 of 4 copied") and tab.count(css(".remark.cause-fingers")) == 5
+}
+
+test "each photo is kept with the level that it was played at" {
+  tab = start_shift()
+  play_cleanly(tab, 4)
+  tab.click("My report")
+  expect tab.texts(css(".photo-stack b")) == ["2×3", "2×3", "2×4"]
+  expect tab.texts(css(".photo-stack small")) == ["3.0 s", "2.7 s", "3.2 s"]
+}

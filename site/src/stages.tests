@@ -1,0 +1,105 @@
+// What each stage of a round ignores. These are the ways to see a photo for too long, or to have a
+// round count twice or not at all.
+import test_tabs { BrowserTab, css, wait }
+import ./rules/notation { round_of }
+import ./tagger { enter, glance, open_after, start_shift, type_keys }
+
+with test_tabs
+
+fn shows_photo(tab: BrowserTab) -> Bool { tab.count(css(".photo")) == 1 }
+
+fn press_all(tab: BrowserTab, keys: Str) {
+  for key in keys.words() { tab.press(key) }
+}
+
+test "a photo is flashed for its own level's time" {
+  tab = open_after([round_of("482", "432")])
+  tab.click("Carry on with the shift")
+  wait(900ms + 3550ms)
+  expect shows_photo(tab)
+  wait(100ms)
+  expect not shows_photo(tab)
+}
+
+test "a photo gets its full time, even if the one before was left half way" {
+  tab = start_shift()
+  wait(2s)
+  tab.click("Bib Numbers at a Glance")
+  tab.click("Start a shift")
+  wait(900ms + 2950ms)
+  expect shows_photo(tab)
+  wait(100ms)
+  expect not shows_photo(tab)
+}
+
+test "the cursor doesn't move while the photo shows" {
+  tab = start_shift()
+  _ = glance(tab)
+  press_all(tab, "right 7")
+  expect tab.texts(css(".slot")) == ["7", ""]
+}
+
+test "a paused photo can't be answered" {
+  tab = start_shift()
+  _ = glance(tab)
+  press_all(tab, "escape 4 / backspace right")
+  expect tab.is_visible("Paused") and tab.is_disabled("4")
+}
+
+test "a marked round can't be changed, paused or handed in again" {
+  tab = start_shift()
+  enter(tab, glance(tab))
+  review = tab.screen()
+  press_all(tab, "4 / backspace left escape")
+  tab.hide()
+  tab.show()
+  expect tab.screen() == review
+}
+
+test "the numbers that she copied stay as they were marked" {
+  tab = open_after([round_of("482", "482"), round_of("482", "482")])
+  tab.click("Carry on with the shift")
+  numbers = tab.texts(css(".to-copy"))
+  enter(tab, numbers)
+  press_all(tab, "backspace 4")
+  expect tab.is_visible("4 of 4 copied") and tab.texts(css(".slot")) == numbers
+}
+
+test "a round that was left can't be handed in from another screen" {
+  tab = start_shift()
+  _ = glance(tab)
+  type_keys(tab, "4")
+  tab.click("My report")
+  press_all(tab, "+ +")
+  expect tab.is_visible("Nothing to report yet")
+}
+
+test "Space works the masthead's buttons during a round" {
+  tab = start_shift()
+  _ = glance(tab)
+  tab.press_in("My report", "space")
+  expect tab.is_visible("Nothing to report yet")
+}
+
+fn hold(tab: BrowserTab, key: Str) {
+  tab.key_down(key)
+  tab.key_repeat(key)
+  tab.key_up(key)
+}
+
+test "a digit that's held down is typed once, but Backspace repeats" {
+  tab = start_shift()
+  _ = glance(tab)
+  type_keys(tab, "12")
+  hold(tab, "3")
+  expect tab.texts(css(".slot")) == ["123", ""]
+  hold(tab, "backspace")
+  expect tab.texts(css(".slot")) == ["1", ""]
+}
+
+test "the slot that's marked as current is the one that's typed in" {
+  tab = start_shift()
+  _ = glance(tab)
+  type_keys(tab, "4 2")
+  expect tab.texts(css(".slot[aria-current]")) == ["2"]
+}
