@@ -33,7 +33,7 @@ pub view BibPicture(runner: Runner, band: Literal, is_uncovered: Bool) {
 
   <g class="bib" transform="rotate({runner.tilt})">
     <rect x="-66" y="-42" width="136" height="90" rx="6" fill="#0003"/>
-    <rect x="-68" y="-45" width="136" height="90" rx="6" fill="#fffdf6"/>
+    <rect class="paper" x="-68" y="-45" width="136" height="90" rx="6" fill="#fffdf6"/>
     <path d="M-68 -30v-9q0 -6 6 -6h124q6 0 6 6v9z" fill={band}/>
     <path d="M-60 -38h.1M60 -38h.1M-61 39h.1M61 39h.1" stroke="#b9b4a8" stroke-width="5"/>
     <g transform="translate(0 5) scale({print_size(length)}) translate(0 -17)">

@@ -1,4 +1,4 @@
-import test_tabs { BrowserTab, css, open_tab }
+import test_tabs { BoundingBox, BrowserTab, css, open_tab }
 import ../tagger { enter, glance, play_cleanly, start_shift }
 
 with test_tabs
@@ -27,4 +27,39 @@ test "a cover is solid while the photo is flashed, and can be seen through once 
   expect tab.count(css(".covering")) == 1 and tab.attribute(cover, "opacity") == "1"
   enter(tab, ["?49", "427"])
   expect tab.attribute(cover, "opacity") == "0.4"
+}
+
+fn is_inside(inner: BoundingBox, outer: BoundingBox) -> Bool {
+  inner.x >= outer.x
+    and inner.y >= outer.y
+    and inner.x + inner.width <= outer.x + outer.width
+    and inner.y + inner.height <= outer.y + outer.height
+}
+
+fn middle(box: BoundingBox) -> F64 { box.x + box.width / 2.0 }
+
+test "each bib is in full view, with its digits on the paper and in reading order" {
+  set_time_limit(120s)
+  tab = open_tab("/")
+  tab.resize(each(1280, 360), 800)
+  tab.store(:local, "bib-numbers-at-a-glance", "\{\"level\":\{\"rung\":{each(3, 6, 9)}}}")
+  tab.click("Start a shift")
+  _ = glance(tab)
+
+  papers = tab.bounding_boxes(css(".paper"))
+  for lane, paper in papers {
+    expect is_inside(paper, tab.bounding_box(css(".photo")))
+    expect papers.count(other => other.overlaps(paper)) == 1
+    digits = tab.bounding_boxes(css(".lane:nth-child({lane + 1}) .digit"))
+    expect digits.all(digit => is_inside(digit, paper))
+    for at in 1..digits.size { expect middle(digits[at - 1]) < middle(digits[at]) }
+  }
+}
+
+test "a pouch reaches both of the digits that count as obscured" {
+  tab = open_tab("/")
+  pouch = tab.bounding_box(css(".pouch rect"))
+  digits = tab.bounding_boxes(css(".lane:nth-child(3) .digit"))
+  expect digits.map(digit => pouch.x < middle(digit) < pouch.x + pouch.width)
+    == [false, false, true, true]
 }

@@ -84,3 +84,14 @@ test "each kind of wear comes up at each place that it fits, and nowhere else" {
     :cover(2),
   ])
 }
+
+test "any place of the longest bib may be covered, and by each kind of cover" {
+  var rng = random.new(1), covers = Set<(Int, Int)>()
+  for _ in 0..200 {
+    for runner in deal_photo(edit rng, Level { rung: 9 }, []) {
+      if runner.wear is :cover(at) { covers.add((at, runner.look % 3)) }
+    }
+  }
+
+  expect covers.size == 5 * 3
+}

@@ -1,4 +1,5 @@
-import test_tabs { BrowserTab, css }
+import test_tabs { BoundingBox, BrowserTab, css }
+import ../rules/likeness { Keyboard }
 import ../tagger { enter, glance, start_shift, type_keys }
 
 with test_tabs
@@ -48,4 +49,20 @@ test "Enter doesn't press the last key that was clicked again" {
   tab.click("4")
   tab.press("enter")
   expect tab.texts(css(".slot")) == ["4", ""]
+}
+
+// The keys are a few pixels apart.
+fn share_an_edge(one: BoundingBox, other: BoundingBox) -> Bool {
+  BoundingBox { ..one, x: one.x - 20.0, width: one.width + 40.0 }.overlaps(other)
+    or BoundingBox { ..one, y: one.y - 20.0, height: one.height + 40.0 }.overlaps(other)
+}
+
+test "the keys that touch on the screen are those that count as neighbors" {
+  tab = start_shift()
+  keys = List.filled_by(10, digit => tab.bounding_box(css(".keypad button", text: "{digit}")))
+  for a in 0..=9 {
+    for b in 0..a {
+      expect share_an_edge(keys[a], keys[b]) == Keyboard.number_pad.are_neighbors(a, b)
+    }
+  }
 }
