@@ -21,7 +21,13 @@ pub fn Draft.new(runners: Int) -> Draft {
   Draft { slots: List.filled(runners, Entry()) }
 }
 
-pub fn Draft.entries(self) -> List<Entry> { @slots.filter(slot => not slot.is_empty()) }
+pub fn Draft.entries(self) -> List<Entry> {
+  // All that she typed is handed in, and never more entries than there are slots.
+  claim result.size <= @slots.size
+  claim every entry: Entry { result.has(entry) == (@slots.has(entry) and entry.size > 0) }
+
+  @slots.filter(slot => not slot.is_empty())
+}
 
 pub fn Draft.is_on_last_slot(self) -> Bool { @cursor == @slots.size - 1 }
 

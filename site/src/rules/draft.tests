@@ -38,3 +38,11 @@ test "the usual gap leaves out the time between entries, and isn't moved by a pa
   for now in [5s, 60s] { draft.add(:digit(1), now) }
   expect draft.usual_key_gap() == 300ms
 }
+
+test "the time that a correction takes isn't a gap between keys" {
+  var draft = Draft(1)
+  draft.add(:digit(1), 0s)
+  draft.erase()
+  draft.add(:digit(2), 5s)
+  expect draft.usual_key_gap() is none
+}

@@ -39,6 +39,8 @@ pub fn Step.is_right(self) -> Bool {
 
 // How hard it is to believe in this step. Any one slip is likelier than two.
 pub fn Step.cost(self) -> Int {
+  claim if @is_right() { result == 0 } else { 3 <= result <= 5 }
+
   match self {
     :typed(place, symbol) => match (place.answer(), symbol) {
       (answer, _) if answer == symbol => 0

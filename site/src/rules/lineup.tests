@@ -27,6 +27,10 @@ test "a guess isn't slid along to stand for the digit beside it" {
   expect lined_up("1?23", "1293") == "1 ?>2 2>9 3"
 }
 
+test "a stray digit is likelier to be a guess at a cover than a wrong key for a plain digit" {
+  expect lined_up("48?", "45") == "4 8> ?>5"
+}
+
 test "where either digit could be the dropped one, a lookalike explains the other" {
   expect lined_up("4182", "432") == "4 1> 8>3 2"
 }

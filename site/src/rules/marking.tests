@@ -70,6 +70,15 @@ test "an entry that shares a digit by chance isn't a try at the bib" {
   expect marked("386", "885") == "885:1"
 }
 
+// In each pair, the first entry has just as much for it as against it, and the second has less.
+test "an entry is a try at a bib if it has no more against it than for it" {
+  expect marked("386", "885") == "885:1" and marked("482", "451") == "missed stray 451"
+  expect marked("4?21", "4") == "4:1" and marked("4821", "4") == "missed stray 4"
+  expect marked("482", "482000") == "482000:3"
+    and marked("482", "4820000") == "missed stray 4820000"
+  expect marked("4821", "8465") == "8465:0" and marked("4?21", "?465") == "missed stray ?465"
+}
+
 test "in a copying round, a hand that's one key along still gets its number" {
   expect marked("1357 2020", "2020 2468", :copying) == "2468:0 2020:4"
 }
