@@ -71,34 +71,55 @@ pub fn copying_pace(rounds: [Outcome]) -> Int? {
 }
 
 pub fn habits_in(rounds: [Outcome]) -> Habits {
-  // No number of slips in photos is taken for a habit of the fingers, unless copying has shown it.
-  claim if result.swaps_keys { is_seen_in_copying(rounds, :swap) }
-  claim if result.hits_neighbors {
-    is_seen_in_copying(rounds, :neighbor) or is_seen_in_copying(rounds, :misread_or_neighbor)
-  }
+  claim result.hits_neighbors == is_habit(rounds, [:neighbor, :misread_or_neighbor])
+  claim result.swaps_keys == is_habit(rounds, [:swap])
 
   Habits {
-    hits_neighbors: copying_explains(
-      rounds,
-      slip => slip.pattern is :neighbor | :misread_or_neighbor,
-    ),
-    swaps_keys: copying_explains(rounds, slip => slip.pattern == :swap),
-  }
-}
-
-spec fn is_seen_in_copying(rounds: [Outcome], pattern: Pattern) -> Bool {
-  any round in rounds {
-    round.kind == :copying and any slip in round.slips { slip.pattern == pattern }
+    hits_neighbors: copying_explains(rounds, [:neighbor, :misread_or_neighbor]),
+    swaps_keys: copying_explains(rounds, [:swap]),
   }
 }
 
 // If she makes a slip at least half as often in copying as in photos, then her fingers alone
 // account for most of those in photos.
-fn copying_explains(rounds: [Outcome], is_counted: fn(Slip) -> Bool) -> Bool {
+fn copying_explains(rounds: [Outcome], patterns: [Pattern]) -> Bool {
+  claim result == is_habit(rounds, patterns)
+
+  // No number of slips in photos is taken for a habit of the fingers, unless copying has shown it.
+  claim if result {
+    any round in rounds {
+      round.kind == :copying and any slip in round.slips { patterns.has(slip.pattern) }
+    }
+  }
+
   (copies, photos) = (of_kind(rounds, :copying), of_kind(rounds, :photo))
-  in_copies = slips_in(copies).count(is_counted)
-  in_photos = slips_in(photos).count(is_counted)
+  in_copies = slips_in(copies).count(slip => patterns.has(slip.pattern))
+  in_photos = slips_in(photos).count(slip => patterns.has(slip.pattern))
+  prove in_copies == times_made(rounds, :copying, patterns)
+  prove in_photos == times_made(rounds, :photo, patterns)
+  prove digits_keyed(copies) == chances_to_slip(rounds, :copying)
+  prove digits_keyed(photos) == chances_to_slip(rounds, :photo)
   in_copies > 0 and 2 * in_copies * digits_keyed(photos) >= in_photos * digits_keyed(copies)
+}
+
+// She has made such a slip in copying, and at least half as often for each digit as in photos.
+spec fn is_habit(rounds: [Outcome], patterns: [Pattern]) -> Bool {
+  (in_copying, in_photos) =
+    (times_made(rounds, :copying, patterns), times_made(rounds, :photo, patterns))
+  in_copying > 0
+    and 2 * in_copying * chances_to_slip(rounds, :photo)
+      >= in_photos * chances_to_slip(rounds, :copying)
+}
+
+spec fn times_made(rounds: [Outcome], kind: RoundKind, patterns: [Pattern]) -> Int {
+  rounds
+    .filter(round => round.kind == kind)
+    .flat_map(round => round.slips)
+    .count(slip => patterns.has(slip.pattern))
+}
+
+spec fn chances_to_slip(rounds: [Outcome], kind: RoundKind) -> Int {
+  rounds.filter(round => round.kind == kind).sum(round => Int(round.keyed))
 }
 
 // How often each of the ten digits was on either side of a misreading or a wrong key.

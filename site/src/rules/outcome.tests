@@ -20,6 +20,25 @@ test "copying explains a slip only if it's at least half as common there" {
   expect not habits_in([one_in_eight, round_of("482", "428")]).swaps_keys
 }
 
+test "a neighboring key counts toward the habit even if it's a lookalike too" {
+  expect habits_in([round_of("4821", "4921", :copying)]).hits_neighbors
+}
+
+test "a bib that she missed gave her no chance to swap its digits" {
+  one_in_eight = round_of("4821 7305", "4812 7305", :copying)
+  expect not habits_in([one_in_eight, round_of("482 917", "428")]).swaps_keys
+}
+
+fn timed(kind: RoundKind, key_gap_ms: u16?) -> Outcome {
+  Outcome { ..round_of("482", "482", kind), key_gap_ms }
+}
+
+test "her pace is that of the average gap, in copying alone" {
+  rounds = [timed(:copying, 200), timed(:photo, 900), timed(:copying, 400), timed(:copying, none)]
+  expect copying_pace(rounds) == 200
+  expect copying_pace([timed(:photo, 900)]) is none
+}
+
 test "both digits of a misreading or a wrong key are practiced, but not a forgotten one" {
   expect weak_digits([round_of("4821", "4321")]) == [3, 8]
   expect weak_digits([round_of("4821", "5821", :copying)]) == [4, 5]
