@@ -31,6 +31,18 @@ test "wrong keys are kept apart by keyboard" {
   expect wrong_keys(rounds, :number_pad) == [MixUp { shown: 4, typed: 1, times: 1 }]
 }
 
+test "a wrong key that's no neighbor isn't on the map of keys" {
+  expect wrong_keys([round_of("4821", "4521", :copying)], :top_row) == []
+}
+
+test "a digit that's like nothing on the bib was made up" {
+  expect found([round_of("4821", "4521"), round_of("4821", "46821")], :memory) == ["Made up 2"]
+}
+
+test "a photo with an extra key isn't perfect, though it has all its points" {
+  expect totals_of([round_of("482", "482"), round_of("4821", "48221")]).biggest_photo == 3
+}
+
 test "every digit of a photo has one fate, and each lost one is in a finding" (
   bibs: List<Bib>,
   entries: List<Entry>,

@@ -1,6 +1,6 @@
 import ./diagnosis { Habits }
 import ./marking { mark }
-import ./notation { bibs_of, entries_of }
+import ./notation { bibs_of, entries_of, round_of }
 
 const usual = Setting { kind: :photo, keyboard: :top_row }
 
@@ -30,4 +30,26 @@ test "a slip with two possible causes says what settled it" {
     == "8 can pass for 9. Their keys touch too, but copying hasn't shown that habit."
   expect said("4821", "4921", habitual) == "9 is next to 8, and you slip like that when copying."
   expect said("4821", "4921", Setting { ..usual, kind: :copying }) == "9 is the key next to 8."
+}
+
+expect said("4821", "4521") == "5 is nothing like 8, in shape or on the keys."
+expect said("4~821", "421") == "The 8 was creased or partly hidden, but could be read."
+expect said("4821", "47821") == "A finger bounced or caught an extra 7."
+expect said("4821", "46821") == "There was no 6 there."
+expect said("4?21", "421") == "It still needed a question mark."
+expect said("4821", "4321", Setting { ..usual, kind: :copying }) == "You typed 3 for 8."
+
+fn reason_after(shown: Str, typed: Str, level: Level = Level {}) -> Text {
+  slips = round_of(shown, typed).slips
+  reason_for_change(level, level.after(slips), slips)
+}
+
+test "the reason for the next photo names what went wrong, and what changes" {
+  expect reason_after("4821", "4312")
+    == "Your eyes and your memory both slipped, so the next photo has fewer digits to hold and more time for each digit."
+  expect reason_after("4821", "")
+    == "A whole bib got away, so the next photo has fewer digits to hold and more time for each digit."
+  expect reason_after("4821", "4821", Level { has_clean_photo: true })
+    == "That was clean, so the next photo has more digits to hold and less time for each digit."
+  expect reason_after("4?21", "4821") == "The next photo is just as hard."
 }

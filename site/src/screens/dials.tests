@@ -33,3 +33,10 @@ test "a wrong key doesn't hold her back" {
   expect (tab.count(css(".pip.some")), tab.count(css(".pip.all")), tab.count(css(".pip.ahead")))
     == (1, 1, 10)
 }
+
+test "the marks of progress show a round with no tags, and which rounds are for copying" {
+  tab = tag_first_photo(["777", "777"])
+  expect tab.count(css(".pip.none:nth-child(1)")) == 1
+  expect tab.count(css(".pip.copying")) == 2
+  expect tab.count(css(".pip.copying:nth-child(3), .pip.copying:nth-child(9)")) == 2
+}

@@ -1,8 +1,8 @@
-import test_tabs { BrowserTab, css, open_tab }
+import test_tabs { BrowserTab, css, open_tab, wait }
 import ../rules/level { Level }
 import ../rules/likeness { Keyboard }
 import ../rules/notation { round_of }
-import ../tagger { open_after, play_cleanly, start_shift }
+import ../tagger { enter, glance, open_after, play_cleanly, start_shift }
 
 with test_tabs
 
@@ -105,4 +105,29 @@ test "starting over has to be confirmed" {
   tab.reload()
   tab.click("Start a shift")
   expect tab.is_visible("2 runners, 3 digits")
+}
+
+test "the headline names each cause that lost the most, and the advice is for the first" {
+  (typed, headline, advice) = each(
+    ("432 917 305", "It was mainly your eyes.", "Look twice"),
+    ("582 917 305", "It was mainly your fingers.", "Once the photo has gone"),
+    ("582 91 305", "It was your memory and your fingers equally.", "Try saying"),
+    ("582 91 805", "It was all three equally.", "Look twice"),
+  )
+  tab = report_after([round_of("482 917 305", typed)])
+  expect tab.texts(css("h1")) == [headline] and tab.has_text(css("hgroup p"), advice)
+}
+
+test "only the twelfth round's review leads to the report" {
+  tab = open_after(List.filled(10, round_of("482", "482")))
+  tab.click("Carry on with the shift")
+  enter(tab, glance(tab))
+  expect tab.is_visible("Next")
+  tab.click("My report")
+  expect tab.is_visible("Shift 1 so far")
+  tab.click("Carry on with the shift")
+  enter(tab, glance(tab))
+  wait(500ms)
+  tab.click("Report")
+  expect tab.is_visible("Shift 1")
 }
