@@ -57,6 +57,11 @@ pub fn mix_ups(rounds: [Outcome], cause: Cause) -> List<MixUp> {
     .sorted_by(mix_up => (-mix_up.times, mix_up.shown, mix_up.typed))
 }
 
+// A round in which no bib got an entry may have had no keys at all, so it's the last resort.
+pub fn latest_keyboard(rounds: [Outcome]) -> Keyboard? {
+  rounds.last_where(round => round.keyed > 0)?.keyboard else rounds.last()?.keyboard
+}
+
 // The slips from one key to its neighbor that she made on this keyboard, in any kind of round.
 pub fn wrong_keys(rounds: [Outcome], keyboard: Keyboard) -> List<MixUp> {
   mix_ups(rounds.filter(round => round.keyboard == keyboard), :fingers)

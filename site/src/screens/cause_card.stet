@@ -2,7 +2,7 @@
 import ../pictures/key_map { KeyMap }
 import ../rules/diagnosis { Cause }
 import ../rules/outcome { Outcome, digits_keyed, digits_lost, of_kind }
-import ../rules/summary { findings, mix_ups, wrong_keys }
+import ../rules/summary { findings, latest_keyboard, mix_ups, wrong_keys }
 import ./lineup_card { CauseIcon }
 
 table lost_as(cause: Cause) -> Str {
@@ -47,7 +47,7 @@ view Misreadings(rounds: List<Outcome>) {
 }
 
 view Fingerwork(rounds: List<Outcome>) {
-  keyboard = rounds.last()?.keyboard else return
+  keyboard = latest_keyboard(rounds) else return
   copies = of_kind(rounds, :copying)
   slips = wrong_keys(rounds, keyboard)
 

@@ -61,6 +61,20 @@ test "an arrow runs from the key that was meant to the one that was hit" {
   expect tab.attribute(css(".arrow"), "transform") == placement
 }
 
+test "the map is of the keys that she last used, even after a photo that she left blank" {
+  tab = open_after([
+    round_of("482", "382"),
+    round_of("482", "182", :photo, :number_pad),
+    round_of("482", "482", :copying, :number_pad),
+  ])
+  tab.click("Carry on with the shift")
+  _ = glance(tab)
+  wait(10s)
+  enter(tab, ["", ""])
+  tab.click("My report")
+  expect tab.name_of(css(".key-map")) == "On the number pad, you hit 1 for 4"
+}
+
 test "a clean shift climbs the ladder, and ends in its report" {
   tab = start_shift()
   play_cleanly(tab, 12)
