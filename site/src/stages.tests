@@ -17,6 +17,7 @@ test "a photo is flashed for its own level's time" {
   tab.click("Carry on with the shift")
   wait(900ms + 3550ms)
   expect shows_photo(tab)
+  expect tab.attribute(css(".time-left"), "style")?.contains("3600ms") == true
   wait(100ms)
   expect not shows_photo(tab)
 }
