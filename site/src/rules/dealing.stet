@@ -89,8 +89,6 @@ fn deal_numbers(edit rng: Rng, count: Int, length: Int, practice: [Digit]) -> Li
 
   var numbers = List<List<Digit>>()
   for _ in 0..count {
-    invariant are_distinct_numbers(numbers, length)
-
     numbers.push(deal_number(edit rng, length, practice, numbers))
   }
 

@@ -82,6 +82,9 @@ pub fn diagnose(verdict: Verdict, setting: Setting) -> List<Slip> {
   for at, step in verdict.steps {
     if step.is_right() { continue }
     pattern = pattern_at(at, verdict, setting.keyboard)
+
+    // This keeps the proof of the causes quick.
+    prove cause_of(pattern, :photo, setting.habits) == due_cause(verdict, at, setting)
     slips.push(Slip { step, pattern, cause: cause_of(pattern, setting.kind, setting.habits) })
   }
 
