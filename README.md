@@ -15,7 +15,7 @@ A photo goes when its time is up or you start typing. If you press Escape or lea
 
 ## Its rules
 
-- Bibs may be entered in any order, and each entry is matched to at most one bib. There's one slot for each runner. An entry that's like no bib, or repeats a right one, is matched to none.
+- Bibs may be entered in any order, and each entry is matched to at most one bib. There's one slot for each runner. An entry that's like no bib, or repeats a right one, is matched to none. In a photo, an entry is like a bib if it has one of its digits, and no more against it than for it: a right or swapped digit is two for, a wrong or extra one is two against, and a lookalike or one that's left out is one against.
 - Each right digit earns a point, and so does a question mark for a covered one. A guess at a covered digit earns nothing, even if it's lucky. A bib is *tagged* when its entry is exactly right.
 
 | A slip in a photo | Is put down to |
@@ -25,37 +25,70 @@ A photo goes when its time is up or you start typing. If you press Escape or lea
 | A neighboring key, or an extra key that's at or beside the one typed next to it | The fingers |
 | A covered digit that's guessed or skipped | None of those, and it's counted apart |
 
-Every slip in a copying round is the fingers'. Copying also settles two doubtful cases: a swap, and a neighboring key that could as well be a misreading. They go to the fingers if, over your last 36 rounds, you've made that kind of slip at least half as often per digit in copying as in photos. Neighbors are keys that share an edge, on the top row or the number pad, whichever the round's last digit was typed on.
+A question mark for a digit that could be read counts as leaving it out, and a missed bib is all the memory's, even its covered place.
+
+Every slip in a copying round is the fingers'. Copying also settles two doubtful cases: a swap, and a neighboring key that could as well be a misreading. They go to the fingers if, over your last 36 rounds, you've made that kind of slip in copying, and at least half as often per digit as in photos. Neighbors are keys that share an edge, on the top row or the number pad, whichever the round's last digit was typed on.
 
 | After a photo with | The next has |
 |-|-|
 | A misseen digit, or a missed bib | A fifth more time for each digit, up to 1 s |
 | A forgotten digit, or a missed bib | Fewer digits in all, down to one runner with three, and after that more time |
 | No slips, or only the fingers' | A tenth less time for each digit, down to 0.08 s. Every second one in a row adds digits, up to four runners with five each |
+| A guessed or skipped cover, and no other slips but the fingers' | The same time and digits, and the run of clean photos starts again |
 
 Up to four digits that you've misread or mistyped for one another in the last 12 rounds are dealt three times as often as the rest.
 
 These causes are sensible guesses and not measurements: a forgotten digit can land on a lookalike by chance. The list of lookalikes is a judgment too.
 
+If you play in two tabs at once, both tabs' rounds are kept, so that shift may not have exactly two copying rounds. Whether such a round should be dropped instead is an open question.
+
 ## What's proved
 
-These hold for all bibs and entries, whenever the code returns. They're about the functions in site/src/rules, and not the page that calls them.
+These hold for all bibs and entries, whenever the code returns. But for the last, they're about the functions in site/src/rules, and not the page that calls them.
+
+**Marking**
 
 - The same entries get the same marks in any order.
 - No entry is matched to two bibs, and each lineup holds exactly its own bib and its own entry.
-- An entry that's exactly right always tags a bib that reads that way, whatever is entered with it.
-- What's under a cover makes no difference to the bib that's marked. A covered place is right only when it's lined up with a question mark. With no question marks, a bib earns at most its visible digits, and one with a cover isn't tagged.
-- Each wrong step of a lineup is counted as exactly one slip, except in a number that was passed over in copying. Every slip in copying is the fingers', and copying leaves the level alone.
-- Within the limits above, a slip that's put down to the eyes earns more time for each digit, and one that's put down to memory earns fewer digits. After either, or a guess, the next photo never has more runners, more digits in all or less time for each digit. A photo whose only slips are the fingers' changes the level just as a clean one does.
+- A bib is tagged if the entry that it's matched with is exactly right, and only then. An entry that's exactly right always tags a bib that reads that way, whatever is entered with it, and a repeat of it is never a try at a bib that reads otherwise.
+- A place earns its point just when it's lined up with its own answer. However they're lined up, a digit that wasn't typed earns nothing, and nor does a key that's nowhere on the bib. An exact entry earns every point, and no other of its length does.
+- What's under a cover makes no difference to the bib that's marked. A bib earns at most its visible digits and one point for each question mark in its own entry, whatever the other entries have. A digit in a cover's place always loses the tag.
+
+**Causes**
+
+- Each wrong step of a lineup is counted as exactly one slip, except in a number that was passed over in copying.
+- In a photo, each of those gets the cause in the table above, with the doubtful cases settled by your habits. Every slip in copying is the fingers'. That the lineup has found the step that you really took is only tested.
+- In a photo's bib that got an entry, a guessed or skipped cover is never put down to eyes, memory or fingers. A wrong digit there is the fingers' only if its key is a neighbor, and a doubtful one or a swap only if you have that habit.
+- Neighbors are just the keys that share an edge on a top row or a number pad. Lookalikes go both ways, and their list is only tested.
+- A set of rounds shows a habit exactly by the rule above, and so never without such a slip in copying. Picking the last 36, and counting each round's keyed digits, are only tested.
+
+**Adapting and dealing**
+
+- Within the limits above, a slip of the eyes or a missed bib earns a fifth more time for each digit, and one of memory earns the next size down. After any of those, or a guess, the next photo never has more runners, more digits in all or less time for each digit.
+- A clean photo takes off a tenth of the time, and every second one in a row adds digits. One whose only slips are the fingers' counts as clean, and copying leaves the level alone.
+- A photo has its level's runners and digits, and no two of its bibs read the same, whatever is covered.
+- There are at most four practice digits, and each is in the pool that digits are drawn from three times, where the rest are there once. Choosing them, and the draw itself, are only tested.
+
+**Keeping**
+
+- A round is kept with the tags, points and slips that it was marked with. Adding it to the history loses no earlier round, but for the oldest shift's when a 21st begins.
+- On the page, only handing in a round and "Start over" write to the browser's storage, and "Start over" only after a yes. This rests on Stet's experimental model of a page.
 
 ## What's only tested
 
-- That the lineup is the likeliest one, and the pairing of inexact entries the best. Both are compared with a search of every possibility, on small cases.
-- Which cause a slip in a photo gets, which keys are neighbors, and what copying settles.
-- Dealing the photos, the digits to practice, and all of the report's figures.
-- The page: its timing, keys, storage and drawings. Page tests read the bibs from the strokes that are drawn, and read back the reviews and reports. That a creased or half-hidden digit can still be read was only checked by eye.
+- That the lineup is the likeliest one, and the pairing of inexact entries the best. Both are compared with a search of every possibility, on small cases. In dealt photos, each kind of single slip is made, and has to be found in its own bib.
+- Where an entry stops being like a bib.
+- Tilt and wear, the review's wording, and all of the report's figures.
+- The page: its timing, keys, storage and drawings, and what it passes to the rules. Page tests read the bibs from the strokes that are drawn, see that each is in full view, and read back the reviews and reports.
+- test/real_browser.mjs tries the built site for what a page test can't: a window that loses the focus, a number pad's key codes, and the pixels of covers and digits in a flashed photo.
 
-Run `stet prove --thorough` and `stet test --thorough --scripts` to check it all. A few of the tests need Chromium.
+That each digit's strokes look like that digit, even when it's creased or half hidden, was only checked by eye.
+
+## What's checked as it runs
+
+A saved history is checked as it's read, and one that's damaged, or has a level or a shift's length out of range, gives a fresh start. Any index or sum that isn't proved safe is checked too, and a failure ends just that event.
+
+Run `stet prove --thorough` and `stet test --thorough --scripts` to check it all. A few of the tests need Chromium, and the script needs node too.
 
 ## The code
 
