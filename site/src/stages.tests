@@ -104,3 +104,10 @@ test "the slot that's marked as current is the one that's typed in" {
   type_keys(tab, "4 2")
   expect tab.texts(css(".slot[aria-current]")) == ["2"]
 }
+
+test "Tab between two bibs doesn't make the next Enter throw the round away" {
+  tab = start_shift()
+  _ = glance(tab)
+  press_all(tab, "4 2 0 tab 2 8 6 enter")
+  expect tab.texts(css(".slot")) == ["420286", ""]
+}
