@@ -111,3 +111,15 @@ test "Tab between two bibs doesn't make the next Enter throw the round away" {
   press_all(tab, "4 2 0 tab 2 8 6 enter")
   expect tab.texts(css(".slot")) == ["420286", ""]
 }
+
+test "wherever the focus was, once she types, Enter and Space belong to the round" {
+  set_time_limit(120s)
+  (key, ending) = each(("1", "enter"), ("/", "space"), ("backspace", "enter"), ("left", "space"))
+  tab = open_after(List.filled(each(0, 2), round_of("482", "482")))
+  tab.click(css(".hero button"))
+  wait(10s)
+  type_keys(tab, "48")
+  tab.focus(each("Bib Numbers at a Glance", "My report", "Erase"))
+  press_all(tab, "{key} {ending} 7")
+  expect tab.texts(css(".slot")).get(1) == "7"
+}
