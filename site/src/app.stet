@@ -11,7 +11,12 @@ claim before drill.start_over() { dialog.confirm returned true }
 claim never uses Storage.set except [drill.start_over, drill.hand_in]
 
 view Page() {
-  <div class="page" on.keydown={if drill.screen == :round { take_key(event) }}>
+  <div
+    id="page"
+    class="page"
+    tabindex="-1"
+    on.keydown={if drill.screen == :round { take_key(event) }}
+  >
     <Masthead/>
     <main>
       match drill.screen {
@@ -28,6 +33,9 @@ fn take_key(event: KeyEvent) {
   command = command_for(event) else return
   event.prevent_default()
   if event.repeat and command != :erase { return }
+
+  // Tab may have left the focus on the masthead, where her next Enter would leave the round.
+  Window.focus("page")
   match command {
     :press(symbol, keyboard) => drill.press(symbol, keyboard)
     :erase => drill.erase()
