@@ -123,3 +123,10 @@ test "wherever the focus was, once she types, Enter and Space belong to the roun
   press_all(tab, "{key} {ending} 7")
   expect tab.texts(css(".slot")).get(1) == "7"
 }
+
+test "a finger that lands beside the top row's 0 doesn't erase the digit before" {
+  tab = start_shift()
+  _ = glance(tab)
+  type_keys(tab, "42-0")
+  expect tab.texts(css(".slot")) == ["420", ""]
+}
