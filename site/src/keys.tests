@@ -35,3 +35,13 @@ test "a question mark may need AltGr" {
   expect command_for(KeyEvent { key: "?", ctrl: true, alt: true })
     is some(:press(:question_mark, _))
 }
+
+// A French keyboard has its minus on the 6, a Czech one its plus on the 1, and a Swedish one its
+// plus beside the 0.
+test "on any layout, no key at or beside the top row's digits erases or ends a bib" {
+  for code in List.filled_by(10, digit => "Digit{digit}") + ["Backquote", "Minus"] {
+    for byte in 33..127 {
+      expect meaning("{Char(u8(byte))}", code) is none | some(:press(_, _))
+    }
+  }
+}
