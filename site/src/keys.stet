@@ -17,6 +17,7 @@ pub fn command_for(event: KeyEvent) -> Command? {
   if digit_named(event.key) is some(digit) { return :press(:digit(digit), :top_row) }
   match event.key {
     "?" | "/" | "*" | "." => :press(:question_mark, :top_row)
+    "-" | "+" if is_by_top_row_digits(event.code) => none
     "Backspace" | "Delete" | "-" => :erase
     "Enter" | " " | "+" => :go_on
     "ArrowLeft" => :move(-1)
@@ -24,6 +25,11 @@ pub fn command_for(event: KeyEvent) -> Command? {
     "Escape" => :pause
     else => none
   }
+}
+
+// A finger that's aimed at a digit can land on these, which mustn't erase or end a bib.
+fn is_by_top_row_digits(code: Str) -> Bool {
+  code.starts_with("Digit") or code is "Backquote" | "Minus"
 }
 
 fn digit_named(name: Str) -> Digit? { Digit.of(try name.parse_digits(10)) }
