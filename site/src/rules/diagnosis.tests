@@ -57,3 +57,9 @@ test "every slip in copying is the fingers', but a number that's passed over isn
   expect slips("4821", "4312", copying) == "lookalike:fingers swap:fingers"
   expect slips("4821 7705", "4821 4821", copying) == ""
 }
+
+test "two wrong keys or two half hidden digits don't make a short bib a forgotten one" {
+  expect slips("482", "572") == "neighbor:fingers neighbor:fingers"
+  expect slips("482", "152", on_pad) == "neighbor:fingers neighbor:fingers"
+  expect slips("4~8~2", "415") == "hard_to_read:eyes hard_to_read:eyes"
+}
