@@ -134,7 +134,8 @@ fn play_on() {
 
 fn hand_in() {
   setting = Setting { kind: @round.kind, keyboard: @keyboard, habits: @past.habits() }
-  marks = mark(@round.runners.map(runner => runner.bib()), @typed.entries(), setting.kind)
+  bibs = @round.runners.map(runner => runner.bib())
+  marks = mark(bibs, @typed.entries(), setting.kind, setting.keyboard)
   key_gap_ms = @typed.usual_key_gap().map(gap => u16(gap.ms().clamp(1, 60_000)))
   outcome = Outcome(marks, setting, @round.level, key_gap_ms)
   @saved.change(history => history.add(copy outcome))

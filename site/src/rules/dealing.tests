@@ -21,7 +21,8 @@ test "a photo fits its level, and can be tagged in full" (
   bibs = runners.map(runner => runner.bib())
   answers = bibs.map(bib => answer_to(bib))
   expect Set.of(answers).size == runners.size
-  expect mark(bibs, answers.reversed(), :photo).verdicts.all(verdict => verdict.is_tagged())
+  expect mark(bibs, answers.reversed(), :photo, :top_row).verdicts
+    .all(verdict => verdict.is_tagged())
 }
 
 test "numbers to copy are plain" (seed: u32) {

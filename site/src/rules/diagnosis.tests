@@ -5,7 +5,7 @@ const on_top_row = Setting { kind: :photo, keyboard: :top_row }
 const on_pad = Setting { kind: :photo, keyboard: :number_pad }
 
 fn slips(shown: Str, typed: Str, setting: Setting = on_top_row) -> Text {
-  mark(bibs_of(shown), entries_of(typed), setting.kind).verdicts
+  mark(bibs_of(shown), entries_of(typed), setting.kind, setting.keyboard).verdicts
     .flat_map(verdict => diagnose(verdict, setting))
     .map(slip => "{slip.pattern.name}:{slip.cause.name}")
     .join(" ")

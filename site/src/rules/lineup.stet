@@ -2,7 +2,7 @@
 // explain.
 import json { Json }
 import ./bib { Bib, Entry, Place, Symbol, answer_to }
-import ./likeness { look_alike }
+import ./likeness { Keyboard, look_alike }
 
 pub type Step = typed(Place, Symbol) | swapped(Place, Place) | dropped(Place) | extra(Symbol)
 
@@ -35,6 +35,16 @@ pub fn Step.is_right(self) -> Bool {
   }
 
   self is :typed(place, symbol) and symbol == place.answer()
+}
+
+// Whether her eyes or her fingers could account for this wrong digit.
+pub fn Step.is_near_miss(self, keyboard: Keyboard) -> Bool {
+  match self {
+    :typed(:obscured(shown), :digit(typed)) => shown != typed
+    :typed(:clear(shown), :digit(typed)) =>
+      look_alike(shown, typed) or keyboard.are_neighbors(shown, typed)
+    else => false
+  }
 }
 
 // How hard it is to believe in this step. Any one slip is likelier than two.

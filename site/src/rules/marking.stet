@@ -1,7 +1,7 @@
 // Marks a round: which entry was meant for which bib, and how they line up.
 import json { Json }
 import ./bib { Bib, Entry, Symbol, answer_to }
-import ./likeness { look_alike }
+import ./likeness { Keyboard }
 import ./lineup { Step, line_up }
 import ./pairing { Fit, pair_up }
 
@@ -49,7 +49,7 @@ pub fn Marks.strays(self) -> List<Entry> {
   strays
 }
 
-pub fn mark(bibs: [Bib], entries: [Entry], kind: RoundKind) -> Marks {
+pub fn mark(bibs: [Bib], entries: [Entry], kind: RoundKind, keyboard: Keyboard) -> Marks {
   claim result.verdicts.map(verdict => verdict.bib) == bibs
   claim is_permutation(result.entries, entries)
 
@@ -61,7 +61,7 @@ pub fn mark(bibs: [Bib], entries: [Entry], kind: RoundKind) -> Marks {
   // Nor does it, or a repeat of it, count as a try at another bib.
   claim every verdict in result.verdicts { is_no_repeat(verdict, result.entries, bibs) }
 
-  mark_in_order(bibs, in_order(entries), kind)
+  mark_in_order(bibs, in_order(entries), kind, keyboard)
 }
 
 spec fn tags(verdicts: [Verdict], answer: Entry) -> Bool {
@@ -84,7 +84,12 @@ fn in_order(entries: [Entry]) -> List<Entry> {
 
 fn ranks(entry: Entry) -> List<Int> { entry.map(symbol => symbol.to_digit() else 10) }
 
-fn mark_in_order(bibs: [Bib], take entries: List<Entry>, kind: RoundKind) -> Marks {
+fn mark_in_order(
+  bibs: [Bib],
+  take entries: List<Entry>,
+  kind: RoundKind,
+  keyboard: Keyboard,
+) -> Marks {
   claim result.entries == old entries and result.verdicts.map(verdict => verdict.bib) == bibs
   claim every at in 0..bibs.size {
     if result.entries.has(answer_to(bibs[at])) { tags(result.verdicts, answer_to(bibs[at])) }
@@ -92,7 +97,7 @@ fn mark_in_order(bibs: [Bib], take entries: List<Entry>, kind: RoundKind) -> Mar
 
   claim every verdict in result.verdicts { is_no_repeat(verdict, result.entries, bibs) }
 
-  fits = bibs.map(bib => entries.map(entry => fit_of(bib, entry, bibs, kind)))
+  fits = bibs.map(bib => entries.map(entry => fit_of(bib, entry, bibs, kind, keyboard)))
   pairing = pair_up(fits)
   verdicts = List.filled_by(bibs.size, at => verdict_on(bibs[at], pairing[at], entries))
   Marks { entries, verdicts }
@@ -109,7 +114,7 @@ fn verdict_on(bib: Bib, entry: Int?, entries: [Entry]) -> Verdict {
 // This is more than any lineup in a round costs, so that pairing more bibs always comes first.
 const worth_of_a_pair = 1000
 
-fn fit_of(bib: Bib, entry: Entry, crowd: [Bib], kind: RoundKind) -> Fit {
+fn fit_of(bib: Bib, entry: Entry, crowd: [Bib], kind: RoundKind, keyboard: Keyboard) -> Fit {
   claim (result == :exact) == (entry == answer_to(bib))
   claim if result is :close(_) {
     every other in crowd { entry != answer_to(other) }
@@ -122,21 +127,22 @@ fn fit_of(bib: Bib, entry: Entry, crowd: [Bib], kind: RoundKind) -> Fit {
 
   // When the numbers are in plain view, even a wild entry was meant for one of them.
   steps = line_up(bib, entry)
-  if kind == :photo and not is_recognizable(steps) { return :unlike }
+  if kind == :photo and not is_recognizable(steps, keyboard) { return :unlike }
   :close(worth_of_a_pair - steps.sum(step => step.cost()))
 }
 
 // An entry is a try at a bib if it has at least one of its digits, and no more against it than for
 // it.
-fn is_recognizable(steps: [Step]) -> Bool {
-  steps.any(step => evidence(step) > 0) and steps.sum(evidence) >= 0
+fn is_recognizable(steps: [Step], keyboard: Keyboard) -> Bool {
+  weights = steps.map(step => evidence(step, keyboard))
+  weights.any(weight => weight > 0) and weights.sum() >= 0
 }
 
-fn evidence(step: Step) -> Int {
+fn evidence(step: Step, keyboard: Keyboard) -> Int {
   match step {
     :typed(place, symbol) => match (place.answer(), symbol) {
       (:digit(shown), :digit(typed)) if shown == typed => 2
-      (:digit(shown), :digit(typed)) => if look_alike(shown, typed) { -1 } else { -2 }
+      (:digit(_), :digit(_)) => if step.is_near_miss(keyboard) { -1 } else { -2 }
       else => 0
     }
     :swapped(first, second) => 2 * [first, second].count(place => place != :covered)
@@ -146,10 +152,16 @@ fn evidence(step: Step) -> Int {
 }
 
 // Bibs may be entered in any order.
-pub proof fn order_makes_no_difference(bibs: [Bib], one: [Entry], other: [Entry], kind: RoundKind) {
+pub proof fn order_makes_no_difference(
+  bibs: [Bib],
+  one: [Entry],
+  other: [Entry],
+  kind: RoundKind,
+  keyboard: Keyboard,
+) {
   require is_permutation(one, other)
-  claim if mark(bibs, one, kind) returns marks {
-    if mark(bibs, other, kind) returns other_marks { marks == other_marks }
+  claim if mark(bibs, one, kind, keyboard) returns marks {
+    if mark(bibs, other, kind, keyboard) returns other_marks { marks == other_marks }
   }
 
   has_one_order(one, other)

@@ -3,7 +3,7 @@ import ./notation { bibs_of, entries_of }
 
 // Writes the entry that each bib got and its points, and then any strays.
 fn marked(shown: Str, typed: Str, kind: RoundKind = :photo) -> Text {
-  marks = mark(bibs_of(shown), entries_of(typed), kind)
+  marks = mark(bibs_of(shown), entries_of(typed), kind, :top_row)
   matches = marks.verdicts.map(verdict => {
     at = verdict.entry else return "missed"
     "{spell(marks.entries[at])}:{verdict.points()}"
@@ -34,12 +34,14 @@ test "an exact entry isn't taken from its bib to help another" {
 test "one wrong key loses the tag and just that point, however the digit was shown" {
   (shown, typed) =
     each(("4821", "4321"), ("4821", "4721"), ("4821", "4?21"), ("4~821", "4321"), ("4~821", "4?21"))
-  verdict = mark(bibs_of(shown), entries_of(typed), each(RoundKind.photo, :copying)).verdicts[0]
+  verdict =
+    mark(bibs_of(shown), entries_of(typed), each(RoundKind.photo, :copying), :top_row).verdicts[0]
   expect verdict.points() == 3 and not verdict.is_tagged()
 }
 
 test "an extra key loses the tag, though every digit earns its point" {
-  verdict = mark(bibs_of("4821"), entries_of(each("48221", "48?21", "48210")), :photo).verdicts[0]
+  verdict =
+    mark(bibs_of("4821"), entries_of(each("48221", "48?21", "48210")), :photo, :top_row).verdicts[0]
   expect verdict.points() == 4 and not verdict.is_tagged()
 }
 

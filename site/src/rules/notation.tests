@@ -39,5 +39,6 @@ pub fn round_of(
   kind: RoundKind = :photo,
   keyboard: Keyboard = :top_row,
 ) -> Outcome {
-  Outcome(mark(bibs_of(shown), entries_of(typed), kind), Setting { kind, keyboard }, Level {})
+  marks = mark(bibs_of(shown), entries_of(typed), kind, keyboard)
+  Outcome(marks, Setting { kind, keyboard }, Level {})
 }

@@ -4,6 +4,7 @@ import random
 import ./bib { Bib, Entry, Symbol, answer_to }
 import ./dealing { deal_photo }
 import ./level { Level }
+import ./likeness { Keyboard }
 import ./lineup { Step }
 import ./marking { mark }
 import ./notation { entry_of }
@@ -32,7 +33,11 @@ fn entry_with(slip: Step, at: Int, bib: Bib) -> Entry {
   answer[..at].list() + slip.symbols() + answer[at + slip.places().size..].list()
 }
 
-test "a single slip is found in its own bib, and costs no other" (seed: u32, level: Level) {
+test "a single slip is found in its own bib, and costs no other" (
+  seed: u32,
+  level: Level,
+  keyboard: Keyboard,
+) {
   var rng = random.new(seed)
   bibs = deal_photo(edit rng, level, []).map(runner => runner.bib())
   runner = rng.below(bibs.size)
@@ -46,7 +51,7 @@ test "a single slip is found in its own bib, and costs no other" (seed: u32, lev
     if entries.has(entry) { continue }
     entries[runner] = entry
 
-    for other, verdict in mark(bibs, entries, :photo).verdicts {
+    for other, verdict in mark(bibs, entries, :photo, keyboard).verdicts {
       found = verdict.steps.filter(step => not step.is_right()).map(shown_and_typed)
       expect found == if other == runner { [shown_and_typed(slip)] } else { [] }
     }

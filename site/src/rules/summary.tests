@@ -51,6 +51,7 @@ test "every digit of a photo has one fate, and each lost one is in a finding" (
     bibs.first_items(4).map(bib => bib.first_items(5).list()),
     entries.first_items(4).map(entry => entry.first_items(7).list()),
     :photo,
+    :top_row,
   )
   round = Outcome(marks, Setting { kind: :photo, keyboard: :top_row }, Level {})
   expect fates(round).size == round.possible

@@ -43,7 +43,7 @@ test "two slips of the eyes or fingers never cost a bib's other digits" (
         if not digits.is_empty() { entry[at] = :digit(digits[rng.below(digits.size)]) }
       }
 
-      expect mark([bib], [entry], :photo).verdicts[0].points() >= bib.size - 2
+      expect mark([bib], [entry], :photo, keyboard).verdicts[0].points() >= bib.size - 2
     }
   }
 }

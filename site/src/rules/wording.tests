@@ -5,7 +5,7 @@ import ./notation { bibs_of, entries_of, round_of }
 const usual = Setting { kind: :photo, keyboard: :top_row }
 
 fn verdict_of(shown: Str, typed: Str) -> Verdict {
-  mark(bibs_of(shown), entries_of(typed), :photo).verdicts[0]
+  mark(bibs_of(shown), entries_of(typed), :photo, :top_row).verdicts[0]
 }
 
 fn said(shown: Str, typed: Str, setting: Setting = usual) -> Text {

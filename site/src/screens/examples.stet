@@ -44,9 +44,10 @@ pub view Examples() {
   <ul class="examples">
     for example in examples {
       entry = example.typed.map(digit => Symbol.digit(digit))
+      marks = mark([example.bib], [entry], setting.kind, setting.keyboard)
       <li class="panel cause-{example.cause.name}">
         <h2><CauseIcon cause={example.cause}/>{example.title}</h2>
-        <Lineup verdict={mark([example.bib], [entry], :photo).verdicts[0]} setting={setting}/>
+        <Lineup verdict={marks.verdicts[0]} setting={setting}/>
         <p class="muted">{example.lesson}</p>
       </li>
     }

@@ -15,6 +15,14 @@ test "a round can be played on the keypad alone, and its keys count as a number 
   expect tab.texts(css(".remark")) == ["Wrong key. 1 is the key next to 4."]
 }
 
+test "an entry is matched by the neighbors of the keys that it was typed on" {
+  tab = start_shift()
+  expect glance(tab) == ["420", "286"]
+  for key in ["1", "5", "0", "Next bib", "2", "8", "6", "Check"] { tab.click(key) }
+  expect tab.texts(css(".remark"))
+    == ["Wrong key. 1 is the key next to 4.", "Wrong key. 5 is the key next to 2."]
+}
+
 fn first_remark(tab: BrowserTab) -> Text { tab.texts(css(".remark"))[0] }
 
 // The 1 is next to the 4 only on a number pad. A real pad's slash is read like the main one.
