@@ -63,3 +63,9 @@ test "two wrong keys or two half hidden digits don't make a short bib a forgotte
   expect slips("482", "152", on_pad) == "neighbor:fingers neighbor:fingers"
   expect slips("4~8~2", "415") == "hard_to_read:eyes hard_to_read:eyes"
 }
+
+test "where either digit could be the dropped one, a crease or a neighboring key settles it" {
+  for shown in ["4~41", "~441"] { expect slips(shown, "41") == "hard_to_read:eyes" }
+  expect slips("4261", "431") == "neighbor:fingers left_out:memory"
+  expect slips("4621", "431") == "left_out:memory neighbor:fingers"
+}
