@@ -3,13 +3,15 @@
 import random
 import ./bib { Bib, Entry, Symbol, answer_to }
 import ./dealing { deal_photo }
+import ./diagnosis { Setting, diagnose }
 import ./level { Level }
 import ./likeness { Keyboard }
 import ./lineup { Step }
 import ./marking { mark }
 import ./notation { entry_of }
 
-// Where digits repeat, nobody can tell which of them was dropped, so this leaves out the wear.
+// Where digits repeat, a clear one that's dropped may be taken for its worn twin, so this leaves
+// out the wear.
 fn shown_and_typed(step: Step) -> (Entry, Entry) { (answer_to(step.places()), step.symbols()) }
 
 fn slips_at(at: Int, bib: Bib) -> List<Step> {
@@ -54,6 +56,20 @@ test "a single slip is found in its own bib, and costs no other" (
     for other, verdict in mark(bibs, entries, :photo, keyboard).verdicts {
       found = verdict.steps.filter(step => not step.is_right()).map(shown_and_typed)
       expect found == if other == runner { [shown_and_typed(slip)] } else { [] }
+    }
+  }
+}
+
+test "a worn digit that's left out was misseen, whatever is beside it" (seed: u32, level: Level) {
+  var rng = random.new(seed)
+
+  // A digit to practice makes repeats common.
+  for bib in deal_photo(edit rng, level, [4]).map(runner => runner.bib()) {
+    for at, place in bib {
+      if place is not :obscured(_) { continue }
+      verdict = mark([bib], [entry_with(:dropped(place), at, bib)], :photo, :top_row).verdicts[0]
+      slips = diagnose(verdict, Setting { kind: :photo, keyboard: :top_row })
+      expect slips.map(slip => slip.cause) == [:eyes]
     }
   }
 }
