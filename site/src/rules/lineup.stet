@@ -48,26 +48,27 @@ pub fn Step.is_near_miss(self, keyboard: Keyboard) -> Bool {
 }
 
 // How hard it is to believe in this step. Any one slip is likelier than two.
-pub fn Step.cost(self) -> Int {
-  claim if @is_right() { result == 0 } else { 3 <= result <= 5 }
+pub fn Step.cost(self, keyboard: Keyboard) -> Int {
+  claim if @is_right() { result == 0 } else { 6 <= result <= 10 }
 
   match self {
     :typed(place, symbol) => match (place.answer(), symbol) {
       (answer, _) if answer == symbol => 0
-      (:digit(shown), :digit(typed)) => if look_alike(shown, typed) { 4 } else { 5 }
-      else => 3
+      (:digit(_), :digit(_)) => if @is_near_miss(keyboard) { 8 } else { 10 }
+      else => 6
     }
-    else => 5
+    :dropped(:obscured(_)) => 9
+    else => 10
   }
 }
 
-pub fn line_up(bib: Bib, entry: Entry) -> List<Step> {
+pub fn line_up(bib: Bib, entry: Entry, keyboard: Keyboard) -> List<Step> {
   // Every place and every symbol is accounted for, once and in order.
   claim result.flat_map(step => step.places()) == bib
   claim result.flat_map(step => step.symbols()) == entry
   claim result.all(step => step.is_right()) == (entry == answer_to(bib))
 
-  costs = costs_to_finish(bib, entry)
+  costs = costs_to_finish(bib, entry, keyboard)
   var steps = List<Step>(), place = 0, symbol = 0
   while place < bib.size or symbol < entry.size {
     invariant 0 <= place <= bib.size and steps.flat_map(step => step.places()) == bib[..place]
@@ -75,7 +76,7 @@ pub fn line_up(bib: Bib, entry: Entry) -> List<Step> {
       and steps.flat_map(step => step.symbols()) == entry[..symbol]
     invariant if entry == answer_to(bib) { place == symbol and steps.all(step => step.is_right()) }
 
-    step = cheapest_step(bib[place..], entry[symbol..], costs, place, symbol)
+    step = cheapest_step(bib[place..], entry[symbol..], costs, place, symbol, keyboard)
     place += step.places().size
     symbol += step.symbols().size
     steps.push(step)
@@ -87,21 +88,21 @@ pub fn line_up(bib: Bib, entry: Entry) -> List<Step> {
 // For each place and symbol, the least that it costs to line up everything from there on.
 type Costs = List<List<Int>>
 
-fn costs_to_finish(bib: Bib, entry: Entry) -> Costs {
+fn costs_to_finish(bib: Bib, entry: Entry, keyboard: Keyboard) -> Costs {
   var costs = List.filled(bib.size + 1, List.filled(entry.size + 1, 0))
   for place in reverse 0..=bib.size {
     for symbol in reverse 0..=entry.size {
       if place == bib.size and symbol == entry.size { continue }
-      step = cheapest_step(bib[place..], entry[symbol..], costs, place, symbol)
-      costs[place][symbol] = cost_by_way_of(step, costs, place, symbol)
+      step = cheapest_step(bib[place..], entry[symbol..], costs, place, symbol, keyboard)
+      costs[place][symbol] = cost_by_way_of(step, costs, place, symbol, keyboard)
     }
   }
 
   costs
 }
 
-fn cost_by_way_of(step: Step, costs: Costs, place: Int, symbol: Int) -> Int {
-  step.cost() + costs[place + step.places().size][symbol + step.symbols().size]
+fn cost_by_way_of(step: Step, costs: Costs, place: Int, symbol: Int, keyboard: Keyboard) -> Int {
+  step.cost(keyboard) + costs[place + step.places().size][symbol + step.symbols().size]
 }
 
 fn cheapest_step(
@@ -110,8 +111,9 @@ fn cheapest_step(
   costs: Costs,
   place: Int,
   symbol: Int,
+  keyboard: Keyboard,
 ) -> Step {
-  first_steps(places, symbols).min_by(step => cost_by_way_of(step, costs, place, symbol))
+  first_steps(places, symbols).min_by(step => cost_by_way_of(step, costs, place, symbol, keyboard))
     else panic("something is left to line up")
 }
 
@@ -123,8 +125,8 @@ fn first_steps(places: [Place], symbols: [Symbol]) -> List<Step> {
 
   var steps = List<Step>()
   if places.first() is some(place) and symbols.first() is some(symbol) {
-    // Passing over a right answer never makes a lineup cheaper.
-    if symbol == place.answer() { return [:typed(place, symbol)] }
+    // Unless all the rest is right too, a right answer may be for the next place, as in 41 for 441.
+    if symbols == answer_to(places.list()) { return [:typed(place, symbol)] }
     if places.get(1) is some(next) and symbols.starts_with([next.answer(), place.answer()]) {
       steps.push(:swapped(place, next))
     }

@@ -3,7 +3,7 @@ import ./notation { bib_of, entry_of }
 
 // Writes each step as what was shown and what was typed, or just once if it's right.
 fn lined_up(shown: Str, typed: Str) -> Text {
-  steps = line_up(bib_of(shown), entry_of(typed))
+  steps = line_up(bib_of(shown), entry_of(typed), :top_row)
   steps
     .map(step => {
       answer = spell(answer_to(step.places()))
@@ -35,34 +35,44 @@ test "where either digit could be the dropped one, a lookalike explains the othe
   expect lined_up("4182", "432") == "4 1> 8>3 2"
 }
 
+test "a wrong digit is likelier to be for a worn digit than for a clear one" {
+  expect lined_up("6~2~1", "41") == "6> 2>4 1"
+}
+
 // Tries every lineup, with no shortcuts.
 fn least_cost(places: [Place], symbols: [Symbol]) -> Int {
   var costs = List<Int>()
-  if places.size > 0 { costs.push(5 + least_cost(places[1..], symbols)) }
-  if symbols.size > 0 { costs.push(5 + least_cost(places, symbols[1..])) }
+  if places.size > 0 {
+    costs.push((if places[0] is :obscured(_) { 9 } else { 10 }) + least_cost(places[1..], symbols))
+  }
+
+  if symbols.size > 0 { costs.push(10 + least_cost(places, symbols[1..])) }
   if places.size > 0 and symbols.size > 0 {
-    costs.push(Step.typed(places[0], symbols[0]).cost() + least_cost(places[1..], symbols[1..]))
+    costs.push(
+      Step.typed(places[0], symbols[0]).cost(:top_row) + least_cost(places[1..], symbols[1..])
+    )
   }
 
   if places.size > 1
       and symbols.size > 1
       and places[0].answer() == symbols[1]
       and places[1].answer() == symbols[0] {
-    costs.push(5 + least_cost(places[2..], symbols[2..]))
+    costs.push(10 + least_cost(places[2..], symbols[2..]))
   }
 
   costs.min() else 0
 }
 
-// So few symbols are used that swaps, repeats and lookalikes come up often.
-type Choice = Int where 0 <= it <= 3
+// So few symbols are used that swaps, repeats, lookalikes and neighbors come up often.
+type Choice = Int where 0 <= it <= 5
 
 fn text_of(choices: [Choice]) -> Text {
-  choices.map(choice => ["3", "8", "1", "?"][choice]).join("")
+  choices.map(choice => ["3", "8", "1", "?", "~3", "2"][choice]).join("")
 }
 
 test "no lineup is cheaper than the one that's found" (shown: List<Choice>, typed: List<Choice>) {
   places = bib_of(text_of(shown.first_items(5)))
   symbols = entry_of(text_of(typed.first_items(6)))
-  expect line_up(places, symbols).sum(step => step.cost()) == least_cost(places, symbols)
+  expect line_up(places, symbols, :top_row).sum(step => step.cost(:top_row))
+    == least_cost(places, symbols)
 }

@@ -99,15 +99,15 @@ fn mark_in_order(
 
   fits = bibs.map(bib => entries.map(entry => fit_of(bib, entry, bibs, kind, keyboard)))
   pairing = pair_up(fits)
-  verdicts = List.filled_by(bibs.size, at => verdict_on(bibs[at], pairing[at], entries))
+  verdicts = List.filled_by(bibs.size, at => verdict_on(bibs[at], pairing[at], entries, keyboard))
   Marks { entries, verdicts }
 }
 
-fn verdict_on(bib: Bib, entry: Int?, entries: [Entry]) -> Verdict {
+fn verdict_on(bib: Bib, entry: Int?, entries: [Entry], keyboard: Keyboard) -> Verdict {
   claim result.bib == bib and result.entry == entry and is_faithful(result, entries)
   claim result.is_tagged() == has_exact_entry(result, entries)
 
-  steps = if entry is some(at) { line_up(bib, entries[at]) } else { line_up(bib, []) }
+  steps = line_up(bib, if entry is some(at) { entries[at] } else { [] }, keyboard)
   Verdict { bib, entry, steps }
 }
 
@@ -126,9 +126,9 @@ fn fit_of(bib: Bib, entry: Entry, crowd: [Bib], kind: RoundKind, keyboard: Keybo
   if crowd.any(other => entry == answer_to(other)) { return :unlike }
 
   // When the numbers are in plain view, even a wild entry was meant for one of them.
-  steps = line_up(bib, entry)
+  steps = line_up(bib, entry, keyboard)
   if kind == :photo and not is_recognizable(steps, keyboard) { return :unlike }
-  :close(worth_of_a_pair - steps.sum(step => step.cost()))
+  :close(worth_of_a_pair - steps.sum(step => step.cost(keyboard)))
 }
 
 // An entry is a try at a bib if it has at least one of its digits, and no more against it than for
