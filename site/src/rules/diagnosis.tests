@@ -1,5 +1,5 @@
 import ./marking { mark }
-import ./notation { bibs_of, entries_of }
+import ./notation { bibs_of, entries_of, round_of }
 
 const on_top_row = Setting { kind: :photo, keyboard: :top_row }
 const on_pad = Setting { kind: :photo, keyboard: :number_pad }
@@ -68,4 +68,14 @@ test "where either digit could be the dropped one, a crease or a neighboring key
   for shown in ["4~41", "~441"] { expect slips(shown, "41") == "hard_to_read:eyes" }
   expect slips("4261", "431") == "neighbor:fingers left_out:memory"
   expect slips("4621", "431") == "left_out:memory neighbor:fingers"
+}
+
+fn causes(shown: Str, typed: Str) -> List<Cause> {
+  round_of(shown, typed).slips.map(slip => slip.cause)
+}
+
+test "two digits that trade places across a third are a slip of memory" {
+  expect causes("4157", "5147") == [:memory, :memory]
+  expect causes("3185", "8135") == [:memory, :memory]
+  expect causes("482", "284") == [:memory, :memory]
 }
