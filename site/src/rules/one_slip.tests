@@ -9,6 +9,8 @@ import ./likeness { Keyboard }
 import ./lineup { Step }
 import ./marking { mark }
 import ./notation { entry_of }
+import ./outcome { Outcome }
+import ./summary { Finding, findings }
 
 // Where digits repeat, a clear one that's dropped may be taken for its worn twin, so this leaves
 // out the wear.
@@ -70,6 +72,26 @@ test "a worn digit that's left out was misseen, whatever is beside it" (seed: u3
       verdict = mark([bib], [entry_with(:dropped(place), at, bib)], :photo, :top_row).verdicts[0]
       slips = diagnose(verdict, Setting { kind: :photo, keyboard: :top_row })
       expect slips.map(slip => slip.cause) == [:eyes]
+    }
+  }
+}
+
+test "any two digits that trade places are reported as swapped order" (
+  seed: u32,
+  level: Level,
+  keyboard: Keyboard,
+) {
+  var rng = random.new(seed)
+  bib = deal_photo(edit rng, level, [3, 8])[0].bib()
+  for second in 0..bib.size {
+    for first in 0..second {
+      var entry = answer_to(bib)
+      if entry[first] == entry[second] or [bib[first], bib[second]].has(:covered) { continue }
+      entry.swap(first, second)
+      round =
+        Outcome(mark([bib], [entry], :photo, keyboard), Setting { kind: :photo, keyboard }, level)
+      expect findings([round], :memory) == [Finding { topic: "Swapped order", digits: 2 }]
+      expect round.points == bib.size - 2
     }
   }
 }
