@@ -21,13 +21,13 @@ A photo goes when its time is up or you start typing. If you press Escape or lea
 | A slip in a photo | Is put down to |
 |-|-|
 | A lookalike digit, or a creased or partly hidden one that's wrong or left out | The eyes |
-| Two digits swapped, one that's left out or made up, or a whole bib missed | The memory |
+| Any two digits swapped, one that's left out or made up, or a whole bib missed | The memory |
 | A neighboring key, or an extra key that's at or beside the one typed next to it | The fingers |
 | A covered digit that's guessed or skipped | None of those, and it's counted apart |
 
 Where an entry can be lined up in several ways, a near miss or a worn digit that's left out is taken as likelier than a slip of memory. A question mark for a digit that could be read counts as leaving it out, and a missed bib is all the memory's, even its covered place.
 
-Every slip in a copying round is the fingers'. Copying also settles two doubtful cases: a swap, and a neighboring key that could as well be a misreading. They go to the fingers if, over your last 36 rounds, you've made that kind of slip in copying, and at least half as often per digit as in photos. Neighbors are keys that share an edge, on the top row or the number pad, whichever the round's last digit was typed on.
+Every slip in a copying round is the fingers'. Copying also settles two doubtful cases: a swap of digits that are side by side, and a neighboring key that could as well be a misreading. They go to the fingers if, over your last 36 rounds, you've made that kind of slip in copying, and at least half as often per digit as in photos. Neighbors are keys that share an edge, on the top row or the number pad, whichever the round's last digit was typed on.
 
 | After a photo with | The next has |
 |-|-|

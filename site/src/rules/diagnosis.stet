@@ -23,6 +23,7 @@ pub type Pattern =
   | misread_or_neighbor
   | unrelated
   | swap
+  | traded_places
   | left_out
   | missed_bib
   | brushed_key
@@ -37,12 +38,6 @@ pub Slip is Json
 // How many digits this slip spoiled or added.
 pub fn Slip.digits(self) -> Int {
   if @step is :swapped(_, _) { 2 } else { 1 }
-}
-
-// The digit that was shown and the one that was typed for it, if that's what this slip was.
-pub fn Slip.mix_up(self) -> (Digit, Digit)? {
-  :typed(place, symbol) = @step else return none
-  (try place.answer().to_digit(), try symbol.to_digit())
 }
 
 // The slips that her fingers have been seen to make by themselves, in copying rounds.
@@ -71,7 +66,7 @@ pub fn diagnose(verdict: Verdict, setting: Setting) -> List<Slip> {
   }
 
   claim if setting.kind == :photo and verdict.entry is not none {
-    every slip in result { is_fair(slip, setting) }
+    every slip in result { is_fair(slip, verdict, setting) }
   }
 
   // The level and her habits go by these patterns.
@@ -100,7 +95,7 @@ spec fn due_causes(verdict: Verdict, setting: Setting, count: Int) -> [Cause] {
 
 // This is README.md's table. It's kept apart from the patterns, so that it can check them.
 spec fn due_cause(verdict: Verdict, at: Int, setting: Setting) -> Cause {
-  if verdict.entry is none { return :memory }
+  if verdict.entry is none or verdict.steps[at].has_traded_places(verdict.steps) { return :memory }
   match verdict.steps[at] {
     :typed(:covered, _) | :dropped(:covered) => :cover
     :typed(:clear(shown), :digit(typed)) =>
@@ -141,7 +136,8 @@ spec fn is_at_or_beside(key: Symbol, other: Symbol, keyboard: Keyboard) -> Bool 
 }
 
 // The wrong cause would send her to practice the wrong thing.
-spec fn is_fair(slip: Slip, setting: Setting) -> Bool {
+spec fn is_fair(slip: Slip, verdict: Verdict, setting: Setting) -> Bool {
+  if slip.step.has_traded_places(verdict.steps) { return slip.cause == :memory }
   is_cover = slip.step is :typed(:covered, _) | :dropped(:covered)
   is_doubtful = slip.step is :typed(:obscured(_), _) | :dropped(:obscured(_))
     or (slip.step is :typed(:clear(shown), :digit(typed)) and look_alike(shown, typed))
@@ -161,6 +157,7 @@ spec fn is_fair(slip: Slip, setting: Setting) -> Bool {
 
 spec fn has_true_pattern(slip: Slip, verdict: Verdict, keyboard: Keyboard) -> Bool {
   if verdict.entry is none { return slip.pattern == :missed_bib }
+  if slip.step.has_traded_places(verdict.steps) { return slip.pattern == :traded_places }
   slip.pattern != :missed_bib
     and (slip.pattern == :swap) == (slip.step is :swapped(_, _))
     and (slip.pattern is :neighbor | :misread_or_neighbor) == hits_next_key(slip, keyboard)
@@ -184,6 +181,7 @@ table cause_of(pattern: Pattern, kind: RoundKind, habits: Habits) -> Cause {
 
 fn pattern_at(at: Int, verdict: Verdict, keyboard: Keyboard) -> Pattern {
   if verdict.entry is none { return :missed_bib }
+  if verdict.steps[at].has_traded_places(verdict.steps) { return :traded_places }
   match verdict.steps[at] {
     :typed(:covered, _) | :dropped(:covered) => :unmarked_cover
     :typed(:clear(shown), :digit(typed)) => mix_up_pattern(shown, typed, false, keyboard)

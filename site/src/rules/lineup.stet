@@ -1,7 +1,7 @@
 // Lines one entry up with one bib, place by place, in the way that takes the fewest slips to
 // explain.
 import json { Json }
-import ./bib { Bib, Entry, Place, Symbol, answer_to }
+import ./bib { Bib, Digit, Entry, Place, Symbol, answer_to }
 import ./likeness { Keyboard, look_alike }
 
 pub type Step = typed(Place, Symbol) | swapped(Place, Place) | dropped(Place) | extra(Symbol)
@@ -37,6 +37,18 @@ pub fn Step.is_right(self) -> Bool {
   self is :typed(place, symbol) and symbol == place.answer()
 }
 
+// The digit that was shown and the wrong one that was typed for it, if that's what this step was.
+pub fn Step.mix_up(self) -> (Digit, Digit)? {
+  :typed(place, symbol) = self else return none
+  if @is_right() { return none }
+  (try place.answer().to_digit(), try symbol.to_digit())
+}
+
+// Two digits that are swapped across others take a step each, which is the other's mix-up reversed.
+pub fn Step.has_traded_places(self, lineup: [Step]) -> Bool {
+  @mix_up() is some((shown, typed)) and lineup.any(other => other.mix_up() == (typed, shown))
+}
+
 // Whether her eyes or her fingers could account for this wrong digit.
 pub fn Step.is_near_miss(self, keyboard: Keyboard) -> Bool {
   match self {
@@ -49,7 +61,7 @@ pub fn Step.is_near_miss(self, keyboard: Keyboard) -> Bool {
 
 // How hard it is to believe in this step. Any one slip is likelier than two.
 pub fn Step.cost(self, keyboard: Keyboard) -> Int {
-  claim if @is_right() { result == 0 } else { 6 <= result <= 10 }
+  claim if @is_right() { result == 0 } else { 6 <= result <= 11 }
 
   match self {
     :typed(place, symbol) => match (place.answer(), symbol) {
@@ -57,8 +69,8 @@ pub fn Step.cost(self, keyboard: Keyboard) -> Int {
       (:digit(_), :digit(_)) => if @is_near_miss(keyboard) { 8 } else { 10 }
       else => 6
     }
-    :dropped(:obscured(_)) => 9
-    else => 10
+    :swapped(_, _) | :extra(_) | :dropped(:obscured(_)) => 10
+    :dropped(_) => 11
   }
 }
 

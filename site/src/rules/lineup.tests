@@ -39,11 +39,15 @@ test "a wrong digit is likelier to be for a worn digit than for a clear one" {
   expect lined_up("6~2~1", "41") == "6> 2>4 1"
 }
 
+test "digits that trade places aren't taken for a worn digit that's dropped and an extra key" {
+  expect lined_up("~77997", "79977") == "7 7>9 9 9>7 7"
+}
+
 // Tries every lineup, with no shortcuts.
 fn least_cost(places: [Place], symbols: [Symbol]) -> Int {
   var costs = List<Int>()
   if places.size > 0 {
-    costs.push((if places[0] is :obscured(_) { 9 } else { 10 }) + least_cost(places[1..], symbols))
+    costs.push((if places[0] is :obscured(_) { 10 } else { 11 }) + least_cost(places[1..], symbols))
   }
 
   if symbols.size > 0 { costs.push(10 + least_cost(places, symbols[1..])) }

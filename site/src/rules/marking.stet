@@ -134,11 +134,12 @@ fn fit_of(bib: Bib, entry: Entry, crowd: [Bib], kind: RoundKind, keyboard: Keybo
 // An entry is a try at a bib if it has at least one of its digits, and no more against it than for
 // it.
 fn is_recognizable(steps: [Step], keyboard: Keyboard) -> Bool {
-  weights = steps.map(step => evidence(step, keyboard))
+  weights = steps.map(step => evidence(step, steps, keyboard))
   weights.any(weight => weight > 0) and weights.sum() >= 0
 }
 
-fn evidence(step: Step, keyboard: Keyboard) -> Int {
+fn evidence(step: Step, lineup: [Step], keyboard: Keyboard) -> Int {
+  if step.has_traded_places(lineup) { return 2 }
   match step {
     :typed(place, symbol) => match (place.answer(), symbol) {
       (:digit(shown), :digit(typed)) if shown == typed => 2

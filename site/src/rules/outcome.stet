@@ -126,7 +126,7 @@ spec fn chances_to_slip(rounds: [Outcome], kind: RoundKind) -> Int {
 pub fn trouble_by_digit(rounds: [Outcome]) -> [Int; 10] {
   var counts = [0; 10]
   for slip in slips_in(rounds) {
-    if slip.cause != :memory and slip.mix_up() is some((shown, typed)) {
+    if slip.cause != :memory and slip.step.mix_up() is some((shown, typed)) {
       counts[shown] += 1
       counts[typed] += 1
     }

@@ -29,12 +29,12 @@ pub fn findings(rounds: [Outcome], cause: Cause) -> List<Finding> {
 }
 
 fn topic_of(slip: Slip) -> Str {
-  is_lookalike = slip.mix_up() is some((shown, typed)) and look_alike(shown, typed)
+  is_lookalike = slip.step.mix_up() is some((shown, typed)) and look_alike(shown, typed)
   match slip.pattern {
     :neighbor | :misread_or_neighbor if slip.cause == :fingers => "Neighboring keys"
+    :swap | :traded_places => "Swapped order"
     _ if is_lookalike => "Lookalike digits"
     :lookalike | :hard_to_read | :neighbor | :misread_or_neighbor => "Creased or partly hidden"
-    :swap => "Swapped order"
     :left_out => "Left out"
     :missed_bib => "In bibs that got away"
     :unrelated | :added => "Made up"
@@ -49,7 +49,9 @@ pub data MixUp { shown: Digit, typed: Digit, times: Int }
 pub fn mix_ups(rounds: [Outcome], cause: Cause) -> List<MixUp> {
   var times = Map<(Digit, Digit), Int>()
   for slip in slips_in(rounds) {
-    if slip.cause == cause and slip.mix_up() is some(pair) { times.get_or_insert(pair, 0) += 1 }
+    if slip.cause == cause and slip.step.mix_up() is some(pair) {
+      times.get_or_insert(pair, 0) += 1
+    }
   }
 
   times

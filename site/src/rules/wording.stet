@@ -51,6 +51,7 @@ fn explain(slip: Slip, kind: RoundKind) -> Text {
       "{shown} can pass for {typed}. Their keys touch too, but copying hasn't shown that habit."
     :swap if is_habit => "{shown} became {typed}, and you swap keys when copying."
     :swap => "{shown} became {typed}: the order was swapped."
+    :traded_places => "The {shown} changed places with the {typed}."
     :left_out => "The {shown} was left out."
     :missed_bib => "No entry came close to this bib."
     :brushed_key => "A finger bounced or caught an extra {typed}."

@@ -21,6 +21,7 @@ test "each column has its own slip's cause" {
 expect said("4821", "4821") == ""
 expect said("4821", "") == "No entry came close to this bib."
 expect said("4821", "4312") == "8 looks like 3. 21 became 12: the order was swapped."
+expect said("482", "284") == "The 4 changed places with the 2. The 2 changed places with the 4."
 expect said("4821", "582") == "5 is the key next to 4. The 1 was left out."
 expect said("4?21", "4821") == "It needed a question mark. A guess earns nothing, even a lucky one."
 
