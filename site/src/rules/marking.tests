@@ -31,6 +31,10 @@ test "an exact entry isn't taken from its bib to help another" {
   expect marked("1234 1235", "1234 7734") == "1234:4 missed stray 7734"
 }
 
+test "an entry with one slip isn't taken from its bib to make room for a worse one" {
+  expect marked("2438 5793", "2938 2464") == "2938:3 missed stray 2464"
+}
+
 test "one wrong key loses the tag and just that point, however the digit was shown" {
   (shown, typed) =
     each(("4821", "4321"), ("4821", "4721"), ("4821", "4?21"), ("4~821", "4321"), ("4~821", "4?21"))
