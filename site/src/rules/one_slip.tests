@@ -62,6 +62,35 @@ test "a single slip is found in its own bib, and costs no other" (
   }
 }
 
+test "a single slip isn't made into several, whatever is entered with it" (
+  seed: u32,
+  level: Level,
+  keyboard: Keyboard,
+) {
+  var rng = random.new(seed)
+  bibs = deal_photo(edit rng, level, [3, 8]).map(runner => runner.bib())
+  runner = rng.below(bibs.size)
+  at = rng.below(bibs[runner].size + 1)
+
+  // The other slots have rough tries at the same bib, which compete for it.
+  others = List.filled_by(bibs.size - 1, _ => {
+    answer_to(bibs[runner])
+      .map(key => if rng.chance(0.5) { key } else { Symbol.digit(rng.below(10)) })
+  })
+
+  for slip in slips_at(at, bibs[runner]) {
+    entry = entry_with(slip, at, bibs[runner])
+    marks = mark(bibs, copy others + [entry], :photo, keyboard)
+
+    // The bib and the entry may be parted, but only for a match that's as good.
+    expect marks.verdicts.any(verdict => {
+      has_entry = verdict.steps.flat_map(step => step.symbols()) == entry
+      (has_entry or verdict.bib == bibs[runner])
+        and verdict.steps.count(step => not step.is_right()) <= 1
+    })
+  }
+}
+
 test "a worn digit that's left out was misseen, whatever is beside it" (seed: u32, level: Level) {
   var rng = random.new(seed)
 
