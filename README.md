@@ -15,7 +15,7 @@ A photo goes when its time is up or you start typing. If you press Escape or lea
 
 ## Its rules
 
-- Bibs may be entered in any order, and each entry is matched to at most one bib. There's one slot for each runner. An entry that's like no bib, or repeats a right one, is matched to none. In a photo, an entry is like a bib if it has one of its digits, and no more against it than for it: a right or swapped digit is two for, a wrong or extra one is two against, and a near miss or one that's left out is one against. A near miss is a lookalike, a neighboring key, or any wrong digit for one that's creased or partly hidden.
+- Bibs may be entered in any order, and each entry is matched to at most one bib. There's one slot for each runner. Exact entries are matched first, then those with one slip, and then as many others as can be. An entry that's like no bib, or repeats a right one, is matched to none. In a photo, an entry is like a bib if it has one of its digits, and no more against it than for it: a right or swapped digit is two for, a wrong or extra one is two against, and a near miss or one that's left out is one against. A near miss is a lookalike, a neighboring key, or any wrong digit for one that's creased or partly hidden.
 - Each right digit earns a point, and so does a question mark for a covered one. A guess at a covered digit earns nothing, even if it's lucky. A bib is *tagged* when its entry is exactly right.
 
 | A slip in a photo | Is put down to |

@@ -111,8 +111,10 @@ fn verdict_on(bib: Bib, entry: Int?, entries: [Entry], keyboard: Keyboard) -> Ve
   Verdict { bib, entry, steps }
 }
 
-// This is more than any lineup in a round costs, so that pairing more bibs always comes first.
-const worth_of_a_pair = 1000
+// Pairs with one slip come first, then more pairs, and then cheaper lineups. So each of these is
+// more than a whole crowd's worth of the next.
+const worth_with_one_slip = 10_000
+const worth_with_more_slips = 1000
 
 fn fit_of(bib: Bib, entry: Entry, crowd: [Bib], kind: RoundKind, keyboard: Keyboard) -> Fit {
   claim (result == :exact) == (entry == answer_to(bib))
@@ -128,7 +130,9 @@ fn fit_of(bib: Bib, entry: Entry, crowd: [Bib], kind: RoundKind, keyboard: Keybo
   // When the numbers are in plain view, even a wild entry was meant for one of them.
   steps = line_up(bib, entry, keyboard)
   if kind == :photo and not is_recognizable(steps, keyboard) { return :unlike }
-  :close(worth_of_a_pair - steps.sum(step => step.cost(keyboard)))
+  has_one_slip = steps.count(step => not step.is_right()) == 1
+  worth = if has_one_slip { worth_with_one_slip } else { worth_with_more_slips }
+  :close(worth - steps.sum(step => step.cost(keyboard)))
 }
 
 // An entry is a try at a bib if it has at least one of its digits, and no more against it than for
