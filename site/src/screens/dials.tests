@@ -1,5 +1,7 @@
 import test_tabs { BrowserTab, css }
-import ../tagger { enter, glance, leave_review, tag_first_photo }
+import ../tagger {
+  enter, glance, leave_review, play_cleanly, start_shift, tag_first_photo, type_keys,
+}
 
 with test_tabs
 
@@ -39,4 +41,14 @@ test "the marks of progress show a round with no tags, and which rounds are for 
   expect tab.count(css(".pip.none:nth-child(1)")) == 1
   expect tab.count(css(".pip.copying")) == 2
   expect tab.count(css(".pip.copying:nth-child(3), .pip.copying:nth-child(9)")) == 2
+}
+
+test "a misread digit isn't given as the reason for another tab's harder level" {
+  tab = start_shift()
+  expect glance(tab) == ["420", "286"]
+  type_keys(tab, "420 236")
+  play_cleanly(start_shift(), 2)
+  tab.press("enter")
+  expect reason(tab)
+    == "Another tab has changed the level, so the next photo has more digits to hold and less time for each digit."
 }
