@@ -54,3 +54,20 @@ test "the reason for the next photo names what went wrong, and what changes" {
     == "That was clean, so the next photo has more digits to hold and less time for each digit."
   expect reason_after("4?21", "4821") == "The next photo is just as hard."
 }
+
+test "wherever the level has gone, a photo is never the reason for a change that it can't make" (
+  before: Level,
+  after: Level,
+) {
+  for typed in ["4321", "421", ""] {
+    reason = reason_for_change(before, after, round_of("4821", typed).slips)
+    is_harder = after.load() > before.load() or after.glance < before.glance
+    if is_harder { expect reason.starts_with("Another tab") }
+  }
+
+  for typed in ["4821", "5821"] {
+    reason = reason_for_change(before, after, round_of("4821", typed).slips)
+    is_easier = after.load() < before.load() or after.glance > before.glance
+    if is_easier { expect reason.starts_with("Another tab") }
+  }
+}
