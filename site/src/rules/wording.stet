@@ -69,7 +69,9 @@ pub fn reason_for_change(before: Level, after: Level, slips: [Slip]) -> Text {
   if after.glance > before.glance { changes.push("more time for each digit") }
   if after.glance < before.glance { changes.push("less time for each digit") }
   if changes.is_empty() { return "The next photo is just as hard." }
-  "{how_it_went(slips)}, so the next photo has {changes.join(" and ")}."
+  is_from_this_photo = after == before.after(slips)
+  why = if is_from_this_photo { how_it_went(slips) } else { "Another tab has changed the level" }
+  "{why}, so the next photo has {changes.join(" and ")}."
 }
 
 fn how_it_went(slips: [Slip]) -> Str {
