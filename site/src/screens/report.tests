@@ -145,3 +145,13 @@ test "only the twelfth round's review leads to the report" {
   tab.click("Report")
   expect tab.is_visible("Shift 1")
 }
+
+test "her fingers didn't hold up if they slipped in copying" {
+  tab = report_after([round_of("482", "482"), round_of("48215 73066", "59326 84177", :copying)])
+  expect tab.texts(css("h1")) == ["Your fingers slipped, but only in copying."]
+}
+
+test "she isn't promised harder photos while her guesses at covers hold them back" {
+  tab = report_after([round_of("4?2", "482")])
+  expect tab.has_text(css("hgroup p"), "Type a question mark")
+}
