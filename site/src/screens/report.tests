@@ -1,6 +1,7 @@
 import test_tabs { BrowserTab, css, open_tab, wait }
 import ../rules/level { Level }
 import ../rules/likeness { Keyboard }
+import ../rules/marking { RoundKind }
 import ../rules/notation { round_of }
 import ../tagger { enter, glance, open_after, play_cleanly, start_shift }
 
@@ -154,4 +155,12 @@ test "her fingers didn't hold up if they slipped in copying" {
 test "she isn't promised harder photos while her guesses at covers hold them back" {
   tab = report_after([round_of("4?2", "482")])
   expect tab.has_text(css("hgroup p"), "Type a question mark")
+}
+
+test "no slip of any kind, in any kind of round, gets the heading of a perfect shift" {
+  (shown, kind) = each(("48?1", RoundKind.photo), ("4821", RoundKind.copying))
+  perfect = report_after([round_of(shown, shown, kind)]).texts(css("hgroup"))
+  for typed in ["43?1", "58?1", "84?1", "8?1", "488?1", "4851", "481"] {
+    expect report_after([round_of(shown, typed, kind)]).texts(css("hgroup")) != perfect
+  }
 }
