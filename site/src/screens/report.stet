@@ -76,12 +76,14 @@ table advice(cause: Cause?) -> Str {
   some(:eyes)    => "Look twice at digits that are creased or half hidden. The ones that you mix up will come round more often."
   some(:memory)  => "Try saying each bib to yourself in pairs, as in “forty-eight, twenty-one”, and type the last one you read first."
   some(:fingers) => "Once the photo has gone there's no hurry, so read each entry back before you press Enter."
+  some(:cover)   => "Type a question mark for each covered digit. A guess earns nothing, and keeps the photos from getting harder."
   else           => "The photos will keep getting harder until something gives."
 }
 
-fn headline(worst: [Cause]) -> Text {
+fn headline(worst: [Cause], rounds: [Outcome]) -> Text {
   names = worst.map(cause => "your {cause.name}")
   match names.size {
+    0 if digits_lost(rounds, :fingers) > 0 => "Your fingers slipped, but only in copying."
     0 => "Your eyes, memory and fingers all held up."
     1 => "It was mainly {names[0]}."
     2 => "It was {names[0]} and {names[1]} equally."
@@ -92,10 +94,13 @@ fn headline(worst: [Cause]) -> Text {
 view Findings(rounds: List<Outcome>) {
   worst = worst_causes(rounds)
 
+  // If there's no worst cause, she may still have slipped in copying, or at a cover.
+  to_work_on = (worst + [:fingers, :cover]).first_where(cause => digits_lost(rounds, cause) > 0)
+
   <header>
     <hgroup>
-      <h1>{headline(worst)}</h1>
-      <p>{advice(worst.first().map(cause => cause))}</p>
+      <h1>{headline(worst, rounds)}</h1>
+      <p>{advice(to_work_on)}</p>
     </hgroup>
     <StartButton/>
   </header>
