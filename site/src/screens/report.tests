@@ -164,3 +164,9 @@ test "no slip of any kind, in any kind of round, gets the heading of a perfect s
     expect report_after([round_of(shown, typed, kind)]).texts(css("hgroup")) != perfect
   }
 }
+
+test "extra keys in copying aren't counted among the digits that she mistyped" {
+  tab = report_after([round_of("33579 24682", "0000000 1111111", :copying)])
+  expect tab.texts(css(".fingerwork p")).last()
+    == "In plain copying, you mistyped 10 of 10 digits, and hit 4 extra keys."
+}
