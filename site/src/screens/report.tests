@@ -170,3 +170,9 @@ test "extra keys in copying aren't counted among the digits that she mistyped" {
   expect tab.texts(css(".fingerwork p")).last()
     == "In plain copying, you mistyped 10 of 10 digits, and hit 4 extra keys."
 }
+
+test "the digits that she mistyped in copying are just those that earned no point" (typed: u32) {
+  round = round_of("48215", "{typed % 10_000_000}", :copying)
+  expect report_after([round])
+    .has_text(css(".fingerwork"), "mistyped {5 - round.points} of 5 digits")
+}
