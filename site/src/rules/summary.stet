@@ -70,6 +70,11 @@ pub fn wrong_keys(rounds: [Outcome], keyboard: Keyboard) -> List<MixUp> {
     .filter(mix_up => keyboard.are_neighbors(mix_up.shown, mix_up.typed))
 }
 
+// The keys that she hit over and above the digits that were shown.
+pub fn extra_keys(rounds: [Outcome]) -> Int {
+  slips_in(rounds).count(slip => slip.step is :extra(_))
+}
+
 pub data Totals {
   bibs: Int,
   tagged: Int,

@@ -2,7 +2,7 @@
 import ../pictures/key_map { KeyMap }
 import ../rules/diagnosis { Cause }
 import ../rules/outcome { Outcome, digits_keyed, digits_lost, of_kind }
-import ../rules/summary { findings, latest_keyboard, mix_ups, wrong_keys }
+import ../rules/summary { extra_keys, findings, latest_keyboard, mix_ups, wrong_keys }
 import ./lineup_card { CauseIcon }
 
 table lost_as(cause: Cause) -> Str {
@@ -46,6 +46,13 @@ view Misreadings(rounds: List<Outcome>) {
   </ul>
 }
 
+fn how_copying_went(copies: [Outcome]) -> Text {
+  extras = extra_keys(copies)
+  mistyped = digits_lost(copies, :fingers) - extras
+  ending = if extras == 0 { "" } else { ", and hit {extras.with_noun("extra key", "extra keys")}" }
+  "In plain copying, you mistyped {mistyped} of {digits_keyed(copies)} digits{ending}."
+}
+
 view Fingerwork(rounds: List<Outcome>) {
   keyboard = latest_keyboard(rounds) else return
   copies = of_kind(rounds, :copying)
@@ -60,9 +67,7 @@ view Fingerwork(rounds: List<Outcome>) {
       if copies.is_empty() {
         <p>"A copying round will measure your fingers alone."</p>
       } else {
-        <p>
-          "In plain copying, you mistyped {digits_lost(copies, :fingers)} of {digits_keyed(copies)} digits."
-        </p>
+        <p>{how_copying_went(copies)}</p>
       }
     </div>
   </div>
