@@ -41,6 +41,12 @@ test "on a small phone, each screen fits and each photo is flashed in full view"
   expect fits_across(tab)
 }
 
+test "the masthead fits the narrowest phone" {
+  tab = open_tab("/")
+  tab.resize(320, 560)
+  expect fits_across(tab)
+}
+
 test "Enter works the masthead's buttons during a round, and the round that's left doesn't count" {
   tab = start_shift()
   _ = glance(tab)
