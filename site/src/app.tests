@@ -27,7 +27,7 @@ fn fits_across(tab: BrowserTab) -> Bool { not tab.overflows_horizontally(css("ht
 
 test "on a small phone, each screen fits and each photo is flashed in full view" {
   tab = open_tab("/")
-  tab.resize(360, 560)
+  tab.resize(each(320, 340, 360), 560)
   expect fits_across(tab)
   tab.click("Start a shift")
   enter(tab, [glance(tab)[0], "1"])
