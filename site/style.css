@@ -43,6 +43,12 @@ p {
 
 .masthead button {
   white-space: nowrap;
+
+  &.wordmark {
+    flex-shrink: 1;
+    text-align: start;
+    white-space: normal;
+  }
 }
 
 .panel {
