@@ -6,7 +6,7 @@ import ./screens/home { Home }
 import ./screens/report { Report }
 import ./screens/round { RoundScreen }
 
-// Her shifts are erased only once she has said yes, and only a round that's handed in adds to them.
+// She starts over only once she has said yes. Only that and handing in a round write to storage.
 claim before drill.start_over() { dialog.confirm returned true }
 claim never uses Storage.set except [drill.start_over, drill.hand_in]
 

@@ -34,6 +34,17 @@ pub fn Draft.is_on_last_slot(self) -> Bool { @cursor == @slots.size - 1 }
 pub fn Draft.first_empty_slot(self) -> Int? { @slots.find_where(slot => slot.is_empty()) }
 
 pub fn Draft.add(edit self, symbol: Symbol, now: Duration) {
+  // A key goes on the end of the current entry, if there's room, and changes no other.
+  spec before = (old @slots)[old @cursor]
+  claim @cursor == old @cursor and @slots.size == (old @slots).size
+  claim if before.size < 7 {
+    @slots[@cursor] == before + [symbol]
+  } else {
+    @slots[@cursor] == before
+  }
+
+  claim every at, slot in old @slots { at == @cursor or @slots[at] == slot }
+
   if @slots[@cursor].size == longest_entry { return }
   if @last_key_at is some(then) { @key_gaps.push(now - then) }
   @last_key_at = now
@@ -48,6 +59,8 @@ pub fn Draft.erase(edit self) {
 
 // The cursor stays where it is if there's no such slot.
 pub fn Draft.move_to(edit self, slot: Int) {
+  claim @slots == old @slots
+
   @last_key_at = none
   if 0 <= slot < @slots.size { @cursor = slot }
 }

@@ -33,8 +33,12 @@ pub fn History.add(edit self, take round: Outcome) {
   claim @level
     == if (old round).kind == :photo { (old @level).after((old round).slips) } else { old @level }
 
+  // A shift begins just when the one before has its twelve rounds.
+  spec begins_shift = ((old @shifts).last()?.rounds.size else 12) == 12
+  claim (@shifts.last()?.rounds.size == 1) == begins_shift
+
   // No earlier round is lost, but for the oldest shift's when a 21st begins.
-  spec dropped = if (old self).position() == 0 and (old @shifts).size >= 20 { 1 } else { 0 }
+  spec dropped = if begins_shift and (old @shifts).size >= 20 { 1 } else { 0 }
   claim @shifts.flat_map(shift => shift.rounds)
     == (old @shifts)[dropped..].flat_map(shift => shift.rounds) + [old round]
 

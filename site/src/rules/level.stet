@@ -47,6 +47,11 @@ pub fn Level.after(self, slips: [Slip]) -> Level {
     result.glance == min((6 * @glance).ceil_div(5), 100)
   }
 
+  // Nothing else earns time, and so a guess doesn't.
+  claim if result.glance > @glance {
+    is_misseen or (is_forgotten and @rung == 0) or any slip in slips { slip.pattern == :missed_bib }
+  }
+
   claim if not is_clean {
     result.rung == (if is_forgotten { max(@rung - 1, 0) } else { @rung })
       and not result.has_clean_photo

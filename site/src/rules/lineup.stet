@@ -46,6 +46,14 @@ pub fn Step.mix_up(self) -> (Digit, Digit)? {
 
 // Two digits that are swapped across others take a step each, which is the other's mix-up reversed.
 pub fn Step.has_traded_places(self, lineup: [Step]) -> Bool {
+  // This blames her memory, so it takes a wrong digit whose own place got the one that belongs
+  // here.
+  claim result
+    == (self is :typed(:clear(shown) | :obscured(shown), :digit(typed))
+      and shown != typed
+      and (lineup.has(:typed(:clear(typed), :digit(shown)))
+        or lineup.has(:typed(:obscured(typed), :digit(shown)))))
+
   @mix_up() is some((shown, typed)) and lineup.any(other => other.mix_up() == (typed, shown))
 }
 

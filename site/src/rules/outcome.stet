@@ -33,6 +33,7 @@ pub fn Outcome.new(
   claim result.kind == setting.kind and result.keyboard == setting.keyboard
   claim result.bibs == marks.verdicts.size
     and result.tagged == marks.verdicts.count(verdict => verdict.is_tagged())
+  claim result.level == level and result.possible == marks.verdicts.sum(verdict => verdict.bib.size)
   claim result.points == marks.verdicts.sum(verdict => verdict.points())
   claim result.slips == marks.verdicts.flat_map(verdict => diagnose(verdict, setting))
 
@@ -140,11 +141,33 @@ pub fn weak_digits(rounds: [Outcome]) -> List<Digit> {
   claim result.size <= 4
   claim every digit in result { trouble_by_digit(rounds)[digit] > 0 }
 
+  // A digit that gave trouble is passed over only for four that gave at least as much.
+  claim every passed_over: Digit {
+    if trouble_by_digit(rounds)[passed_over] > 0 and not result.has(passed_over) {
+      result.size == 4 and every digit in result {
+        trouble_by_digit(rounds)[digit] >= trouble_by_digit(rounds)[passed_over]
+      }
+    }
+  }
+
   trouble = trouble_by_digit(rounds)
   var digits = List<Digit>()
-  for digit in 0..=9 {
+  for digit in 0..10 {
+    invariant every done: Digit {
+      if done < digit and trouble[done] > 0 { digits.has(done) }
+    }
+
     if trouble[digit] > 0 { digits.push(digit) }
   }
 
-  digits.sorted_by(digit => -trouble[digit]).first_items(4).sorted()
+  ranked = digits.sorted_by(digit => -trouble[digit])
+  prove every digit: Digit { trouble[digit] <= 0 or ranked.has(digit) }
+  prove every later in 0..ranked.size {
+    every earlier in 0..later { trouble[ranked[earlier]] >= trouble[ranked[later]] }
+  }
+
+  worst = ranked.first_items(4).sorted()
+  prove every at in 0..min(4, ranked.size) { worst.has(ranked[at]) }
+  prove every digit in worst { ranked.first_items(4).has(digit) }
+  worst
 }
