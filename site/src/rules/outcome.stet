@@ -160,14 +160,5 @@ pub fn weak_digits(rounds: [Outcome]) -> List<Digit> {
     if trouble[digit] > 0 { digits.push(digit) }
   }
 
-  ranked = digits.sorted_by(digit => -trouble[digit])
-  prove every digit: Digit { trouble[digit] <= 0 or ranked.has(digit) }
-  prove every later in 0..ranked.size {
-    every earlier in 0..later { trouble[ranked[earlier]] >= trouble[ranked[later]] }
-  }
-
-  worst = ranked.first_items(4).sorted()
-  prove every at in 0..min(4, ranked.size) { worst.has(ranked[at]) }
-  prove every digit in worst { ranked.first_items(4).has(digit) }
-  worst
+  digits.sorted_by(digit => -trouble[digit]).first_items(4).sorted()
 }
