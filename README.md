@@ -11,7 +11,7 @@ It's written in Stet, whose pages are experimental, and it has only been tried i
 
 A shift is ten photos and two copying rounds, and ends with a report. Type each bib, in any order, and press Enter or Space after it. Type `?` for a digit that's fully covered. On a number pad, `/`, `*` and `.` do for `?`, `+` for Enter and `-` for Backspace. There's a keypad on the screen too.
 
-A photo goes when its time is up or you start typing. If you press Escape or leave the window while it's showing, it doesn't count, and you get a new one.
+A photo goes when its time is up or you start typing. If you press Escape or leave the window while it's showing, it doesn't count, and you get a new one. Nor does a round that you leave for another screen, or reload, before handing it in.
 
 ## Its rules
 
@@ -40,7 +40,18 @@ Up to four digits that you've misread or mistyped for one another in the last 12
 
 These causes are sensible guesses and not measurements: a forgotten digit can land on a lookalike by chance. The list of lookalikes is a judgment too.
 
-If you play in two tabs at once, both tabs' rounds are kept, so that shift may not have exactly two copying rounds. Whether such a round should be dropped instead is an open question.
+## Open questions
+
+The spec doesn't settle these. Each says what happens today, and then the alternative.
+
+- **Two tabs.** Both tabs' rounds are kept, so a shift may skip a copying round or have a third, and a round that was open during "Start over" begins the new history. Should such a round be dropped?
+- **Leaving a round** discards what's typed in it, so a hard photo can be dodged. Tab goes to the masthead, where Enter leaves unless you've typed since. Should the round wait for you, and Tab go to the next entry?
+- **A whole hand one key along,** as in 593 for 482, has no right digit, so in a photo it's a missed bib and the memory's. Should it be the fingers'? More wild entries would then pass for tries.
+- **A wrong key that's no digit** is never the fingers'. A letter is ignored, and a number pad's `.`, `/`, `*` and `+` touch its digits but have their own meanings. Should those be recorded as slips?
+- **A question mark for a clear digit** is the memory's, though the flash may have been too short to see it. Should it be the eyes'?
+- **Covers.** A missed bib's covered place counts as a forgotten digit, and a guess keeps the photos from getting harder. Should the first be counted apart, and the second leave the photo clean?
+- **Two keyboards in one round** are both judged as the last digit's. Should each key keep its own?
+- **A saved history that can't be read** is set aside in storage without a word. Should the page say so?
 
 ## What's proved
 
@@ -58,25 +69,28 @@ These hold for all bibs and entries, whenever the code returns. But for the last
 
 - Each wrong step of a lineup is counted as exactly one slip, except in a number that was passed over in copying.
 - In a photo, each of those gets the cause in the table above, with the doubtful cases settled by your habits. Every slip in copying is the fingers'. That the lineup has found the step that you really took is only tested.
-- In a photo's bib that got an entry, a guessed or skipped cover is never put down to eyes, memory or fingers. A wrong digit there is the fingers' only if its key is a neighbor, and a doubtful one or a swap only if you have that habit.
+- In a photo's bib that got an entry, a cover that's lined up with a digit or with nothing is never put down to eyes, memory or fingers. A question mark that's extra or out of order can be. A wrong digit in such a bib is the fingers' only if its key is a neighbor, and a doubtful one or a swap only if you have that habit.
 - Neighbors are just the keys that share an edge on a top row or a number pad. Lookalikes go both ways, and their list is only tested.
 - A set of rounds shows a habit exactly by the rule above, and so never without such a slip in copying. Picking the last 36, and counting each round's keyed digits, are only tested.
 
 **Adapting and dealing**
 
-- Within the limits above, a slip of the eyes or a missed bib earns a fifth more time for each digit, and one of memory earns the next size down. After any of those, or a guess, the next photo never has more runners, more digits in all or less time for each digit.
+Each step is from the saved level, which is the photo's own unless another tab has moved it.
+
+- Within the limits above, a slip of the eyes or a missed bib earns a fifth more time for each digit, and one of memory earns the next size down. After any of those, or a guess, the next photo never has more runners, more digits in all or less time for each digit. A guess alone changes neither.
 - A clean photo takes off a tenth of the time, and every second one in a row adds digits. One whose only slips are the fingers' counts as clean, and copying leaves the level alone.
 - A photo has its level's runners and digits, and no two of its bibs read the same, whatever is covered.
-- There are at most four practice digits, and each is in the pool that digits are drawn from three times, where the rest are there once. Choosing them, and the draw itself, are only tested.
+- There are at most four practice digits, and each is in the pool that digits are drawn from three times, where the rest are there once. A digit that gave trouble is passed over only for four that gave at least as much. Counting that trouble, and the draw itself, are only tested.
 
 **Keeping**
 
-- A round is kept with the tags, points and slips that it was marked with. Adding it to the history loses no earlier round, but for the oldest shift's when a 21st begins.
-- On the page, only handing in a round and "Start over" write to the browser's storage, and "Start over" only after a yes. This rests on Stet's experimental model of a page.
+- A key goes on the end of the current entry, up to seven, and changes no other. Erasing is only tested.
+- A round is kept with its level, and the tags, points and slips that it was marked with. It begins a shift just when the last has twelve rounds. Adding it to the history loses no earlier round, but for the oldest shift's when a 21st begins.
+- On the page, only handing in a round and "Start over" write to the browser's storage, and "Start over" only after a yes. That handing in adds to what's saved, and doesn't replace it, is only tested. This rests on Stet's experimental model of a page.
 
 ## What's only tested
 
-- That the lineup is the likeliest one, and the pairing of inexact entries the best. Both are compared with a search of every possibility, on small cases. In dealt photos, each kind of single slip is made, and has to be found in its own bib.
+- That the lineup is the likeliest one, and the pairing of inexact entries the best. Both are compared with a search of every possibility, on small cases. In dealt photos, each kind of single slip is made, and has to be found in its own bib. So are swaps of any two digits, pairs of slips in one bib, and rough tries that compete with a good one.
 - Where an entry stops being like a bib.
 - Tilt and wear, the review's wording, and all of the report's figures.
 - The page: its timing, keys, storage and drawings, and what it passes to the rules. Page tests read the bibs from the strokes that are drawn, see that each is in full view, and read back the reviews and reports.
