@@ -77,7 +77,7 @@ These hold for all bibs and entries, whenever the code returns. But for the last
 
 Each step is from the saved level, which is the photo's own unless another tab has moved it.
 
-- Within the limits above, a slip of the eyes or a missed bib earns a fifth more time for each digit, and one of memory earns the next size down. After any of those, or a guess, the next photo never has more runners, more digits in all or less time for each digit. A guess alone changes neither.
+- Within the limits above, a slip of the eyes or a missed bib earns a fifth more time for each digit, and one of memory earns the next size down. After any of those, or a guess, the next photo never has more runners, more digits in all or less time for each digit. A guess alone changes none of those.
 - A clean photo takes off a tenth of the time, and every second one in a row adds digits. One whose only slips are the fingers' counts as clean, and copying leaves the level alone.
 - A photo has its level's runners and digits, and no two of its bibs read the same, whatever is covered.
 - There are at most four practice digits, and each is in the pool that digits are drawn from three times, where the rest are there once. A digit that gave trouble is passed over only for four that gave at least as much. Counting that trouble, and the draw itself, are only tested.
