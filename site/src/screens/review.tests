@@ -1,6 +1,6 @@
 import test_tabs { BrowserTab, css }
 import ../pictures/bib_picture { strokes }
-import ../tagger { enter, glance, play_cleanly, start_shift, tag_first_photo }
+import ../tagger { enter, glance, leave_review, play_cleanly, start_shift, tag_first_photo }
 
 with test_tabs
 
@@ -42,4 +42,20 @@ test "a guess at a covered digit earns nothing, even if it's the digit that's th
   expect tab.is_visible("1 of 2 tagged") and tab.is_visible("5 of 6 points")
   expect tab.texts(css(".remark"))
     == ["Covered. It needed a question mark. A guess earns nothing, even a lucky one."]
+}
+
+test "a hand that's one key along is told so once, and doesn't get an easier photo" {
+  tab = tag_first_photo(["319", "286"])
+  expect tab.count(css(".place:nth-child(3) .crease")) == 2
+  expect tab.is_visible("1 of 2 tagged") and tab.is_visible("3 of 6 points")
+  expect tab.texts(css(".remark")) == ["Wrong key. Your hand was one key along."]
+  expect tab.texts(css(".cause-fingers .typed")) == ["3", "1", "9"]
+  expect tab.count(css(".strays")) == 0
+  leave_review(tab)
+  expect tab.texts(css(".dial dd"))[..3] == ["2", "3", "2.7 s"]
+  tab.click("My report")
+  expect tab.texts(css(".lost"))
+    == ["0 digits misseen in photos", "0 digits forgotten in photos", "3 digits mistyped in photos"]
+  expect tab.texts(css(".findings li")) == ["Neighboring keys 3"]
+  expect tab.name_of(css(".key-map")) == "On the top row, you hit 9 for 0, 1 for 2, 3 for 4"
 }
