@@ -1,9 +1,9 @@
 // Puts each slip down to the eyes, the memory or the fingers.
 import json { Json }
-import ./bib { Digit, Place, Symbol }
+import ./bib { Bib, Digit, Entry, Place, Symbol }
 import ./likeness { Keyboard, look_alike }
 import ./lineup { Step }
-import ./marking { RoundKind, Verdict }
+import ./marking { RoundKind, Verdict, is_matched_as_shifted, mark }
 
 // `cover` is for a covered digit that didn't get its question mark, which is none of the others.
 pub table Cause | label: Str {
@@ -84,6 +84,21 @@ pub fn diagnose(verdict: Verdict, setting: Setting) -> List<Slip> {
   }
 
   slips
+}
+
+// An entry that's matched as a shifted hand is never blamed on her eyes or her memory. Each of its
+// digits is a neighboring key, whatever the wear, the lookalikes or her habits.
+pub proof fn shifted_hand_is_the_fingers(bibs: [Bib], entries: [Entry], setting: Setting) {
+  require setting.kind == :photo
+  claim if mark(bibs, entries, :photo, setting.keyboard) returns marks {
+    every verdict in marks.verdicts {
+      if is_matched_as_shifted(verdict, marks.entries, setting.keyboard) {
+        every slip in diagnose(verdict, setting) {
+          slip.cause == :fingers and slip.pattern == :neighbor
+        }
+      }
+    }
+  }
 }
 
 // The causes of the slips among a photo's first `count` steps.

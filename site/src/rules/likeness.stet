@@ -33,7 +33,7 @@ pub fn Keyboard.key(self, digit: Digit) -> Key {
 
 // Two keys are neighbors if they share an edge.
 pub fn Keyboard.are_neighbors(self, a: Digit, b: Digit) -> Bool {
-  claim result == (touches_next(self, a, b) or touches_next(self, b, a))
+  claim result == any way: Direction { is_one_along(self, a, b, way) }
 
   (one, other) = (@key(a), @key(b))
   if one.row == other.row {
@@ -45,12 +45,25 @@ pub fn Keyboard.are_neighbors(self, a: Digit, b: Digit) -> Bool {
     and other.column < one.column + one.width
 }
 
-// Whether `next` is the key to the right of `key`, or above it, as they're found on a desk.
-spec fn touches_next(keyboard: Keyboard, key: Digit, next: Digit) -> Bool {
+pub type Direction = left | right | up | down
+
+// Whether `hit` is the next key that way from `meant`, as they're found on a desk.
+pub spec fn is_one_along(keyboard: Keyboard, meant: Digit, hit: Digit, way: Direction) -> Bool {
+  match way {
+    :right => is_right_of(keyboard, meant, hit)
+    :left => is_right_of(keyboard, hit, meant)
+    :up => is_above(keyboard, meant, hit)
+    :down => is_above(keyboard, hit, meant)
+  }
+}
+
+spec fn is_right_of(keyboard: Keyboard, key: Digit, next: Digit) -> Bool {
   match keyboard {
     :top_row => (1 <= key <= 8 and next == key + 1) or (key == 9 and next == 0)
-    :number_pad => (key is 1 | 2 | 4 | 5 | 7 | 8 and next == key + 1)
-      or (1 <= key <= 6 and next == key + 3)
-      or (key == 0 and next is 1 | 2)
+    :number_pad => key is 1 | 2 | 4 | 5 | 7 | 8 and next == key + 1
   }
+}
+
+spec fn is_above(keyboard: Keyboard, key: Digit, next: Digit) -> Bool {
+  keyboard == :number_pad and ((1 <= key <= 6 and next == key + 3) or (key == 0 and next is 1 | 2))
 }

@@ -1,7 +1,7 @@
 // Marks a round: which entry was meant for which bib, and how they line up.
 import json { Json }
 import ./bib { Bib, Entry, Symbol, answer_to }
-import ./likeness { Keyboard }
+import ./likeness { Direction, Keyboard, is_one_along }
 import ./lineup { Step, line_up }
 import ./pairing { Fit, pair_up }
 
@@ -37,6 +37,20 @@ spec fn is_faithful(verdict: Verdict, entries: [Entry]) -> Bool {
   symbols = verdict.steps.flat_map(step => step.symbols())
   verdict.steps.flat_map(step => step.places()) == verdict.bib
     and if verdict.entry is some(at) { entries.get(at) == symbols } else { symbols.is_empty() }
+}
+
+// The bib's entry is as long, has a question mark for any cover, and every other digit is the
+// neighboring key in one and the same direction.
+pub spec fn is_matched_as_shifted(verdict: Verdict, entries: [Entry], keyboard: Keyboard) -> Bool {
+  entry = entry_for(verdict, entries)
+  entry.size == verdict.bib.size and any way: Direction {
+    every at, place in verdict.bib {
+      match (place.answer(), entry[at]) {
+        (:digit(shown), :digit(typed)) => is_one_along(keyboard, shown, typed, way)
+        (answer, symbol) => answer == symbol
+      }
+    }
+  }
 }
 
 // The entries that weren't matched to any bib.

@@ -1,10 +1,14 @@
 // A hand that's one key along gets every digit wrong, though she saw and remembered them all.
-import ./bib { spell }
-import ./diagnosis { Setting }
+import random { Rng }
+import ./bib { Bib, Entry, Symbol, answer_to, spell }
+import ./dealing { deal_photo }
+import ./diagnosis { Habits, Setting }
+import ./level { Level }
 import ./likeness { Keyboard }
 import ./marking { mark }
-import ./notation { bibs_of, entries_of }
-import ./wording { columns }
+import ./notation { bibs_of, entries_of, entry_of }
+import ./outcome { Outcome }
+import ./wording { columns, remarks }
 
 // Writes the entry that each bib got, and the cause of each step, or "right".
 fn judged(shown: Str, typed: Str, keyboard: Keyboard = :top_row) -> List<Text> {
@@ -52,4 +56,75 @@ test "a shifted hand is matched before the rest, even if they'd make more pairs"
   expect judged("603", "593") == ["593: eyes eyes right"]
   expect judged("482", "372") == ["372: fingers fingers right"]
   expect judged("482 603", "593 372") == ["593: fingers fingers fingers", "missed"]
+}
+
+// Each has the keys that are hit for 0 to 9, with a dash where the hand runs off the digits.
+table shifts_on(keyboard: Keyboard) -> Str {
+  :top_row    => "-234567890 9-12345678"
+  :number_pad => "-23-56-89- --12-45-78 1456789--- 2456789--- -00-123456"
+}
+
+fn shifted_entries(bib: Bib, keyboard: Keyboard) -> List<Entry> {
+  shifts_on(keyboard).words().list().filter_map(hits => {
+    keys =
+      answer_to(bib).map(key => if key is :digit(digit) { hits[digit..digit + 1] } else { "?" })
+    if keys.has("-") { none } else { entry_of(keys.join("")) }
+  })
+}
+
+// A digit to practice makes lookalikes, and runs that line up in other ways, common.
+fn dealt_bibs(edit rng: Rng, level: Level) -> List<Bib> {
+  deal_photo(edit rng, level, [4, 5, 6, 8]).map(runner => runner.bib())
+}
+
+test "a shifted hand is found in its own bib, and each of its digits is a wrong key" (
+  seed: u32,
+  level: Level,
+  keyboard: Keyboard,
+  habits: Habits,
+) {
+  var rng = random.new(seed)
+  bibs = dealt_bibs(edit rng, level)
+  setting = Setting { kind: :photo, keyboard, habits }
+  for runner, bib in bibs {
+    for entry in shifted_entries(bib, keyboard) {
+      var entries = bibs.map(other => answer_to(other))
+
+      // A slip that spells another runner's bib is a repeat of it, which has its own rule.
+      if entries.has(entry) { continue }
+      entries[runner] = entry
+
+      marks = mark(bibs, entries, :photo, keyboard)
+      round = Outcome(marks, setting, level)
+      digits = bib.count(place => place != :covered)
+      expect round.slips.map(slip => slip.cause) == List.filled(digits, :fingers)
+      expect round.points == round.possible - digits
+      expect remarks(marks.verdicts[runner], setting).size == 1
+    }
+  }
+}
+
+test "a shifted hand gives way only to a match that's as good, whatever is entered with it" (
+  seed: u32,
+  level: Level,
+  keyboard: Keyboard,
+) {
+  var rng = random.new(seed)
+  bibs = dealt_bibs(edit rng, level)
+
+  // The other slots have rough tries at the same bib, which compete for it.
+  for bib in bibs {
+    others = List.filled_by(bibs.size - 1, _ => {
+      answer_to(bib).map(key => if rng.chance(0.5) { key } else { Symbol.digit(rng.below(10)) })
+    })
+
+    for entry in shifted_entries(bib, keyboard) {
+      expect mark(bibs, copy others + [entry], :photo, keyboard).verdicts.any(verdict => {
+        typed = verdict.steps.flat_map(step => step.symbols())
+        is_as_good = verdict.steps.count(step => not step.is_right()) <= 1
+          or shifted_entries(verdict.bib, keyboard).has(typed)
+        (typed == entry or verdict.bib == bib) and is_as_good
+      })
+    }
+  }
 }
