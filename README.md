@@ -15,7 +15,8 @@ A photo goes when its time is up or you start typing. If you press Escape or lea
 
 ## Its rules
 
-- Bibs may be entered in any order, and each entry is matched to at most one bib. There's one slot for each runner. Exact entries are matched first, then those with one slip, and then as many others as can be. An entry that's like no bib, or repeats a right one, is matched to none. In a photo, an entry is like a bib if it has one of its digits, and no more against it than for it: a right or swapped digit is two for, a wrong or extra one is two against, and a near miss or one that's left out is one against. A near miss is a lookalike, a neighboring key, or any wrong digit for one that's creased or partly hidden.
+- Bibs may be entered in any order, and each entry is matched to at most one bib. There's one slot for each runner. Exact entries are matched first, then those with one slip, then shifted hands, and then as many others as can be. An entry that's like no bib, or repeats a right one, is matched to none. In a photo, an entry is like a bib if it has one of its digits, and no more against it than for it: a right or swapped digit is two for, a wrong or extra one is two against, and a near miss or one that's left out is one against. A near miss is a lookalike, a neighboring key, or any wrong digit for one that's creased or partly hidden.
+- In a photo, an entry is a *shifted hand* for a bib if it's as long, has a question mark for any cover, and every other digit is the neighboring key in one and the same direction: left or right, or on the number pad also up or down, where both 1 and 2 are above the 0. It's like that bib, and is lined up place for place, even if another lineup would earn points. The review says once that the hand was one key along, and each digit counts as a neighboring key from then on. A hand that's only partly shifted, or runs off the digits, is judged slip by slip, and so is any hand in copying.
 - Each right digit earns a point, and so does a question mark for a covered one. A guess at a covered digit earns nothing, even if it's lucky. A bib is *tagged* when its entry is exactly right.
 
 | A slip in a photo | Is put down to |
@@ -23,6 +24,7 @@ A photo goes when its time is up or you start typing. If you press Escape or lea
 | A lookalike digit, or a creased or partly hidden one that's wrong or left out | The eyes |
 | Any two digits swapped, one that's left out or made up, or a whole bib missed | The memory |
 | A neighboring key, or an extra key that's at or beside the one typed next to it | The fingers |
+| Each digit of a shifted hand, whatever its wear, its lookalikes or your habits | The fingers |
 | A covered digit that's guessed or skipped | None of those, and it's counted apart |
 
 Where an entry can be lined up in several ways, a near miss or a worn digit that's left out is taken as likelier than a slip of memory. A question mark for a digit that could be read counts as leaving it out, and a missed bib is all the memory's, even its covered place.
@@ -46,7 +48,6 @@ The spec doesn't settle these. Each says what happens today, and then the altern
 
 - **Two tabs.** Both tabs' rounds are kept, so a shift may skip a copying round or have a third, and a round that was open during "Start over" begins the new history. Should such a round be dropped?
 - **Leaving a round** discards what's typed in it, so a hard photo can be dodged. Tab goes to the masthead, where Enter leaves unless you've typed since. Should the round wait for you, and Tab go to the next entry?
-- **A whole hand one key along,** as in 593 for 482, has no right digit, so in a photo it's a missed bib and the memory's. Should it be the fingers'? More wild entries would then pass for tries.
 - **A wrong key that's no digit** is never the fingers'. A letter is ignored, and a number pad's `.`, `/`, `*` and `+` touch its digits but have their own meanings. Should those be recorded as slips?
 - **A question mark for a clear digit** is the memory's, though the flash may have been too short to see it. Should it be the eyes'?
 - **Covers.** A missed bib's covered place counts as a forgotten digit, and a guess keeps the photos from getting harder. Should the first be counted apart, and the second leave the photo clean?
@@ -69,7 +70,8 @@ These hold for all bibs and entries, whenever the code returns. But for the last
 
 - Each wrong step of a lineup is counted as exactly one slip, except in a number that was passed over in copying.
 - In a photo, each of those gets the cause in the table above, with the doubtful cases settled by your habits. Every slip in copying is the fingers'. That the lineup has found the step that you really took is only tested.
-- In a photo's bib that got an entry, a cover that's lined up with a digit or with nothing is never put down to eyes, memory or fingers. A question mark that's extra or out of order can be. A wrong digit in such a bib is the fingers' only if its key is a neighbor, and a doubtful one or a swap only if you have that habit.
+- In a photo's bib that got an entry, a cover that's lined up with a digit or with nothing is never put down to eyes, memory or fingers. A question mark that's extra or out of order can be. A wrong digit in such a bib is the fingers' only if its key is a neighbor, and a doubtful one or a swap only if you have that habit or the whole hand was shifted.
+- An entry that's matched to a bib for which it's a shifted hand is never blamed on your eyes or memory, and each of its digits is a neighboring key. That it gets matched, and in its turn, is only tested.
 - Neighbors are just the keys that share an edge on a top row or a number pad. Lookalikes go both ways, and their list is only tested.
 - A set of rounds shows a habit exactly by the rule above, and so never without such a slip in copying. Picking the last 36, and counting each round's keyed digits, are only tested.
 
@@ -90,7 +92,7 @@ Each step is from the saved level, which is the photo's own unless another tab h
 
 ## What's only tested
 
-- That the lineup is the likeliest one, and the pairing of inexact entries the best. Both are compared with a search of every possibility, on small cases. In dealt photos, each kind of single slip is made, and has to be found in its own bib. So are swaps of any two digits, pairs of slips in one bib, and rough tries that compete with a good one.
+- That the lineup is the likeliest one, and the pairing of inexact entries the best. Both are compared with a search of every possibility, on small cases. In dealt photos, each kind of single slip is made, and has to be found in its own bib. So are swaps of any two digits, pairs of slips in one bib, each shifted hand, and rough tries that compete with a good one.
 - Where an entry stops being like a bib.
 - Tilt and wear, the review's wording, and all of the report's figures.
 - The page: its timing, keys, storage and drawings, and what it passes to the rules. Page tests read the bibs from the strokes that are drawn, see that each is in full view, and read back the reviews and reports.

@@ -2,7 +2,7 @@
 import json { Json }
 import ./bib { Bib, Digit, Entry, Place, Symbol }
 import ./likeness { Keyboard, look_alike }
-import ./lineup { Step }
+import ./lineup { Step, is_shifted_hand }
 import ./marking { RoundKind, Verdict, is_matched_as_shifted, mark }
 
 // `cover` is for a covered digit that didn't get its question mark, which is none of the others.
@@ -45,6 +45,11 @@ pub data Habits { hits_neighbors: Bool = false, swaps_keys: Bool = false }
 
 pub data Setting { kind: RoundKind, keyboard: Keyboard, habits: Habits = Habits {} }
 
+// In copying, a hand that's one key along is judged slip by slip.
+pub fn has_shifted_hand(verdict: Verdict, setting: Setting) -> Bool {
+  setting.kind == :photo and is_shifted_hand(verdict.steps, setting.keyboard)
+}
+
 pub fn diagnose(verdict: Verdict, setting: Setting) -> List<Slip> {
   // Each step that isn't right is one slip. A number that wasn't copied says nothing of the
   // fingers.
@@ -71,12 +76,15 @@ pub fn diagnose(verdict: Verdict, setting: Setting) -> List<Slip> {
 
   // The level and her habits go by these patterns.
   claim every slip in result { has_true_pattern(slip, verdict, setting.keyboard) }
+  claim if has_shifted_hand(verdict, setting) and verdict.entry is not none {
+    every slip in result { slip.cause == :fingers and slip.pattern == :neighbor }
+  }
 
   if setting.kind == :copying and verdict.entry is none { return [] }
   var slips = List<Slip>()
   for at, step in verdict.steps {
     if step.is_right() { continue }
-    pattern = pattern_at(at, verdict, setting.keyboard)
+    pattern = pattern_at(at, verdict, setting)
 
     // This keeps the proof of the causes quick.
     prove cause_of(pattern, :photo, setting.habits) == due_cause(verdict, at, setting)
@@ -111,6 +119,7 @@ spec fn due_causes(verdict: Verdict, setting: Setting, count: Int) -> [Cause] {
 // This is README.md's table. It's kept apart from the patterns, so that it can check them.
 spec fn due_cause(verdict: Verdict, at: Int, setting: Setting) -> Cause {
   if verdict.entry is none or verdict.steps[at].has_traded_places(verdict.steps) { return :memory }
+  if has_shifted_hand(verdict, setting) { return :fingers }
   match verdict.steps[at] {
     :typed(:covered, _) | :dropped(:covered) => :cover
     :typed(:clear(shown), :digit(typed)) =>
@@ -163,9 +172,10 @@ spec fn is_fair(slip: Slip, verdict: Verdict, setting: Setting) -> Bool {
     // Her eyes aren't blamed for a plain digit, nor her memory where there's another reason.
     :eyes => is_doubtful
     :memory => not is_cover and not is_doubtful and not is_next_key
-    // This makes the next photo harder, so it takes a key that's to blame, or a habit.
+    // This makes the next photo harder, so it takes a key or a hand that's to blame, or a habit.
     :fingers => slip.step is :extra(_)
       or (is_next_key and (not is_doubtful or setting.habits.hits_neighbors))
+      or (is_next_key and has_shifted_hand(verdict, setting))
       or (slip.step is :swapped(_, _) and setting.habits.swaps_keys)
   }
 }
@@ -194,8 +204,10 @@ table cause_of(pattern: Pattern, kind: RoundKind, habits: Habits) -> Cause {
   _                           | _        | _                                   => :memory
 }
 
-fn pattern_at(at: Int, verdict: Verdict, keyboard: Keyboard) -> Pattern {
+fn pattern_at(at: Int, verdict: Verdict, setting: Setting) -> Pattern {
+  keyboard = setting.keyboard
   if verdict.entry is none { return :missed_bib }
+  if has_shifted_hand(verdict, setting) { return :neighbor }
   if verdict.steps[at].has_traded_places(verdict.steps) { return :traded_places }
   match verdict.steps[at] {
     :typed(:covered, _) | :dropped(:covered) => :unmarked_cover

@@ -47,6 +47,17 @@ pub fn Keyboard.are_neighbors(self, a: Digit, b: Digit) -> Bool {
 
 pub type Direction = left | right | up | down
 
+// Which way a finger went from the key that was meant, or none if it didn't hit a neighbor.
+pub fn Keyboard.direction(self, meant: Digit, hit: Digit) -> Direction? {
+  claim every way: Direction { (result == way) == is_one_along(self, meant, hit, way) }
+
+  if not @are_neighbors(meant, hit) { return none }
+  (from, to) = (@key(meant), @key(hit))
+  if to.row < from.row { return :up }
+  if to.row > from.row { return :down }
+  if to.column < from.column { :left } else { :right }
+}
+
 // Whether `hit` is the next key that way from `meant`, as they're found on a desk.
 pub spec fn is_one_along(keyboard: Keyboard, meant: Digit, hit: Digit, way: Direction) -> Bool {
   match way {

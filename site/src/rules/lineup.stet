@@ -2,7 +2,7 @@
 // explain.
 import json { Json }
 import ./bib { Bib, Digit, Entry, Place, Symbol, answer_to }
-import ./likeness { Keyboard, look_alike }
+import ./likeness { Direction, Keyboard, is_one_along, look_alike }
 
 pub type Step = typed(Place, Symbol) | swapped(Place, Place) | dropped(Place) | extra(Symbol)
 
@@ -65,6 +65,29 @@ pub fn Step.is_near_miss(self, keyboard: Keyboard) -> Bool {
       look_alike(shown, typed) or keyboard.are_neighbors(shown, typed)
     else => false
   }
+}
+
+// Whether this is the lineup of a hand that was one key along.
+pub fn is_shifted_hand(lineup: [Step], keyboard: Keyboard) -> Bool {
+  // This blames her fingers, so it takes a question mark for each cover, and the next key in one
+  // direction for each digit.
+  claim result
+    == (lineup.any(step => not step.is_right()) and any way: Direction {
+      every step in lineup {
+        step == :typed(:covered, :question_mark)
+          or (step is :typed(:clear(shown) | :obscured(shown), :digit(typed))
+            and is_one_along(keyboard, shown, typed, way))
+      }
+    })
+
+  digits = lineup.filter(step => step != :typed(:covered, :question_mark))
+  way = digits.first()?.direction(keyboard) else return false
+  digits.all(step => step.direction(keyboard) == way)
+}
+
+fn Step.direction(self, keyboard: Keyboard) -> Direction? {
+  (shown, typed) = try @mix_up()
+  keyboard.direction(shown, typed)
 }
 
 // How hard it is to believe in this step. Any one slip is likelier than two.

@@ -2,7 +2,7 @@
 import json { Json }
 import ./bib { Bib, Entry, Symbol, answer_to }
 import ./likeness { Direction, Keyboard, is_one_along }
-import ./lineup { Step, line_up }
+import ./lineup { Step, is_shifted_hand, line_up }
 import ./pairing { Fit, pair_up }
 
 pub type RoundKind = photo | copying
@@ -75,6 +75,11 @@ pub fn mark(bibs: [Bib], entries: [Entry], kind: RoundKind, keyboard: Keyboard) 
   // Nor does it, or a repeat of it, count as a try at another bib.
   claim every verdict in result.verdicts { is_no_repeat(verdict, result.entries, bibs) }
 
+  // In a photo, no other lineup hides a shifted hand.
+  claim if kind == :photo {
+    every verdict in result.verdicts { shows_any_shift(verdict, result.entries, keyboard) }
+  }
+
   mark_in_order(bibs, in_order(entries), kind, keyboard)
 }
 
@@ -85,6 +90,12 @@ spec fn tags(verdicts: [Verdict], answer: Entry) -> Bool {
 spec fn is_no_repeat(verdict: Verdict, entries: [Entry], bibs: [Bib]) -> Bool {
   at = verdict.entry else return true
   verdict.is_tagged() or every bib in bibs { entries.get(at) != answer_to(bib) }
+}
+
+spec fn shows_any_shift(verdict: Verdict, entries: [Entry], keyboard: Keyboard) -> Bool {
+  if is_matched_as_shifted(verdict, entries, keyboard) {
+    verdict.steps.all(step => step.is_right()) or is_shifted_hand(verdict.steps, keyboard)
+  }
 }
 
 // Ties between pairings are broken by position, so the entries are first put in an order that
@@ -110,24 +121,46 @@ fn mark_in_order(
   }
 
   claim every verdict in result.verdicts { is_no_repeat(verdict, result.entries, bibs) }
+  claim if kind == :photo {
+    every verdict in result.verdicts { shows_any_shift(verdict, result.entries, keyboard) }
+  }
 
   fits = bibs.map(bib => entries.map(entry => fit_of(bib, entry, bibs, kind, keyboard)))
   pairing = pair_up(fits)
-  verdicts = List.filled_by(bibs.size, at => verdict_on(bibs[at], pairing[at], entries, keyboard))
+  verdicts =
+    List.filled_by(bibs.size, at => verdict_on(bibs[at], pairing[at], entries, kind, keyboard))
   Marks { entries, verdicts }
 }
 
-fn verdict_on(bib: Bib, entry: Int?, entries: [Entry], keyboard: Keyboard) -> Verdict {
+fn verdict_on(
+  bib: Bib,
+  entry: Int?,
+  entries: [Entry],
+  kind: RoundKind,
+  keyboard: Keyboard,
+) -> Verdict {
   claim result.bib == bib and result.entry == entry and is_faithful(result, entries)
   claim result.is_tagged() == has_exact_entry(result, entries)
+  claim if kind == :photo { shows_any_shift(result, entries, keyboard) }
 
-  steps = line_up(bib, if entry is some(at) { entries[at] } else { [] }, keyboard)
+  steps = steps_for(bib, if entry is some(at) { entries[at] } else { [] }, kind, keyboard)
   Verdict { bib, entry, steps }
 }
 
-// Pairs with one slip come first, then more pairs, and then cheaper lineups. So each of these is
-// more than a whole crowd's worth of the next.
-const worth_with_one_slip = 10_000
+// In a photo, a shifted hand is lined up place for place, even if another lineup would earn points.
+fn steps_for(bib: Bib, entry: Entry, kind: RoundKind, keyboard: Keyboard) -> List<Step> {
+  if kind == :photo and entry.size == bib.size {
+    place_for_place = List.filled_by(bib.size, at => Step.typed(bib[at], entry[at]))
+    if is_shifted_hand(place_for_place, keyboard) { return place_for_place }
+  }
+
+  line_up(bib, entry, keyboard)
+}
+
+// Pairs with one slip come first, then shifted hands, then more pairs, and then cheaper lineups. So
+// each of these is more than a whole crowd's worth of the next.
+const worth_with_one_slip = 100_000
+const worth_with_shifted_hand = 10_000
 const worth_with_more_slips = 1000
 
 fn fit_of(bib: Bib, entry: Entry, crowd: [Bib], kind: RoundKind, keyboard: Keyboard) -> Fit {
@@ -141,16 +174,22 @@ fn fit_of(bib: Bib, entry: Entry, crowd: [Bib], kind: RoundKind, keyboard: Keybo
   // A bib that's entered twice doesn't count as a try at another one.
   if crowd.any(other => entry == answer_to(other)) { return :unlike }
 
+  steps = steps_for(bib, entry, kind, keyboard)
+  is_shifted = kind == :photo and is_shifted_hand(steps, keyboard)
+
   // When the numbers are in plain view, even a wild entry was meant for one of them.
-  steps = line_up(bib, entry, keyboard)
-  if kind == :photo and not is_recognizable(steps, keyboard) { return :unlike }
-  has_one_slip = steps.count(step => not step.is_right()) == 1
-  worth = if has_one_slip { worth_with_one_slip } else { worth_with_more_slips }
+  if kind == :photo and not is_shifted and not is_recognizable(steps, keyboard) { return :unlike }
+  worth = match steps.count(step => not step.is_right()) {
+    1 => worth_with_one_slip
+    _ if is_shifted => worth_with_shifted_hand
+    else => worth_with_more_slips
+  }
+
   :close(worth - steps.sum(step => step.cost(keyboard)))
 }
 
-// An entry is a try at a bib if it has at least one of its digits, and no more against it than for
-// it.
+// Short of a shifted hand, an entry is a try at a bib if it has at least one of its digits, and no
+// more against it than for it.
 fn is_recognizable(steps: [Step], keyboard: Keyboard) -> Bool {
   weights = steps.map(step => evidence(step, steps, keyboard))
   weights.any(weight => weight > 0) and weights.sum() >= 0

@@ -6,8 +6,8 @@ import ./diagnosis { Habits, Setting }
 import ./level { Level }
 import ./likeness { Keyboard }
 import ./marking { mark }
-import ./notation { bibs_of, entries_of, entry_of }
-import ./outcome { Outcome }
+import ./notation { bibs_of, entries_of, entry_of, round_of }
+import ./outcome { Outcome, habits_in, weak_digits }
 import ./wording { columns, remarks }
 
 // Writes the entry that each bib got, and the cause of each step, or "right".
@@ -56,6 +56,20 @@ test "a shifted hand is matched before the rest, even if they'd make more pairs"
   expect judged("603", "593") == ["593: eyes eyes right"]
   expect judged("482", "372") == ["372: fingers fingers right"]
   expect judged("482 603", "593 372") == ["593: fingers fingers fingers", "missed"]
+}
+
+test "a shifted hand's digits count as neighboring keys from then on" {
+  (copied, shifted) = (round_of("4821 7305", "5821 7305", :copying), round_of("4~82", "593"))
+  expect habits_in([copied, round_of("482", "482")]).hits_neighbors
+  expect not habits_in([copied, shifted]).hits_neighbors
+  expect weak_digits([round_of("4?2", "5?3")]) == [2, 3, 4, 5]
+}
+
+test "in copying, a shifted hand is lined up and explained slip by slip" {
+  setting = Setting { kind: :copying, keyboard: :top_row }
+  marks = mark(bibs_of("45678 13572"), entries_of("56789 24683"), :copying, :top_row)
+  expect marks.verdicts.map(verdict => (verdict.points(), remarks(verdict, setting).size))
+    == [(4, 2), (0, 5)]
 }
 
 // Each has the keys that are hit for 0 to 9, with a dash where the hand runs off the digits.

@@ -1,6 +1,6 @@
 // Lays out and explains a verdict for the tagger.
 import ./bib { answer_to, spell }
-import ./diagnosis { Cause, Setting, Slip, diagnose }
+import ./diagnosis { Cause, Setting, Slip, diagnose, has_shifted_hand }
 import ./level { Level }
 import ./marking { RoundKind, Verdict }
 
@@ -27,8 +27,12 @@ pub fn columns(verdict: Verdict, setting: Setting) -> List<Column> {
 
 pub data Remark { cause: Cause, sentence: Text }
 
-// A missed bib gets one remark, and not one for each digit.
+// A missed bib or a shifted hand gets one remark, and not one for each digit.
 pub fn remarks(verdict: Verdict, setting: Setting) -> List<Remark> {
+  if has_shifted_hand(verdict, setting) {
+    return [Remark { cause: :fingers, sentence: "Your hand was one key along." }]
+  }
+
   slips = diagnose(verdict, setting)
   slips.first_items(if verdict.entry is none { 1 } else { slips.size })
     .map(slip => Remark { cause: slip.cause, sentence: explain(slip, setting.kind) })
