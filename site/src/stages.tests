@@ -2,15 +2,11 @@
 // round count twice or not at all.
 import test_tabs { BrowserTab, css, wait }
 import ./rules/notation { round_of }
-import ./tagger { enter, glance, open_after, start_shift, type_keys }
+import ./tagger { enter, glance, open_after, press_all, start_shift, type_keys }
 
 with test_tabs
 
 fn shows_photo(tab: BrowserTab) -> Bool { tab.count(css(".photo")) == 1 }
-
-fn press_all(tab: BrowserTab, keys: Str) {
-  for key in keys.words() { tab.press(key) }
-}
 
 test "a photo is flashed for its own level's time" {
   tab = open_after([round_of("482", "432")])

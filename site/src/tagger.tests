@@ -36,6 +36,11 @@ pub fn type_keys(tab: BrowserTab, keys: Str) {
   for key in keys.chars { tab.press("{key}") }
 }
 
+// Presses each key that's named, as in "4 shift+tab enter".
+pub fn press_all(tab: BrowserTab, keys: Str) {
+  for key in keys.words() { tab.press(key) }
+}
+
 // Types each entry, and presses Enter after it.
 pub fn enter(tab: BrowserTab, entries: [Text]) {
   for entry in entries {

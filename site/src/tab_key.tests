@@ -1,0 +1,54 @@
+// Tab moves among the entries while they're on show, and is the browser's at other times.
+import test_tabs { BrowserTab, css }
+import ./tagger { glance, press_all, start_shift, tag_first_photo }
+
+with test_tabs
+
+fn slots(tab: BrowserTab) -> List<Text> { tab.texts(css(".slot")) }
+
+fn after_first_photo(keys: Str) -> BrowserTab {
+  tab = start_shift()
+  expect glance(tab) == ["420", "286"]
+  press_all(tab, keys)
+  tab
+}
+
+test "Tab goes to the next entry, and Enter after it hands the round in" {
+  expect after_first_photo("4 2 0 tab 2 8 6 tab enter").is_visible("2 of 2 tagged")
+}
+
+test "Shift+Tab goes to the entry before" {
+  expect slots(after_first_photo("4 2 tab 2 8 6 shift+tab 0")) == ["420", "286"]
+}
+
+test "Shift+Tab from the first entry reaches the masthead, and Tab comes back through it" {
+  tab = after_first_photo("4 2 shift+tab")
+  expect tab.is_focused("My report")
+  tab.press("shift+tab")
+  expect tab.is_focused("Bib Numbers at a Glance")
+  tab.press("tab")
+  expect tab.is_focused("My report")
+  press_all(tab, "tab enter 2")
+  expect slots(tab) == ["42", "2"]
+  press_all(tab, "shift+tab shift+tab enter")
+  expect tab.is_visible("Nothing to report yet")
+}
+
+test "before the entries show, and once they're marked, Tab goes through the page's buttons" {
+  tab = match each(0..4) {
+    0 => start_shift()
+    1 => after_first_photo("")
+    2 => after_first_photo("escape")
+    else => tag_first_photo(["420", "286"])
+  }
+
+  screen = tab.screen()
+  tab.press_in(css("#page"), "tab")
+  expect tab.is_focused("Bib Numbers at a Glance") and tab.screen() == screen
+}
+
+test "Tab goes on from the masthead to a pause's or a review's button" {
+  tab = after_first_photo(each("escape", "4 enter enter"))
+  tab.press_in("My report", "tab")
+  expect tab.is_focused(css("button.primary:enabled"))
+}
