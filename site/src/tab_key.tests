@@ -1,6 +1,7 @@
 // Tab moves among the entries while they're on show, and is the browser's at other times.
-import test_tabs { BrowserTab, css }
-import ./tagger { glance, press_all, start_shift, tag_first_photo }
+import test_tabs { BrowserTab, css, wait }
+import ./rules/notation { round_of }
+import ./tagger { glance, open_after, press_all, start_shift, tag_first_photo }
 
 with test_tabs
 
@@ -51,4 +52,42 @@ test "Tab goes on from the masthead to a pause's or a review's button" {
   tab = after_first_photo(each("escape", "4 enter enter"))
   tab.press_in("My report", "tab")
   expect tab.is_focused(css("button.primary:enabled"))
+}
+
+type Stroke = digit | forward | back
+type Strokes = List<Stroke> where it.size <= 14
+
+test "in either kind of round, digits and Tabs fill the entries of a plain form" (
+  strokes: Strokes,
+  is_copying: Bool,
+) {
+  set_time_limit(120s)
+  tab = open_after(List.filled(if is_copying { 2 } else { 0 }, round_of("482", "482")))
+  tab.click(css(".hero button"))
+  wait(10s)
+
+  // The masthead's two buttons come before the entries, so they're at -2 and -1.
+  var entries = slots(tab), at = 0
+  for stroke in strokes {
+    match stroke {
+      :digit => {
+        tab.press("7")
+        at = max(at, 0)
+        if entries[at].size < 7 { entries[at].add("7") }
+      }
+      :forward => {
+        tab.press("tab")
+        at = min(at + 1, entries.size - 1)
+      }
+      // From the first button, the focus would leave the page.
+      :back => if at > -2 {
+        tab.press("shift+tab")
+        at -= 1
+      }
+    }
+
+    expect slots(tab) == entries and tab.count(css(".review")) == 0
+    expect tab.count(css(".masthead button:focus")) == if at < 0 { 1 } else { 0 }
+    expect tab.name_of(css(".slot[aria-current]")).starts_with("Entry {max(at, 0) + 1}")
+  }
 }
