@@ -11,6 +11,8 @@ It's written in Stet, whose pages are experimental, and it has only been tried i
 
 A shift is ten photos and two copying rounds, and ends with a report. Type each bib, in any order, and press Enter or Space after it. Type `?` for a digit that's fully covered. On a number pad, `/`, `*` and `.` do for `?`, `+` for Enter and `-` for Backspace. There's a keypad on the screen too.
 
+While the entries are on show, Tab goes to the next one and Shift+Tab to the one before. Tab does nothing in the last, and never hands a round in. Shift+Tab from the first goes to the masthead, and Tab comes back through it.
+
 A photo goes when its time is up or you start typing. If you press Escape or leave the window while it's showing, it doesn't count, and you get a new one. Nor does a round that you leave for another screen, or reload, before handing it in.
 
 ## Its rules
@@ -47,7 +49,7 @@ These causes are sensible guesses and not measurements: a forgotten digit can la
 The spec doesn't settle these. Each says what happens today, and then the alternative.
 
 - **Two tabs.** Both tabs' rounds are kept, so a shift may skip a copying round or have a third, and a round that was open during "Start over" begins the new history. Should such a round be dropped?
-- **Leaving a round** discards what's typed in it, so a hard photo can be dodged. Tab goes to the masthead, where Enter leaves unless you've typed since. Should the round wait for you, and Tab go to the next entry?
+- **Leaving a round** discards what's typed in it, so a hard photo can be dodged. Should the round wait for you?
 - **A wrong key that's no digit** is never the fingers'. A letter is ignored, and a number pad's `.`, `/`, `*` and `+` touch its digits but have their own meanings. Should those be recorded as slips?
 - **A question mark for a clear digit** is the memory's, though the flash may have been too short to see it. Should it be the eyes'?
 - **Covers.** A missed bib's covered place counts as a forgotten digit, and a guess keeps the photos from getting harder. Should the first be counted apart, and the second leave the photo clean?

@@ -31,6 +31,7 @@ view Page() {
 
 fn take_key(event: KeyEvent) {
   command = command_for(event) else return
+  if command is :tab(_) and not drill.has_entries_on_show { return }
   event.prevent_default()
   if event.repeat and command != :erase { return }
 
@@ -40,19 +41,35 @@ fn take_key(event: KeyEvent) {
     :press(symbol, keyboard) => drill.press(symbol, keyboard)
     :erase => drill.erase()
     :go_on => drill.go_on()
-    :move(slots) => drill.move_to(drill.typed.cursor + slots)
+    :tab(-1) if drill.typed.cursor == 0 => Window.focus("my-report")
+    :move(slots) | :tab(slots) => drill.move_to(drill.typed.cursor + slots)
     :pause => drill.pause()
   }
 }
 
+// The entries come next after the masthead, but they aren't among the browser's own Tab stops.
+fn tab_to_entries(event: KeyEvent) {
+  if not drill.has_entries_on_show { return }
+  event.prevent_default()
+  Window.focus("page")
+}
+
 view Masthead() {
-  // These buttons keep Enter and Space, even during a round.
-  <header class="masthead" on.keydown={if event.key is "Enter" | " " { event.stop_propagation() }}>
+  // These buttons keep Enter, Space and Tab, even during a round.
+  <header
+    class="masthead"
+    on.keydown={if event.key is "Enter" | " " | "Tab" { event.stop_propagation() }}
+  >
     <button class="plain wordmark" on.click={drill.go_to(:home)}>
       <img src="/icon.svg" alt=""/>"Bib Numbers at a Glance"
     </button>
     if drill.screen != :report {
-      <button class="ghost" on.click={drill.go_to(:report)}>
+      <button
+        id="my-report"
+        class="ghost"
+        on.click={drill.go_to(:report)}
+        on.keydown.tab={tab_to_entries(event)}
+      >
         <Icon name={icons.chart_column}/>"My report"
       </button>
     }

@@ -42,6 +42,7 @@ var keyboard = Keyboard.top_row
 var opened_at = Clock.monotonic()
 
 pub live can_type = @screen == :round and @stage is :viewing | :typing
+pub live has_entries_on_show = @screen == :round and @stage == :typing
 
 // Where Enter goes, or none if it hands the round in. A bib may be left out, but a number to copy
 // can't.

@@ -2,7 +2,7 @@
 import ./rules/bib { Digit, Symbol }
 import ./rules/likeness { Keyboard }
 
-pub type Command = press(Symbol, Keyboard) | erase | go_on | move(by: Int) | pause
+pub type Command = press(Symbol, Keyboard) | erase | go_on | move(by: Int) | tab(by: Int) | pause
 
 pub fn command_for(event: KeyEvent) -> Command? {
   // Some keyboards need AltGr, which is reported as Ctrl and Alt, for a question mark.
@@ -22,6 +22,7 @@ pub fn command_for(event: KeyEvent) -> Command? {
     "Enter" | " " | "+" => :go_on
     "ArrowLeft" => :move(-1)
     "ArrowRight" => :move(1)
+    "Tab" => :tab(if event.shift { -1 } else { 1 })
     "Escape" => :pause
     else => none
   }

@@ -20,7 +20,9 @@ test "the browser keeps its own shortcuts" {
   expect command_for(KeyEvent { key: "1", ctrl: true }) is none
   expect command_for(KeyEvent { key: "-", meta: true }) is none
   expect command_for(KeyEvent { key: "ArrowLeft", alt: true }) is none
-  expect meaning("F5") is none and meaning("Tab") is none
+  expect command_for(KeyEvent { key: "Tab", ctrl: true }) is none
+  expect command_for(KeyEvent { key: "Tab", alt: true }) is none
+  expect meaning("F5") is none
 }
 
 test "every key that README.md names does what it says" {

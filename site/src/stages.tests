@@ -105,7 +105,7 @@ test "Tab between two bibs doesn't make the next Enter throw the round away" {
   tab = start_shift()
   _ = glance(tab)
   press_all(tab, "4 2 0 tab 2 8 6 enter")
-  expect tab.texts(css(".slot")) == ["420286", ""]
+  expect tab.is_visible("2 of 2 tagged")
 }
 
 test "wherever the focus was, once she types, Enter and Space belong to the round" {
