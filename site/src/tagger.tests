@@ -5,6 +5,8 @@ import ./pictures/bib_picture { strokes }
 import ./rules/history { History }
 import ./rules/outcome { Outcome }
 
+pub const history_key = "bib-numbers-at-a-glance"
+
 // Reads each bib from the strokes that are drawn on it, with a question mark where there are none.
 pub fn bibs_in_photo(tab: BrowserTab) -> List<Text> {
   List.filled_by(tab.count(css(".bib")), lane => {
@@ -77,6 +79,6 @@ pub fn open_after(rounds: [Outcome]) -> BrowserTab {
   var history = History()
   for round in rounds { history.add(copy round) }
   tab = open_tab("/")
-  tab.store(:local, "bib-numbers-at-a-glance", json.encode(history))
+  tab.store(:local, history_key, json.encode(history))
   tab
 }

@@ -1,14 +1,22 @@
 // A round is kept only if the saved history is still the one that it was dealt from.
+import json
 import test_tabs { BrowserTab, css, open_tab, wait }
+import ./rules/history { History }
+import ./rules/marking { RoundKind }
 import ./rules/notation { round_of }
 import ./tagger {
-  bibs_in_photo, enter, glance, leave_review, numbers_to_copy, open_after, play_cleanly,
-  start_shift,
+  bibs_in_photo, enter, glance, history_key, leave_review, numbers_to_copy, open_after,
+  play_cleanly, start_shift,
 }
 
 with test_tabs
 
-const history_key = "bib-numbers-at-a-glance"
+fn saved_in(tab: BrowserTab) -> Text { tab.stored(:local, history_key) else "" }
+
+fn start_over(tab: BrowserTab) {
+  tab.reload()
+  for button in ["My report", "Start over", "Erase"] { tab.click(button) }
+}
 
 fn says_it_did_not_count(tab: BrowserTab) -> Bool {
   tab.is_visible("That round didn't count")
@@ -27,10 +35,10 @@ test "a round that's handed in from two tabs counts once, and the second goes on
   other = open_round()
   (bibs, other_bibs) = (glance(one), bibs_in_photo(other))
   enter(one, bibs)
-  saved = one.stored(:local, history_key)
+  saved = saved_in(one)
   enter(other, other_bibs)
   expect says_it_did_not_count(other) and not says_it_did_not_count(one)
-  expect other.stored(:local, history_key) == saved and other.count(css(".review")) == 0
+  expect saved_in(other) == saved and other.count(css(".review")) == 0
 
   wait(500ms)
   if each(true, false) { other.press("enter") } else { other.click("Carry on") }
@@ -44,7 +52,7 @@ test "a round that's open during Start over doesn't begin the new history" {
   play_cleanly(tab, 1)
   bibs = glance(tab)
   other = open_tab("/")
-  for button in ["My report", "Start over", "Erase"] { other.click(button) }
+  start_over(other)
   enter(tab, bibs)
   expect says_it_did_not_count(tab)
   other.reload()
@@ -52,4 +60,50 @@ test "a round that's open during Start over doesn't begin the new history" {
   expect other.is_visible("Nothing to report yet")
   leave_review(tab)
   expect tab.is_visible("Round 1 of 12") and tab.texts(css(".dial dd"))[..3] == ["2", "3", "3.0 s"]
+}
+
+fn hand_in_blindly(tab: BrowserTab) {
+  wait(30s)
+  enter(tab, List.filled(tab.count(css(".slot")), "7"))
+}
+
+type Which = Int where 0 <= it <= 2
+type Move = play(Which) | start_over
+type Moves = List<Move> where it.size <= 12
+type Played = Int where 0 <= it <= 11
+
+test "however three tabs take turns, each shift has copying as rounds 3 and 9" (
+  played: Played,
+  moves: Moves,
+) {
+  set_time_limit(120s)
+  kinds = List.filled_by(12, at => if at + 1 is 3 | 9 { RoundKind.copying } else { :photo })
+  watcher = open_after(kinds[..played].map(kind => round_of("482", "482", kind)))
+  tabs = [open_round(), open_round(), open_round()]
+
+  var kept: Int = played, dealt_from = tabs.map(tab => saved_in(tab))
+  for move in moves {
+    match move {
+      :play(which) => {
+        (tab, before) = (tabs[which], saved_in(watcher))
+        hand_in_blindly(tab)
+        if before == dealt_from[which] {
+          kept += 1
+        } else {
+          expect says_it_did_not_count(tab) and saved_in(tab) == before
+        }
+
+        leave_review(tab)
+        if tab.is_visible("Start a shift") { tab.click("Start a shift") }
+        dealt_from[which] = saved_in(tab)
+      }
+      :start_over => if kept > 0 {
+        start_over(watcher)
+        kept = 0
+      }
+    }
+
+    expect json.decode<History>(saved_in(watcher)).rounds().map(round => round.kind)
+      == (copy kinds + kinds).first_items(kept)
+  }
 }

@@ -17,6 +17,17 @@ pub fn kind_of_round(position: Int) -> RoundKind {
 pub data Shift { key number: Int, rounds: List<Outcome> }
 pub Shift is Json
 
+// This isn't a claim on the type, since shifts that older versions saved may break it, and those
+// still have to be read.
+spec fn is_in_order(rounds: [Outcome]) -> Bool {
+  every at, round in rounds { (round.kind == :copying) == (at + 1 == 3 or at + 1 == 9) }
+}
+
+pub proof fn finished_shift_has_ten_photos(shift: Shift) {
+  require is_in_order(shift.rounds) and shift.rounds.size == shift_length
+  claim shift.rounds.count(round => round.kind == :photo) == 10
+}
+
 pub type History { pub readonly level: Level = Level {}, pub readonly shifts: List<Shift> = [] }
   claim every shift in @shifts { 1 <= shift.rounds.size <= shift_length }
 
@@ -28,6 +39,8 @@ pub fn History.new() -> History { History {} }
 pub fn History.position(self) -> Int { (@shifts.last()?.rounds.size else 0) % shift_length }
 
 pub fn History.add(edit self, take round: Outcome) {
+  proved require round.kind == kind_of_round(@position())
+
   // The round is kept, and copying leaves the level alone.
   claim @shifts.last()?.rounds.last() == old round
   claim @level
@@ -36,6 +49,11 @@ pub fn History.add(edit self, take round: Outcome) {
   // A shift begins just when the one before has its twelve rounds.
   spec begins_shift = ((old @shifts).last()?.rounds.size else 12) == 12
   claim (@shifts.last()?.rounds.size == 1) == begins_shift
+
+  // A shift has copying as rounds 3 and 9, and photos as the rest.
+  claim if begins_shift or is_in_order((old @shifts)[(old @shifts).size - 1].rounds) {
+    is_in_order(@shifts[@shifts.size - 1].rounds)
+  }
 
   // No earlier round is lost, but for the oldest shift's when a 21st begins.
   spec dropped = if begins_shift and (old @shifts).size >= 20 { 1 } else { 0 }
