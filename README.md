@@ -15,6 +15,8 @@ While the entries are on show, Tab goes to the next one and Shift+Tab to the one
 
 A photo goes when its time is up or you start typing. If you press Escape or leave the window while it's showing, it doesn't count, and you get a new one. Nor does a round that you leave for another screen, or reload, before handing it in.
 
+A round is kept only if the saved history is still what it was when that round was dealt. If another tab has handed one in or started over meanwhile, nothing is saved, and the page says that the round didn't count. Enter or "Carry on" then goes on from the saved history, or to the report if the other tab finished the shift.
+
 ## Its rules
 
 - Bibs may be entered in any order, and each entry is matched to at most one bib. There's one slot for each runner. Exact entries are matched first, then those with one slip, then shifted hands, and then as many others as can be. An entry that's like no bib, or repeats a right one, is matched to none. In a photo, an entry is like a bib if it has one of its digits, and no more against it than for it: a right or swapped digit is two for, a wrong or extra one is two against, and a near miss or one that's left out is one against. A near miss is a lookalike, a neighboring key, or any wrong digit for one that's creased or partly hidden.
@@ -48,7 +50,6 @@ These causes are sensible guesses and not measurements: a forgotten digit can la
 
 The spec doesn't settle these. Each says what happens today, and then the alternative.
 
-- **Two tabs.** Both tabs' rounds are kept, so a shift may skip a copying round or have a third, and a round that was open during "Start over" begins the new history. Should such a round be dropped?
 - **Leaving a round** discards what's typed in it, so a hard photo can be dodged. Should the round wait for you?
 - **A wrong key that's no digit** is never the fingers'. A letter is ignored, and a number pad's `.`, `/`, `*` and `+` touch its digits but have their own meanings. Should those be recorded as slips?
 - **A question mark for a clear digit** is the memory's, though the flash may have been too short to see it. Should it be the eyes'?
@@ -58,7 +59,7 @@ The spec doesn't settle these. Each says what happens today, and then the altern
 
 ## What's proved
 
-These hold for all bibs and entries, whenever the code returns. But for the last, they're about the functions in site/src/rules, and not the page that calls them.
+These hold for all bibs and entries, whenever the code returns. But for the last two, they're about the functions in site/src/rules, and not the page that calls them.
 
 **Marking**
 
@@ -79,7 +80,7 @@ These hold for all bibs and entries, whenever the code returns. But for the last
 
 **Adapting and dealing**
 
-Each step is from the saved level, which is the photo's own unless another tab has moved it.
+Each step is from the saved level. That it's the photo's own is only tested.
 
 - Within the limits above, a slip of the eyes or a missed bib earns a fifth more time for each digit, and one of memory earns the next size down. After any of those, or a guess, the next photo never has more runners, more digits in all or less time for each digit. A guess alone changes none of those.
 - A clean photo takes off a tenth of the time, and every second one in a row adds digits. One whose only slips are the fingers' counts as clean, and copying leaves the level alone.
@@ -90,6 +91,8 @@ Each step is from the saved level, which is the photo's own unless another tab h
 
 - A key goes on the end of the current entry, up to seven, and changes no other. Erasing is only tested.
 - A round is kept with its level, and the tags, points and slips that it was marked with. It begins a shift just when the last has twelve rounds. Adding it to the history loses no earlier round, but for the oldest shift's when a 21st begins.
+- A round is refused, and the history left as it was, just when that differs from the one that it's compared with. That this is the one it was dealt from, and that nothing is then written, are only tested.
+- However many tabs you use, the page adds a round only where its kind belongs. So a shift has copying as rounds 3 and 9, and ten photos once it's finished. One that an older version left out of order is kept as it is.
 - On the page, only handing in a round and "Start over" write to the browser's storage, and "Start over" only after a yes. That handing in adds to what's saved, and doesn't replace it, is only tested. This rests on Stet's experimental model of a page.
 
 ## What's only tested

@@ -55,13 +55,13 @@ test "Enter works the masthead's buttons during a round, and the round that's le
   expect tab.is_visible("Nothing to report yet")
 }
 
-test "rounds that are played in two tabs at once are both kept" {
+test "of the rounds that are played in two tabs at once, only the first is kept" {
   (one, other) = (start_shift(), start_shift())
   (bibs, other_bibs) = (glance(one), bibs_in_photo(other))
   enter(one, bibs)
   enter(other, other_bibs)
   one.click("My report")
-  expect one.texts(css(".stats dd"))[0] == "4 of 4"
+  expect one.texts(css(".stats dd"))[0] == "2 of 2"
 }
 
 test "a shift goes on when the browser has no room to save it" {

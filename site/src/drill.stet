@@ -5,7 +5,7 @@ import ./rules/bib { Digit, Symbol }
 import ./rules/dealing { Runner, deal_copying, deal_photo }
 import ./rules/diagnosis { Setting }
 import ./rules/draft { Draft }
-import ./rules/history { History, kind_of_round }
+import ./rules/history { History, Overtaken, kind_of_round }
 import ./rules/level { Level }
 import ./rules/likeness { Keyboard }
 import ./rules/marking { Marks, RoundKind, mark }
@@ -17,7 +17,7 @@ const focusing_time = 900ms
 const shortest_review = 400ms
 
 pub type Screen = home | round | report
-pub type Stage = focusing | viewing | paused | typing | marked(Review)
+pub type Stage = focusing | viewing | paused | typing | marked(Review) | overtaken
 
 pub data Round {
   position: Int = 0,
@@ -25,7 +25,8 @@ pub data Round {
   level: Level = Level {},
   practice: List<Digit> = [],
   runners: List<Runner> = [],
-}
+  dealt_from: History = History(),
+} where kind == kind_of_round(dealt_from.position())
 
 pub data Review { marks: Marks, setting: Setting, outcome: Outcome }
 
@@ -55,6 +56,9 @@ live is_flashing = @screen == :round and @stage is :focusing | :viewing
 
 // This always deals afresh, so no photo is flashed twice.
 pub fn start_round() {
+  // A tab that was frozen may not have heard of what another one saved.
+  @saved.read_again()
+
   var rng = random.new(Random.bytes(8).load_le64(0))
   practice = @past.digits_to_practice()
   kind = kind_of_round(@past.position())
@@ -64,7 +68,15 @@ pub fn start_round() {
   }
 
   @typed = Draft(runners.size)
-  @round = Round { position: @past.position(), kind, level: @past.level, practice, runners }
+  @round = Round {
+    position: @past.position(),
+    kind,
+    level: @past.level,
+    practice,
+    runners,
+    dealt_from: @past,
+  }
+
   @stage = if kind == :photo { :focusing } else { :typing }
   go_to(:round)
 }
@@ -126,11 +138,17 @@ pub fn go_on() {
     :paused => start_round()
     :typing => if @slot_after_this is some(slot) { move_to(slot) } else { hand_in() }
     :marked(_) => if not hold_review.running { play_on() }
+    :overtaken => if not hold_review.running { catch_up() }
   }
 }
 
 fn play_on() {
   if @past.position() == 0 { go_to(:report) } else { start_round() }
+}
+
+// Another tab may have finished the shift, or started over and left nothing to report.
+fn catch_up() {
+  if @past.shifts.is_empty() { start_round() } else { play_on() }
 }
 
 fn hand_in() {
@@ -139,9 +157,14 @@ fn hand_in() {
   marks = mark(bibs, @typed.entries(), setting.kind, setting.keyboard)
   key_gap_ms = @typed.usual_key_gap().map(gap => u16(gap.ms().clamp(1, 60_000)))
   outcome = Outcome(marks, setting, @round.level, key_gap_ms)
-  @saved.change(history => history.add(copy outcome))
-  @stage = :marked(Review { marks, setting, outcome })
+  dealt_from = @round.dealt_from
   hold_review()
+  @saved.change(history => history.add_if_unchanged(dealt_from, copy outcome)) catch Overtaken(_) {
+    @stage = :overtaken
+    return
+  }
+
+  @stage = :marked(Review { marks, setting, outcome })
 }
 
 action hold_review() {

@@ -63,8 +63,52 @@ test "a round that's open during Start over doesn't begin the new history" {
 }
 
 fn hand_in_blindly(tab: BrowserTab) {
-  wait(30s)
+  wait(1s)
+  tab.press("7")
   enter(tab, List.filled(tab.count(css(".slot")), "7"))
+}
+
+test "a second Enter doesn't skip the news, and after the twelfth round comes the report" {
+  one = open_after(List.filled(11, round_of("482", "482")))
+  one.click("Carry on with the shift")
+  other = open_round()
+  for tab in [one, other] { hand_in_blindly(tab) }
+  other.press("enter")
+  expect says_it_did_not_count(other)
+  leave_review(other)
+  expect other.is_visible("Shift 1")
+}
+
+fn history_after(rounds: Int) -> Text {
+  var history = History()
+  for _ in 0..rounds { history.add(round_of("482", "482")) }
+  json.encode(history)
+}
+
+test "a tab that didn't hear of another's round leaves it alone, and then catches up" {
+  tab = start_shift()
+  tab.store(:local, history_key, history_after(each(2, 12)), is_heard: false)
+  saved = saved_in(tab)
+  hand_in_blindly(tab)
+  expect says_it_did_not_count(tab) and saved_in(tab) == saved
+  leave_review(tab)
+  expect tab.is_visible(if saved == history_after(2) { "Round 3 of 12" } else { "Shift 1" })
+}
+
+test "a round is dealt from what's saved, even by a tab that hadn't heard of it" {
+  tab = open_tab("/")
+  tab.store(:local, history_key, history_after(1), is_heard: false)
+  tab.click("Start a shift")
+  enter(tab, glance(tab))
+  expect tab.is_visible("Round 2 of 12") and tab.is_visible("2 of 2 tagged")
+}
+
+test "a shift that an older version left without its copying round can still be played on" {
+  tab = open_tab("/")
+  tab.store(:local, history_key, history_after(3))
+  tab.click("Carry on with the shift")
+  enter(tab, glance(tab))
+  expect tab.is_visible("Round 4 of 12") and tab.is_visible("2 of 2 tagged")
 }
 
 type Which = Int where 0 <= it <= 2

@@ -71,6 +71,18 @@ pub fn History.add(edit self, take round: Outcome) {
   @shifts.push(Shift { number, rounds: [round] })
 }
 
+// The history has changed since a round was dealt, so that round's kind and level may not fit it.
+pub data Overtaken {}
+
+pub fn History.add_if_unchanged(edit self, dealt_from: History, take round: Outcome) {
+  proved require round.kind == kind_of_round(dealt_from.position())
+  claim fails == (old self != dealt_from)
+  claim if fails { identical(self, old self) } else { @shifts.last()?.rounds.last() == old round }
+
+  if self != dealt_from { fail Overtaken {} }
+  @add(round)
+}
+
 pub fn History.rounds(self) -> List<Outcome> { @shifts.flat_map(shift => shift.rounds) }
 
 // Fingers change slowly and slip seldom, so they're judged over three shifts.

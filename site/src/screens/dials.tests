@@ -1,4 +1,4 @@
-import test_tabs { BrowserTab, css }
+import test_tabs { BrowserTab, css, open_tab }
 import ../tagger {
   enter, glance, leave_review, play_cleanly, start_shift, tag_first_photo, type_keys,
 }
@@ -44,11 +44,10 @@ test "the marks of progress show a round with no tags, and which rounds are for 
 }
 
 test "a misread digit isn't given as the reason for another tab's harder level" {
-  tab = start_shift()
-  expect glance(tab) == ["420", "286"]
-  type_keys(tab, "420 236")
-  play_cleanly(start_shift(), 2)
-  tab.press("enter")
+  tab = tag_first_photo(["420", "236"])
+  other = open_tab("/")
+  other.click("Carry on with the shift")
+  play_cleanly(other, 3)
   expect reason(tab)
     == "Another tab has changed the level, so the next photo has more digits to hold and less time for each digit."
 }

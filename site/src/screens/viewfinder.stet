@@ -12,6 +12,7 @@ pub view Viewfinder() {
     style.--crowd-width={crowd_width(runners.size)}
   >
     match drill.stage {
+      :overtaken => <Overtaken/>
       _ if drill.round.kind == :copying => <Copying/>
       :focusing => <Focusing/>
       :viewing => {
@@ -42,6 +43,14 @@ view Paused() {
     <h2>"Paused"</h2>
     <p>"That photo won't count. You'll get a new one."</p>
     <button class="primary" on.click={drill.start_round()}>"Carry on"</button>
+  </div>
+}
+
+view Overtaken() {
+  <div class="message" role="status">
+    <h2>"That round didn't count"</h2>
+    <p>"Another tab changed your saved shifts while it was open."</p>
+    <button class="primary" on.click={drill.go_on()}>"Carry on"</button>
   </div>
 }
 
