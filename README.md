@@ -55,7 +55,6 @@ The spec doesn't settle these. Each says what happens today, and then the altern
 - **A question mark for a clear digit** is the memory's, though the flash may have been too short to see it. Should it be the eyes'?
 - **Covers.** A missed bib's covered place counts as a forgotten digit, and a guess keeps the photos from getting harder. Should the first be counted apart, and the second leave the photo clean?
 - **Two keyboards in one round** are both judged as the last digit's. Should each key keep its own?
-- **A saved history that can't be read** is set aside in storage without a word. Should the page say so?
 
 ## What's proved
 
@@ -107,7 +106,7 @@ That each digit's strokes look like that digit, even when it's creased or half h
 
 ## What's checked as it runs
 
-A saved history is checked as it's read, and one that's damaged, or has a level or a shift's length out of range, gives a fresh start. Any index or sum that isn't proved safe is checked too, and a failure ends just that event.
+A saved history is checked as it's read, and one that's damaged, or has a level or a shift's length out of range, gives a fresh start. The first screen and the report say so until a new history is saved. Any index or sum that isn't proved safe is checked too, and a failure ends just that event.
 
 Run `stet prove --thorough` and `stet test --thorough --scripts` to check it all. A few of the tests need Chromium, and the script needs node too.
 

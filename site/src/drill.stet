@@ -26,12 +26,14 @@ pub data Round {
   practice: List<Digit> = [],
   runners: List<Runner> = [],
   dealt_from: History = History(),
+  was_unreadable: Bool = false,
 } where kind == kind_of_round(dealt_from.position())
 
 pub data Review { marks: Marks, setting: Setting, outcome: Outcome }
 
 live saved = storage.slot("bib-numbers-at-a-glance", History())
 pub live past = @saved.value
+pub live is_unreadable = @saved.is_unreadable
 
 pub var screen = Screen.home
 pub var stage = Stage.paused
@@ -75,6 +77,7 @@ pub fn start_round() {
     practice,
     runners,
     dealt_from: @past,
+    was_unreadable: @is_unreadable,
   }
 
   @stage = if kind == :photo { :focusing } else { :typing }
@@ -157,14 +160,25 @@ fn hand_in() {
   marks = mark(bibs, @typed.entries(), setting.kind, setting.keyboard)
   key_gap_ms = @typed.usual_key_gap().map(gap => u16(gap.ms().clamp(1, 60_000)))
   outcome = Outcome(marks, setting, @round.level, key_gap_ms)
-  dealt_from = @round.dealt_from
+  is_kept = keep(outcome, @round)
+  @stage = if is_kept { :marked(Review { marks, setting, outcome }) } else { :overtaken }
   hold_review()
+}
+
+// Returns false, and writes nothing, if the saved history has changed since the round was dealt.
+fn keep(outcome: Outcome, played: Round) -> Bool {
+  proved require outcome.kind == played.kind
+
+  // An empty history stands in for one that can't be read, so comparing them wouldn't show this.
+  @saved.read_again()
+  if @is_unreadable != played.was_unreadable { return false }
+
+  dealt_from = played.dealt_from
   @saved.change(history => history.add_if_unchanged(dealt_from, copy outcome)) catch Overtaken(_) {
-    @stage = :overtaken
-    return
+    return false
   }
 
-  @stage = :marked(Review { marks, setting, outcome })
+  true
 }
 
 action hold_review() {

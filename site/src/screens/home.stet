@@ -3,6 +3,7 @@ import ../pictures/photo { Photo }
 import ../rules/dealing { Runner }
 import ./examples { Examples }
 import ./start_button { StartButton }
+import ./unreadable_notice { UnreadableNotice }
 
 const sample_crowd: List<Runner> = [
   Runner { number: [4, 8, 2, 1], wear: :crease(1), tilt: -9, look: 11 },
@@ -11,6 +12,7 @@ const sample_crowd: List<Runner> = [
 ]
 
 pub view Home() {
+  <UnreadableNotice/>
   <section class="hero">
     <div class="pitch">
       <h1>"Was it your eyes, your memory or your fingers?"</h1>

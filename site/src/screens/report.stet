@@ -10,6 +10,7 @@ import ./cause_card { CauseCard }
 import ./shift_chart { ShiftChart }
 import ./shift_table { ShiftTable }
 import ./start_button { StartButton }
+import ./unreadable_notice { UnreadableNotice }
 
 type Span = latest_shift | all_shifts
 
@@ -17,6 +18,7 @@ pub view Report() {
   var span = Span.latest_shift
 
   <section class="report" tabindex="-1" autofocus>
+    <UnreadableNotice/>
     if drill.past.shifts.last() is some(shift) {
       <tabs.Tabs
         id="span"

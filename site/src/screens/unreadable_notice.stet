@@ -1,0 +1,9 @@
+import ../drill
+
+pub view UnreadableNotice() {
+  if drill.is_unreadable {
+    <p class="alert warning" role="status">
+      "Your saved shifts couldn't be read, so the drill is starting afresh."
+    </p>
+  }
+}
