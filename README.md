@@ -99,10 +99,10 @@ Each step is from the saved level. That it's the photo's own is only tested.
 - That the lineup is the likeliest one, and the pairing of inexact entries the best. Both are compared with a search of every possibility, on small cases. In dealt photos, each kind of single slip is made, and has to be found in its own bib. So are swaps of any two digits, pairs of slips in one bib, each shifted hand, and rough tries that compete with a good one.
 - Where an entry stops being like a bib.
 - Tilt and wear, the review's wording, and all of the report's figures.
-- The page: its timing, keys, storage and drawings, and what it passes to the rules. Page tests read the bibs from the strokes that are drawn, see that each is in full view, and read back the reviews and reports.
-- test/real_browser.mjs tries the built site for what a page test can't: a window that loses the focus, a number pad's key codes, and the pixels of covers and digits in a flashed photo.
+- The page: its timing, keys, storage and drawings, and what it passes to the rules. Page tests see that each bib is in full view, and read back the reviews and reports. They read each digit by comparing its ink with a separate drawing of the ten digits, and it has to be upright. All ten are read that way, creased and not, and have to be marked right.
+- test/real_browser.mjs tries the built site for what a page test can't: a window that loses the focus, a number pad's key codes, the pixels of covers and digits in a flashed photo, and that no style or outer shape turns or mirrors a digit.
 
-That each digit's strokes look like that digit, even when it's creased or half hidden, was only checked by eye.
+That a crease or a pouch leaves enough of each digit to tell it from the rest was only checked by eye.
 
 ## What's checked as it runs
 

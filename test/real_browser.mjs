@@ -70,8 +70,8 @@ async function copiesOnTheNumberPad(tab) {
   assert.equal((await tab.waitFor(".remark"))[0], `Wrong key. ${hit} is the key next to ${meant}.`);
 }
 
-// This runs in the page. It gives the share of each cover's place that isn't bare paper, and the
-// share of each digit's stroke that shows as ink.
+// This runs in the page. It gives the share of each cover's place that isn't bare paper, the share
+// of each digit's stroke that shows as ink, and whether every digit ends up the right way round.
 async function measure(screenshot) {
   const picture = await createImageBitmap(new Blob([Uint8Array.from(atob(screenshot), (c) => c.charCodeAt(0))]));
   const canvas = new OffscreenCanvas(picture.width, picture.height).getContext("2d");
@@ -94,6 +94,9 @@ async function measure(screenshot) {
     })),
     digits: [...document.querySelectorAll(".digit")].map((digit) =>
       share(digit, along(digit), (color) => Math.max(...color) < 80)),
+    isUpright: [...document.querySelectorAll(".digit")]
+      .map((digit) => digit.getScreenCTM())
+      .every(({ a, b, c, d }) => a > Math.abs(b) && d > Math.abs(c)),
   };
 }
 
@@ -104,8 +107,9 @@ async function drawsCoversAndDigits(tab) {
   // One runner in twelve has each kind of cover, so 80 photos miss one less than once in 10^11 runs.
   for (let photo = 0; photo < 80 && shapes.size < 3; photo++) {
     await tab.waitFor(".time-left");
-    const { isFlashing, covers, digits } = await tab.run(measure, (await tab.send("Page.captureScreenshot")).data);
+    const { isFlashing, covers, digits, isUpright } = await tab.run(measure, (await tab.send("Page.captureScreenshot")).data);
     assert.ok(isFlashing);
+    assert.ok(isUpright, "a digit is turned or mirrored");
     assert.equal(covers.length + digits.length, 20);
     for (const { hidden } of covers) assert.ok(hidden > 0.7, `a cover hides only ${hidden} of its place`);
     for (const inked of digits) assert.ok(inked > 0.5, `only ${inked} of a digit shows`);

@@ -1,21 +1,21 @@
 // Reads and plays the page as a tagger would.
 import json
 import test_tabs { BrowserTab, becomes_true, css, open_tab, wait }
-import ./pictures/bib_picture { strokes }
+import ./pictures/reader { digit_drawn }
 import ./rules/history { History }
 import ./rules/outcome { Outcome }
 
 pub const history_key = "bib-numbers-at-a-glance"
 
-// Reads each bib from the strokes that are drawn on it, with a question mark where there are none.
+// Reads each bib from the shapes that are drawn on it, with a question mark where there are none.
 pub fn bibs_in_photo(tab: BrowserTab) -> List<Text> {
   List.filled_by(tab.count(css(".bib")), lane => {
     bib = ".lane:nth-child({lane + 1}) .bib"
     List
       .filled_by(tab.count(css("{bib} .place")), at => {
-        digit = css("{bib} .place:nth-child({at + 1}) .digit")
-        if tab.count(digit) == 0 { return "?" }
-        "{strokes.find(tab.attribute(digit, "d") else "") else panic("these strokes are no digit")}"
+        digit = "{bib} .place:nth-child({at + 1}) .digit"
+        if tab.count(css(digit)) == 0 { return "?" }
+        "{digit_drawn(tab, digit) else panic("{digit} isn't an upright digit")}"
       })
       .join("")
   })

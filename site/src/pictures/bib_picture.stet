@@ -4,7 +4,7 @@ import ../rules/bib { Place }
 import ../rules/dealing { Runner }
 
 // Each digit is 16 wide and 34 high, from its top left corner.
-pub const strokes: List<Text> = [
+const strokes: List<Text> = [
   "M0 8a8 8 0 0 1 16 0v18a8 8 0 0 1 -16 0z",
   "M2 7l8 -7v34",
   "M0 8a8 8 0 0 1 16 0c0 7 -10 15 -16 26h16",

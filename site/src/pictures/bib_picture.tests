@@ -1,5 +1,5 @@
 import test_tabs { BoundingBox, BrowserTab, css, open_tab }
-import ../tagger { enter, glance, play_cleanly, start_shift }
+import ../tagger { enter, glance, history_key, play_cleanly, start_shift }
 
 with test_tabs
 
@@ -17,6 +17,37 @@ test "a flashed photo's bibs are tilted" {
   tab = start_shift()
   _ = glance(tab)
   expect tilts(tab) == ["rotate(1)", "rotate(11)"]
+}
+
+test "the first photo reads as 420 and 286, with the last digit of each creased" {
+  tab = start_shift()
+  expect glance(tab) == ["420", "286"] and tab.count(css(".place:nth-child(3) .crease")) == 2
+}
+
+test "each digit, creased or not, is marked right when it's read by its shape" {
+  set_time_limit(120s)
+  tab = start_shift()
+  var seen = Set<(Char, Bool)>()
+  for _ in 0..100 {
+    bibs = glance(tab)
+    for lane, bib in bibs {
+      for at, key in bib.chars.list() {
+        crease = css(".lane:nth-child({lane + 1}) .place:nth-child({at + 1}) .crease")
+        if key != '?' { seen.add((key, tab.count(crease) == 1)) }
+      }
+    }
+
+    enter(tab, bibs)
+    expect tab.count(css(".tagged")) == bibs.size
+    if seen.size == 20 { break }
+
+    // The next photo is always the first of a shift, and the most crowded.
+    tab.store(:local, history_key, `{"level":{"rung":9}}`)
+    tab.click("Bib Numbers at a Glance")
+    tab.click("Start a shift")
+  }
+
+  expect seen.size == 20
 }
 
 test "a cover is solid while the photo is flashed, and can be seen through once it's marked" {
@@ -42,7 +73,7 @@ test "each bib is in full view, with its digits on the paper and in reading orde
   set_time_limit(120s)
   tab = open_tab("/")
   tab.resize(each(1280, 360), 800)
-  tab.store(:local, "bib-numbers-at-a-glance", "\{\"level\":\{\"rung\":{each(3, 6, 9)}}}")
+  tab.store(:local, history_key, "\{\"level\":\{\"rung\":{each(3, 6, 9)}}}")
   tab.click("Start a shift")
   _ = glance(tab)
 

@@ -1,5 +1,5 @@
 import test_tabs { BrowserTab, css }
-import ../pictures/bib_picture { strokes }
+import ../pictures/reader { digit_drawn }
 import ../tagger { enter, glance, leave_review, play_cleanly, start_shift, tag_first_photo }
 
 with test_tabs
@@ -38,7 +38,7 @@ test "a question mark is the right answer for a covered digit" {
 
 test "a guess at a covered digit earns nothing, even if it's the digit that's then uncovered" {
   tab = answer_covered_digit(each("5", "1"))
-  expect tab.attribute(css(".under-cover"), "d") == strokes[5]
+  expect digit_drawn(tab, ".under-cover") == 5
   expect tab.is_visible("1 of 2 tagged") and tab.is_visible("5 of 6 points")
   expect tab.texts(css(".remark"))
     == ["Covered. It needed a question mark. A guess earns nothing, even a lucky one."]
