@@ -9,17 +9,18 @@ It's written in Stet, whose pages are experimental, and it has only been tried i
 
 ## Using it
 
-A shift is ten photos and two copying rounds, and ends with a report. Type each bib, in any order, and press Enter or Space after it. Type `?` for a digit that's fully covered. On a number pad, `/`, `*` and `.` do for `?`, `+` for Enter and `-` for Backspace. There's a keypad on the screen too.
+A shift is ten photos and two copying rounds, and ends with a report. Type each bib, in any order, and press Enter or Space after it. Type `?` for a digit that's fully covered. On a number pad, `/`, `*` and `.` do for `?`, `+` for Enter and `-` for Backspace. There's a keypad on the screen too. A key that's no digit is never taken for a wrong key: a letter is ignored, and the pad's other keys keep their meanings, though they touch its digits.
 
 While the entries are on show, Tab goes to the next one and Shift+Tab to the one before. Tab does nothing in the last, and never hands a round in. Shift+Tab from the first goes to the masthead, and Tab comes back through it.
 
-A photo goes when its time is up or you start typing. If you press Escape or leave the window while it's showing, it doesn't count, and you get a new one. Nor does a round that you leave for another screen, or reload, before handing it in.
+A photo goes when its time is up or you start typing. If you press Escape or leave the window while it's showing, it doesn't count, and you get a new one. Nor does a round that you leave for another screen, or reload, before handing it in, and what you typed in it is discarded.
 
 A round is kept only if the saved history is still what it was when that round was dealt. If another tab has handed one in or started over meanwhile, nothing is saved, and the page says that the round didn't count. Enter or "Carry on" then goes on from the saved history, or to the report if the other tab finished the shift.
 
 ## Its rules
 
-- Bibs may be entered in any order, and each entry is matched to at most one bib. There's one slot for each runner. Exact entries are matched first, then those with one slip, then shifted hands, and then as many others as can be. An entry that's like no bib, or repeats a right one, is matched to none. In a photo, an entry is like a bib if it has one of its digits, and no more against it than for it: a right or swapped digit is two for, a wrong or extra one is two against, and a near miss or one that's left out is one against. A near miss is a lookalike, a neighboring key, or any wrong digit for one that's creased or partly hidden.
+- Bibs may be entered in any order, and each entry is matched to at most one bib. There's one slot for each runner. Exact entries are matched first, then those with one slip, then shifted hands, and then as many others as can be. An entry that's like no bib, or repeats a right one, is matched to none. A slip that spells another runner's bib is taken as that bib, or a repeat of it, so its own bib is missed.
+- In a photo, an entry is like a bib if it has one of its digits, and no more against it than for it: a right or swapped digit is two for, a wrong or extra one is two against, and a near miss or one that's left out is one against. A near miss is a lookalike, a neighboring key, or any wrong digit for one that's creased or partly hidden. A question mark counts neither for nor against, unless it's an extra key: 4???? is matched to 48213, and 4 isn't.
 - In a photo, an entry is a *shifted hand* for a bib if it's as long, has a question mark for any cover, and every other digit is the neighboring key in one and the same direction: left or right, or on the number pad also up or down, where both 1 and 2 are above the 0. It's like that bib, and is lined up place for place, even if another lineup would earn points. The review says once that the hand was one key along, and each digit counts as a neighboring key from then on. A hand that's only partly shifted, or runs off the digits, is judged slip by slip, and so is any hand in copying.
 - Each right digit earns a point, and so does a question mark for a covered one. A guess at a covered digit earns nothing, even if it's lucky. A bib is *tagged* when its entry is exactly right.
 
@@ -31,9 +32,9 @@ A round is kept only if the saved history is still what it was when that round w
 | Each digit of a shifted hand, whatever its wear, its lookalikes or your habits | The fingers |
 | A covered digit that's guessed or skipped | None of those, and it's counted apart |
 
-Where an entry can be lined up in several ways, a near miss or a worn digit that's left out is taken as likelier than a slip of memory. A question mark for a digit that could be read counts as leaving it out, and a missed bib is all the memory's, even its covered place.
+Where an entry can be lined up in several ways, a near miss or a worn digit that's left out is taken as likelier than a slip of memory. A question mark for a digit that could be read counts as leaving it out, so for a clear digit it's the memory's, however short the flash. A missed bib is all the memory's, and even its covered place counts as a forgotten digit.
 
-Every slip in a copying round is the fingers'. Copying also settles two doubtful cases: a swap of digits that are side by side, and a neighboring key that could as well be a misreading. They go to the fingers if, over your last 36 rounds, you've made that kind of slip in copying, and at least half as often per digit as in photos. Neighbors are keys that share an edge, on the top row or the number pad, whichever the round's last digit was typed on.
+Every slip in a copying round is the fingers'. Copying also settles two doubtful cases: a swap of digits that are side by side, and a neighboring key that could as well be a misreading. They go to the fingers if, over your last 36 rounds, you've made that kind of slip in copying, and at least half as often per digit as in photos. Neighbors are keys that share an edge, on the top row or the number pad, whichever the round's last digit was typed on, even if you used both in that round.
 
 | After a photo with | The next has |
 |-|-|
@@ -48,13 +49,7 @@ These causes are sensible guesses and not measurements: a forgotten digit can la
 
 ## Open questions
 
-The spec doesn't settle these. Each says what happens today, and then the alternative.
-
-- **Leaving a round** discards what's typed in it, so a hard photo can be dodged. Should the round wait for you?
-- **A wrong key that's no digit** is never the fingers'. A letter is ignored, and a number pad's `.`, `/`, `*` and `+` touch its digits but have their own meanings. Should those be recorded as slips?
-- **A question mark for a clear digit** is the memory's, though the flash may have been too short to see it. Should it be the eyes'?
-- **Covers.** A missed bib's covered place counts as a forgotten digit, and a guess keeps the photos from getting harder. Should the first be counted apart, and the second leave the photo clean?
-- **Two keyboards in one round** are both judged as the last digit's. Should each key keep its own?
+- **An extra question mark** counts against an entry as any extra key does, so 4???? is like 48213 but not like 482. Should it count for nothing, as one in a digit's place does?
 
 ## What's proved
 

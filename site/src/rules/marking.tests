@@ -85,6 +85,11 @@ test "an entry is a try at a bib if it has no more against it than for it" {
   expect marked("4821", "8465") == "8465:0" and marked("4?21", "?465") == "missed stray ?465"
 }
 
+test "a question mark counts neither for nor against a try, unless it's an extra key" {
+  expect marked("48213", "4????") == "4????:1" and marked("48213", "4") == "missed stray 4"
+  expect marked("482", "4????") == "missed stray 4????"
+}
+
 test "in a copying round, a hand that's one key along still gets its number" {
   expect marked("1357 2020", "2020 2468", :copying) == "2468:0 2020:4"
 }
