@@ -79,6 +79,16 @@ test "a second Enter doesn't skip the news, and after the twelfth round comes th
   expect other.is_visible("Shift 1")
 }
 
+test "Enter carries on after a round that was handed in with the keypad's own button" {
+  tab = start_shift()
+  _ = glance(tab)
+  tab.store(:local, history_key, history_after(1))
+  for key in ["4", "Next bib", "Check"] { tab.click(key) }
+  expect says_it_did_not_count(tab)
+  leave_review(tab)
+  expect tab.is_visible("Round 2 of 12")
+}
+
 fn history_after(rounds: Int) -> Text {
   var history = History()
   for _ in 0..rounds { history.add(round_of("482", "482")) }
