@@ -1,11 +1,11 @@
 # Bib Numbers at a Glance
 
-A number entry drill for race photo taggers. It flashes a drawn finish photo, you key in the bibs, and it works out whether each slip came from your eyes, your memory or your fingers. Then it fits the next photo to you.
+A number entry drill for race photo taggers. It flashes a drawn finish photo, you key in the bibs, and it works out whether each slip came from your eyes, your memory or your fingers. Then it fits the next photo to you. A timed batch, which is as hard every time, measures your bibs an hour and wrong tags.
 
     stet run --watch    # serves it at http://127.0.0.1:8080
     stet release        # writes the site to site/dist
 
-It's written in Stet, whose pages are experimental, and it has only been tried in Chromium. It has no server, and your latest 20 shifts are kept in your browser.
+It's written in Stet, whose pages are experimental, and it has only been tried in Chromium. It has no server, and your latest 20 shifts and 20 batches are kept in your browser.
 
 ## Using it
 
@@ -20,7 +20,7 @@ A round is kept only if the saved history is still what it was when that round w
 ## Its rules
 
 - Bibs may be entered in any order, and each entry is matched to at most one bib. There's one slot for each runner. Exact entries are matched first, then those with one slip, then shifted hands, and then as many others as can be. An entry that's like no bib, or repeats a right one, is matched to none. A slip that spells another runner's bib is taken as that bib, or a repeat of it, so its own bib is missed.
-- In a photo, an entry is like a bib if it has one of its digits, and no more against it than for it: a right or swapped digit is two for, a wrong or extra one is two against, and a near miss or one that's left out is one against. A near miss is a lookalike, a neighboring key, or any wrong digit for one that's creased or partly hidden. A question mark counts neither for nor against, unless it's an extra key: 4???? is matched to 48213, and 4 isn't.
+- In a photo, an entry is like a bib if it has one of its digits, and no more against it than for it: a right or swapped digit is two for, a wrong or extra one is two against, and a near miss or one that's left out is one against. A near miss is a lookalike, a neighboring key, or any wrong digit for one that's creased or partly hidden. A question mark in a digit's place counts neither for nor against, and an extra one counts against as any extra key does: 4???? is like 48213 but not like 482, and 4 is like neither.
 - In a photo, an entry is a *shifted hand* for a bib if it's as long, has a question mark for any cover, and every other digit is the neighboring key in one and the same direction: left or right, or on the number pad also up or down, where both 1 and 2 are above the 0. It's like that bib, and is lined up place for place, even if another lineup would earn points. The review says once that the hand was one key along, and each digit counts as a neighboring key from then on. A hand that's only partly shifted, or runs off the digits, is judged slip by slip, and so is any hand in copying.
 - Each right digit earns a point, and so does a question mark for a covered one. A guess at a covered digit earns nothing, even if it's lucky. A bib is *tagged* when its entry is exactly right.
 
@@ -47,9 +47,16 @@ Up to four digits that you've misread or mistyped for one another in the last 12
 
 These causes are sensible guesses and not measurements: a forgotten digit can land on a lookalike by chance. The list of lookalikes is a judgment too.
 
-## Open questions
+## A timed batch
 
-- **An extra question mark** counts against an entry as any extra key does, so 4???? is like 48213 but not like 482. Should it count for nothing, as one in a digit's place does?
+The first screen and the report offer a batch, even during a shift. It has 12 fresh photos: 1, 2, 3 and 4 runners with three digits, then with four, and then with five, which is 30 bibs. Your level and practice digits play no part, and a batch never changes them, or your shifts or habits.
+
+- **Typing.** Each photo stays in view with its entries, one for each runner, and the keys are the drill's. Enter in the last entry hands it in, and the next comes at once. Enter and its stand-ins do nothing for 0.4 s after a photo appears, or comes back from a pause.
+- **The clock** runs just while a photo is in view. Escape or leaving the window stops it, and hides the photo and its entries. Enter or "Carry on" brings them back, however short the pause. A batch that you leave for another screen, or reload, is discarded.
+- **Marking.** A bib is tagged as in the drill. An entry is *safe* if it's as long as some bib in its photo, and each of its digits can be seen in that place on that bib, as 48?1 is for 4821. One with no digits is empty. Every other entry is one *wrong tag*, even a repeat of one, or a lucky guess at a cover. There are no points or causes.
+- **The result** has the bibs tagged, the wrong tags, the time to the nearest tenth of a second, and *bibs an hour*: those tagged for each hour of the exact time, rounded down. It shows again each photo with an untagged bib. Enter doesn't leave it, and the masthead does.
+- A batch **passes** with at least 27 tagged and no wrong tag. That pass mark is a judgment, and not a measured standard.
+- **Keeping.** A finished batch is kept whatever other tabs did meanwhile, even "Start over", and never stops their rounds from counting. The report lists the latest 20, newest first. The *best* of those 20 is the one that passed with most bibs an hour, as rounded down, and the earlier in a tie. "Start over" erases the batches too.
 
 ## What's proved
 
