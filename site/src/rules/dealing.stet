@@ -41,15 +41,39 @@ pub proof fn covered_digit_is_unknown(runner: Runner, other_number: List<Digit>)
 const most_tilt = 16
 
 pub fn deal_photo(edit rng: Rng, level: Level, practice: [Digit]) -> List<Runner> {
-  claim result.size == level.crowd()
-  claim every runner in result { runner.number.size == level.bib_length() }
+  claim is_photo_of(result, level.crowd(), level.bib_length())
 
-  // No two bibs read the same, so an entry that's right is right for just one.
-  claim every later in 0..result.size {
-    every earlier in 0..later { read_differently(result[earlier], result[later]) }
-  }
+  deal_runners(edit rng, level.crowd(), level.bib_length(), practice)
+}
 
-  deal_numbers(edit rng, level.crowd(), level.bib_length(), practice).map(number => Runner {
+pub const photos_in_batch = 12
+
+// Every batch is as hard as the next, so no level or practice digit has a part in it.
+pub fn deal_batch(edit rng: Rng) -> List<List<Runner>> {
+  claim is_batch(result)
+
+  List.filled_by(photos_in_batch, at => deal_runners(edit rng, 1 + at % 4, 3 + at / 4, []))
+}
+
+pub spec fn is_batch(photos: [List<Runner>]) -> Bool {
+  crowds = [1, 2, 3, 4, 1, 2, 3, 4, 1, 2, 3, 4]
+  lengths = [3, 3, 3, 3, 4, 4, 4, 4, 5, 5, 5, 5]
+  photos.size == 12 and every at, photo in photos { is_photo_of(photo, crowds[at], lengths[at]) }
+}
+
+// No two bibs read the same, so an entry that's right is right for just one.
+spec fn is_photo_of(runners: [Runner], crowd: Int, length: Int) -> Bool {
+  runners.size == crowd
+    and (every runner in runners { runner.number.size == length })
+    and every later in 0..runners.size {
+      every earlier in 0..later { read_differently(runners[earlier], runners[later]) }
+    }
+}
+
+fn deal_runners(edit rng: Rng, crowd: Int, length: Int, practice: [Digit]) -> List<Runner> {
+  claim is_photo_of(result, crowd, length)
+
+  deal_numbers(edit rng, crowd, length, practice).map(number => Runner {
     number,
     wear: deal_wear(edit rng, number.size),
     tilt: rng.between(-most_tilt, most_tilt),

@@ -96,3 +96,25 @@ test "any place of the longest bib may be covered, and by each kind of cover" {
 
   expect covers.size == 5 * 3
 }
+
+test "a batch has 1 to 4 runners of three digits, then of four and of five" (seed: u32) {
+  var rng = random.new(seed)
+  expect deal_batch(edit rng)
+      .map(photo => photo.map(runner => "{runner.number.size}").join(""))
+      .join(" ")
+    == "3 33 333 3333 4 44 444 4444 5 55 555 5555"
+}
+
+test "a batch's bibs are tilted and worn as the drill's are, and no digit is favored" {
+  var rng = random.new(1), runners = List<Runner>()
+  for _ in 0..500 {
+    runners.extend(deal_batch(edit rng).flat_map(photo => photo))
+  }
+
+  short = runners.filter(runner => runner.number.size == 3)
+  expect Set.of(short.map(runner => runner.tilt)) == Set.of(many_runners().map(other => other.tilt))
+  expect Set.of(short.map(runner => runner.wear)) == Set.of(many_runners().map(other => other.wear))
+  for digit in 0..10 {
+    expect 1350 < runners.count(runner => runner.number[1] == digit) < 1650
+  }
+}
