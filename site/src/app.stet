@@ -38,12 +38,8 @@ fn take_key(event: KeyEvent) {
   // Tab may have left the focus on the masthead, where her next Enter would leave the round.
   Window.focus("page")
   match command {
-    :press(symbol, keyboard) => drill.press(symbol, keyboard)
-    :erase => drill.erase()
-    :go_on => drill.go_on()
     :tab(-1) if drill.typed.cursor == 0 => Window.focus("my-report")
-    :move(slots) | :tab(slots) => drill.move_to(drill.typed.cursor + slots)
-    :pause => drill.pause()
+    else => drill.obey(command)
   }
 }
 

@@ -1,6 +1,7 @@
 // The state of the drill, and all that a tagger can do to it.
 import random
 import storage
+import ./keys { Command }
 import ./rules/bib { Digit, Symbol }
 import ./rules/dealing { Runner, deal_copying, deal_photo }
 import ./rules/diagnosis { Setting }
@@ -103,7 +104,7 @@ task flash_photo {
   @stage = :typing
 }
 
-pub fn pause() {
+fn pause() {
   if @is_flashing { @stage = :paused }
 }
 
@@ -118,15 +119,25 @@ task pause_when_away {
 // Another window can take the focus and hide the photo while this tab still counts as showing.
 pub fn wait_until_away() { await Window.wait_for(["blur", "visibilitychange"]) }
 
+pub fn obey(command: Command) {
+  match command {
+    :press(symbol, source) => press(symbol, source)
+    :erase => erase()
+    :go_on => go_on()
+    :move(slots) | :tab(slots) => move_to(@typed.cursor + slots)
+    :pause => pause()
+  }
+}
+
 // The first key takes the photo away, or she could copy from it.
-pub fn press(symbol: Symbol, source: Keyboard) {
+fn press(symbol: Symbol, source: Keyboard) {
   if not @can_type { return }
   @stage = :typing
   if symbol is :digit(_) { @keyboard = source }
   @typed.add(symbol, Clock.monotonic() - @opened_at)
 }
 
-pub fn erase() {
+fn erase() {
   if @stage == :typing { @typed.erase() }
 }
 

@@ -2,6 +2,7 @@
 import ../drill
 import ../pictures/photo { Photo, crowd_width }
 import ../rules/bib { answer_to, spell }
+import ../rules/draft { Draft }
 
 pub view Viewfinder() {
   runners = drill.round.runners
@@ -58,7 +59,7 @@ view Slots() {
   <div class="message">
     <h2>"What did you see?"</h2>
     <div class="slots">
-      for at in 0..drill.typed.slots.size { <Slot at={at}/> }
+      for at in 0..drill.typed.slots.size { <RoundSlot at={at}/> }
     </div>
     <p>"Any order will do. Leave one empty if it's gone."</p>
   </div>
@@ -71,7 +72,7 @@ view Copying() {
       for at, runner in drill.round.runners key at {
         <div>
           <div class="to-copy">{spell(answer_to(runner.bib()))}</div>
-          <Slot at={at}/>
+          <RoundSlot at={at}/>
         </div>
       }
     </div>
@@ -79,15 +80,19 @@ view Copying() {
   </div>
 }
 
-view Slot(at: Int) {
-  entry = spell(drill.typed.slots.get(at) else return)
+view RoundSlot(at: Int) {
+  <Slot typed={drill.typed} at={at} can_type={drill.can_type} on.choose={drill.move_to(at)}/>
+}
+
+view Slot(typed: Draft, at: Int, can_type: Bool, on.choose) {
+  entry = spell(typed.slots.get(at) else return)
 
   <button
     class="plain slot"
     tabindex="-1"
     aria-label="Entry {at + 1}: {if entry.is_empty() { "empty" } else { entry }}"
-    aria-current={if drill.can_type and at == drill.typed.cursor { "true" }}
-    on.click={drill.move_to(at)}
+    aria-current={if can_type and at == typed.cursor { "true" }}
+    on.click={on.choose()}
   >
     {entry}
   </button>
