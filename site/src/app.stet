@@ -4,24 +4,35 @@ import ./drill
 import ./keys { command_for }
 import ./screens/home { Home }
 import ./screens/report { Report }
-import ./screens/round { RoundScreen }
+import ./screens/round { BatchScreen, RoundScreen }
+import ./timed
 
 // She starts over only once she has said yes. Only that and handing in a round write to storage.
 claim before drill.start_over() { dialog.confirm returned true }
 claim never uses Storage.set except [drill.start_over, drill.hand_in]
+
+// Which entry she's in, or none if there are no entries on show.
+live cursor: Int? = if drill.has_entries_on_show {
+  drill.typed.cursor
+} else if timed.has_entries_on_show {
+  timed.batch?.typed.cursor
+} else {
+  none
+}
 
 view Page() {
   <div
     id="page"
     class="page"
     tabindex="-1"
-    on.keydown={if drill.screen == :round { take_key(event) }}
+    on.keydown={if drill.screen == :round or timed.is_playing { take_key(event) }}
   >
     <Masthead/>
     <main>
       match drill.screen {
         :home => <Home/>
         :round => <RoundScreen/>
+        :batch => <BatchScreen/>
         :report => <Report/>
       }
     </main>
@@ -31,21 +42,22 @@ view Page() {
 
 fn take_key(event: KeyEvent) {
   command = command_for(event) else return
-  if command is :tab(_) and not drill.has_entries_on_show { return }
+  if command is :tab(_) and @cursor is none { return }
   event.prevent_default()
   if event.repeat and command != :erase { return }
 
   // Tab may have left the focus on the masthead, where her next Enter would leave the round.
   Window.focus("page")
   match command {
-    :tab(-1) if drill.typed.cursor == 0 => Window.focus("my-report")
+    :tab(-1) if @cursor == 0 => Window.focus("my-report")
+    _ if timed.is_playing => timed.obey(command)
     else => drill.obey(command)
   }
 }
 
 // The entries come next after the masthead, but they aren't among the browser's own Tab stops.
 fn tab_to_entries(event: KeyEvent) {
-  if not drill.has_entries_on_show { return }
+  if @cursor is none { return }
   event.prevent_default()
   Window.focus("page")
 }

@@ -17,7 +17,7 @@ const focusing_time = 900ms
 // A review can't be left this soon, or a double press of Enter would skip it.
 const shortest_review = 400ms
 
-pub type Screen = home | round | report
+pub type Screen = home | round | batch | report
 pub type Stage = focusing | viewing | paused | typing | marked(Review) | overtaken
 
 pub data Round {

@@ -1,4 +1,4 @@
-// What each key of a real keyboard means during a round.
+// What each key of a real keyboard means during a round or a batch.
 import ./rules/bib { Digit, Symbol }
 import ./rules/likeness { Keyboard }
 

@@ -74,6 +74,28 @@ pub fn play_cleanly(tab: BrowserTab, rounds: Int) {
   }
 }
 
+pub fn start_batch() -> BrowserTab {
+  tab = open_tab("/")
+  tab.click("Start a batch")
+  tab
+}
+
+// Tags this many of a batch's photos rightly, and takes this long over each.
+pub fn tag_rightly(tab: BrowserTab, photos: Int, time: Duration = 5s) {
+  for _ in 0..photos {
+    wait(time)
+    enter(tab, bibs_in_photo(tab))
+  }
+}
+
+// Hands in this many of a batch's photos with the same entry for every runner, after 0.5 s each.
+pub fn tag_blindly(tab: BrowserTab, photos: Int, entry: Str = "") {
+  for _ in 0..photos {
+    wait(500ms)
+    enter(tab, List.filled(tab.count(css(".slot")), Text(entry)))
+  }
+}
+
 // Opens the page as if these rounds had been played.
 pub fn open_after(rounds: [Outcome]) -> BrowserTab {
   var history = History()

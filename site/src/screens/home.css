@@ -29,6 +29,10 @@ h1 {
   rotate: 1.5deg;
 }
 
+.more {
+  margin-bottom: 1.5rem;
+}
+
 @media (width < 56rem) {
   .hero {
     grid-template-columns: 1fr;

@@ -1,6 +1,7 @@
 // The first screen, which says what the drill is.
 import ../pictures/photo { Photo }
 import ../rules/dealing { Runner }
+import ./batch_offer { BatchOffer }
 import ./examples { Examples }
 import ./start_button { StartButton }
 import ./unreadable_notice { UnreadableNotice }
@@ -26,5 +27,6 @@ pub view Home() {
     </div>
     <div class="print"><Photo runners={sample_crowd}/></div>
   </section>
+  <div class="more"><BatchOffer/></div>
   <Examples/>
 }

@@ -38,6 +38,10 @@ h1 {
     background: var(--destructive);
   }
 
+  &.done {
+    background: var(--muted-foreground);
+  }
+
   &.current {
     outline: 2px solid var(--foreground);
     outline-offset: 1px;

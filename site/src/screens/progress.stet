@@ -1,5 +1,6 @@
-// How far the shift has got, as a mark for each round.
+// How far a shift or a batch has got, as a mark for each round or photo.
 import ../drill
+import ../rules/dealing { photos_in_batch }
 import ../rules/history { kind_of_round, shift_length }
 import ../rules/outcome { Outcome }
 
@@ -22,6 +23,18 @@ pub view Progress() {
           class.current={at == position}
           class.copying={kind_of_round(at) == :copying}
         ></span>
+      }
+    </div>
+  </div>
+}
+
+// These say nothing of how a photo went.
+pub view BatchProgress(position: Int) {
+  <div class="progress">
+    <h1>"Photo {position + 1} of {photos_in_batch}"</h1>
+    <div class="pips" aria-hidden="true">
+      for at in 0..photos_in_batch {
+        <span class="pip" class.done={at < position} class.current={at == position}></span>
       }
     </div>
   </div>

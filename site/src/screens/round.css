@@ -16,6 +16,7 @@ aside {
     gap: 0.75rem;
     max-width: 44rem;
     margin-inline: auto;
+    --keypad-below: calc(max(11rem, 30vh) + 1.75rem);
   }
 
   aside {

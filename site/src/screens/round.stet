@@ -1,10 +1,12 @@
-// The screen on which a round is played.
+// The screens on which a round and a batch are played.
 import ../drill
+import ../timed
+import ./batch_result { BatchResult }
 import ./dials { Dials }
 import ./keypad { CoverHint, Keypad }
-import ./progress { Progress }
+import ./progress { BatchProgress, Progress }
 import ./review { ReviewPanel }
-import ./viewfinder { Viewfinder }
+import ./viewfinder { BatchViewfinder, Viewfinder }
 
 pub view RoundScreen() {
   <section class="round">
@@ -28,4 +30,27 @@ pub view RoundScreen() {
     </aside>
     if drill.round.kind == :photo { <Dials/> }
   </section>
+}
+
+pub view BatchScreen() {
+  batch = timed.batch else return
+
+  if batch.score() is some(score) {
+    <BatchResult score={score}/>
+  } else {
+    <section class="round">
+      <BatchProgress position={batch.position()}/>
+      <BatchViewfinder batch={batch}/>
+      <aside>
+        <Keypad
+          can_type={batch.is_running()}
+          enter_label={if batch.typed.is_on_last_slot() { "Hand in" } else { "Next bib" }}
+          on.command={timed.obey(value)}
+        >
+          <CoverHint/>
+          <li><kbd>"Escape"</kbd>" hides the photo and stops the clock."</li>
+        </Keypad>
+      </aside>
+    </section>
+  }
 }

@@ -115,3 +115,36 @@
     font-size: 8cqw;
   }
 }
+
+/* Every photo of a batch is one size, so the keypad never moves under her thumb. In a low window
+   it loses some sky and road, which leaves room for the entries and the keypad. */
+.viewfinder.batch {
+  --entries-height: clamp(3.25rem, 12dvh, 6rem);
+  --room: calc(100dvh - 7rem - var(--entries-height) - var(--keypad-below, 0rem));
+  --photo-height: clamp(24cqw, var(--room), 100cqw * 540 / 904);
+  aspect-ratio: auto;
+
+  :global(.photo) {
+    height: var(--photo-height);
+    aspect-ratio: auto;
+  }
+
+  .message {
+    min-height: calc(var(--photo-height) + var(--entries-height));
+  }
+
+  .slots {
+    flex-wrap: nowrap;
+    gap: 1.6cqw;
+    height: var(--entries-height);
+    padding: 0.45rem 1.6cqw;
+  }
+
+  .slot {
+    width: 23cqw;
+    height: auto;
+    padding: 0;
+    border-top-width: 1.2cqw;
+    font-size: min(5cqw, 2rem);
+  }
+}

@@ -1,8 +1,11 @@
-// The frame in which a photo is flashed, and then its bibs are typed.
+// The frame in which a photo is flashed, and then its bibs are typed. In a batch it has both at
+// once.
 import ../drill
 import ../pictures/photo { Photo, crowd_width }
+import ../rules/batch { Batch }
 import ../rules/bib { answer_to, spell }
 import ../rules/draft { Draft }
+import ../timed
 
 pub view Viewfinder() {
   runners = drill.round.runners
@@ -77,6 +80,32 @@ view Copying() {
       }
     </div>
     <p>"They won't go away. Type at your working pace."</p>
+  </div>
+}
+
+pub view BatchViewfinder(batch: Batch) {
+  typed = batch.typed
+
+  <div class="viewfinder batch">
+    if batch.photo_in_view() is some(runners) {
+      <Photo runners={runners}/>
+      <div class="slots">
+        for at in 0..typed.slots.size {
+          <Slot
+            typed={typed}
+            at={at}
+            can_type={true}
+            on.choose={timed.obey(:move(at - typed.cursor))}
+          />
+        }
+      </div>
+    } else {
+      <div class="message" role="status">
+        <h2>"Paused"</h2>
+        <p>"The clock has stopped. You'll get the same photo back."</p>
+        <button class="primary" on.click={timed.obey(:go_on)}>"Carry on"</button>
+      </div>
+    }
   </div>
 }
 

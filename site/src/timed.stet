@@ -1,0 +1,40 @@
+// The state of the timed batch, and all that a tagger can do to it.
+import random
+import ./drill
+import ./keys { Command }
+import ./rules/batch { Batch }
+
+pub var batch: Batch? = none
+
+pub live is_playing = drill.screen == :batch and @batch?.is_over() == false
+pub live has_entries_on_show = @is_playing and @batch?.is_running() == true
+
+// This is the only way to the batch's screen, so one that she has left is never seen again.
+pub fn start() {
+  var rng = random.new(Random.bytes(8).load_le64(0))
+  @batch = Batch(edit rng, Clock.monotonic())
+  drill.go_to(:batch)
+}
+
+task pause_when_away {
+  loop {
+    await drill.wait_until_away()
+    obey(:pause)
+  }
+}
+
+pub fn obey(command: Command) {
+  if not @is_playing { return }
+  edit playing = @batch else return
+  now = Clock.monotonic()
+  match command {
+    :press(symbol, _) => playing.press(symbol, now)
+    :erase => playing.erase()
+    :go_on => playing.go_on(now)
+    :move(slots) | :tab(slots) => playing.move_to(playing.typed.cursor + slots)
+    :pause => playing.pause(now)
+  }
+
+  // The result is read from its top.
+  if playing.is_over() { Window.scroll("html", 0, 0) }
+}

@@ -1,0 +1,169 @@
+// Playing a batch: its photos, its keys and its clock.
+import test_tabs { BoundingBox, BrowserTab, css, open_tab, wait }
+import ./rules/notation { round_of }
+import ./tagger {
+  bibs_in_photo, enter, open_after, press_all, start_batch, tag_blindly, tag_rightly, type_keys,
+}
+
+with test_tabs
+
+fn slots(tab: BrowserTab) -> List<Text> { tab.texts(css(".slot")) }
+
+fn figures(tab: BrowserTab) -> List<Text> { tab.texts(css(".stats dd")) }
+
+fn shows_no_photo(tab: BrowserTab) -> Bool { tab.count(css(".photo, .bib, .slot")) == 0 }
+
+test "every bib, at 5 s a photo, is 1,800 an hour" {
+  tab = start_batch()
+  var lengths = List<Text>()
+  for photo in 1..=12 {
+    bibs = bibs_in_photo(tab)
+    expect tab.is_visible("Photo {photo} of 12") and slots(tab) == List.filled(bibs.size, Text())
+    lengths.push(bibs.map(bib => "{bib.size}").join(""))
+    wait(5s)
+    enter(tab, bibs.reversed())
+  }
+
+  expect lengths.join(" ") == "3 33 333 3333 4 44 444 4444 5 55 555 5555"
+  expect figures(tab) == ["30 of 30", "0", "60.0 s", "1,800"]
+  expect tab.is_visible("That batch passed.") and shows_no_photo(tab)
+}
+
+test "a pause hides the photo and its entries, and isn't timed" {
+  tab = start_batch()
+  tag_rightly(tab, 1)
+  bibs = bibs_in_photo(tab)
+  wait(2s)
+  type_keys(tab, bibs[0][..1])
+  by_keys = each(true, false)
+  if by_keys { tab.press("escape") } else { tab.hide() }
+  expect shows_no_photo(tab)
+  wait(30s)
+  tab.show()
+  press_all(tab, "7 / backspace right escape")
+  wait(30s)
+  expect shows_no_photo(tab) and tab.is_disabled("7")
+
+  if by_keys { tab.press("enter") } else { tab.click("Carry on") }
+  expect bibs_in_photo(tab) == bibs and slots(tab) == [bibs[0][..1], ""]
+  wait(3s)
+  enter(tab, [bibs[0][1..], bibs[1]])
+  tag_rightly(tab, 10)
+  expect figures(tab) == ["30 of 30", "0", "60.0 s", "1,800"]
+}
+
+test "a double press of Enter, or of a stand-in, doesn't skip a photo" {
+  key = each("enter", "space", "+", "Hand in")
+  tab = start_batch()
+  tag_rightly(tab, 3)
+  wait(5s)
+  type_keys(tab, bibs_in_photo(tab).join(" "))
+  for gap in [100ms, 500ms] {
+    if key == "Hand in" { tab.click(key) } else { tab.press(key) }
+    wait(gap)
+    expect tab.is_visible("Photo 5 of 12") and slots(tab) == [""]
+  }
+
+  tab.press("enter")
+  expect tab.is_visible("Photo 6 of 12")
+  tag_rightly(tab, 7)
+  expect figures(tab)[..2] == ["29 of 30", "0"]
+}
+
+test "nor does one that starts a batch, or ends a pause" {
+  tab = open_tab("/")
+  tab.press_in("Start a batch", "enter")
+  tab.press("enter")
+  wait(1s)
+  press_all(tab, "escape enter enter 7")
+  expect tab.is_visible("Photo 1 of 12") and slots(tab) == ["7"]
+}
+
+test "the keys, the keypad and the entries work as in the drill, and the photo stays" {
+  tab = start_batch()
+  tag_blindly(tab, 2)
+  bibs = bibs_in_photo(tab)
+  wait(1m)
+  press_all(tab, "1 / x 2 backspace tab 3 right 4 tab left shift+tab 5")
+  for key in ["Next bib", "6", "Question mark", "7", "Erase", "Entry 3: 4", "8"] { tab.click(key) }
+  expect slots(tab) == ["1?5", "36?", "48"] and bibs_in_photo(tab) == bibs
+  expect tab.texts(css(".slot[aria-current]")) == ["48"]
+
+  press_all(tab, "shift+tab shift+tab shift+tab")
+  expect tab.is_focused("My report")
+  press_all(tab, "tab enter 9")
+  expect slots(tab) == ["1?5", "36?9", "48"]
+}
+
+test "while it's paused, Tab is the browser's, and Enter works after the keypad was used" {
+  tab = start_batch()
+  tab.click("7")
+  tab.hide()
+  tab.show()
+  tab.press("enter")
+  expect slots(tab) == ["7"]
+  tab.press("escape")
+  tab.press_in("My report", "tab")
+  expect tab.is_focused("Carry on")
+}
+
+test "Enter doesn't leave the result" {
+  tab = start_batch()
+  tag_blindly(tab, 12)
+  result = tab.screen()
+  for _ in 0..2 {
+    press_all(tab, "enter space + escape 7")
+    wait(1s)
+  }
+
+  expect tab.screen() == result and tab.is_visible("That batch didn't pass.")
+}
+
+test "a batch that's left or reloaded is discarded, and the next has fresh photos" {
+  tab = start_batch()
+  tag_blindly(tab, 3)
+  fourth = bibs_in_photo(tab)
+  if each(true, false) { tab.reload() } else { tab.click("My report") }
+  wait(1s)
+  tab.click("Bib Numbers at a Glance")
+  tab.click("Start a batch")
+  expect tab.is_visible("Photo 1 of 12") and slots(tab) == [""]
+  tag_blindly(tab, 3)
+  expect bibs_in_photo(tab) != fourth
+}
+
+test "her level and practice digits play no part in a batch, even during a shift" {
+  tab = open_after(List.filled(each(0, 5), round_of("482", "432")))
+  tab.click("Start a batch")
+  tag_blindly(tab, 3)
+
+  // Random numbers are the same in every test.
+  expect bibs_in_photo(tab) == ["454", "213", "525", "321"]
+}
+
+fn is_inside(inner: BoundingBox, outer: BoundingBox) -> Bool {
+  inner.x >= outer.x
+    and inner.y >= outer.y
+    and inner.x + inner.width <= outer.x + outer.width
+    and inner.y + inner.height <= outer.y + outer.height
+}
+
+test "on a phone, either way up, the bibs, the entries and the keypad are all in view at once" {
+  set_time_limit(120s)
+  (width, height) = each((320, 560), (375, 550), (568, 320), (844, 340), (768, 960), (1280, 600))
+  window = BoundingBox { x: 0.0, y: 0.0, width: F64(width), height: F64(height) }
+  tab = open_tab("/")
+  tab.resize(width, height)
+  tab.click("Start a batch")
+  keypad = tab.bounding_box(css(".keypad"))
+  for _ in 0..4 {
+    type_keys(tab, "8888888")
+    photo = tab.bounding_box(css(".photo"))
+    expect tab.bounding_boxes(css(".bib")).all(bib => is_inside(bib, photo))
+    expect tab.bounding_boxes(css(".photo, .slot, .keypad")).all(part => is_inside(part, window))
+    expect not tab.bounding_boxes(css(".slot, .keypad")).any(part => part.overlaps(photo))
+    expect not tab.overflows_horizontally(css(".slot[aria-current]"))
+    expect tab.bounding_box(css(".keypad")) == keypad
+    tag_blindly(tab, 1)
+  }
+}
