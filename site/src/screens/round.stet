@@ -36,7 +36,7 @@ pub view BatchScreen() {
   batch = timed.batch else return
 
   if batch.score() is some(score) {
-    <BatchResult score={score}/>
+    <BatchResult score={score} to_review={batch.photos_to_review()}/>
   } else {
     <section class="round">
       <BatchProgress position={batch.position()}/>
