@@ -7,9 +7,11 @@ import ./screens/report { Report }
 import ./screens/round { BatchScreen, RoundScreen }
 import ./timed
 
-// She starts over only once she has said yes. Only that and handing in a round write to storage.
+// She starts over only once she has said yes. Only that, handing in a round and finishing a batch
+// write to storage.
 claim before drill.start_over() { dialog.confirm returned true }
-claim never uses Storage.set except [drill.start_over, drill.hand_in]
+claim before timed.start_over() { dialog.confirm returned true }
+claim never uses Storage.set except [drill.start_over, drill.hand_in, timed.start_over, timed.finish]
 
 // Which entry she's in, or none if there are no entries on show.
 live cursor: Int? = if drill.has_entries_on_show {

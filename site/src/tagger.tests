@@ -6,6 +6,7 @@ import ./rules/history { History }
 import ./rules/outcome { Outcome }
 
 pub const history_key = "bib-numbers-at-a-glance"
+pub const batches_key = "bib-numbers-at-a-glance-batches"
 
 // Reads each bib from the shapes that are drawn on it, with a question mark where there are none.
 pub fn bibs_in_photo(tab: BrowserTab) -> List<Text> {

@@ -1,8 +1,15 @@
 // The state of the timed batch, and all that a tagger can do to it.
 import random
+import storage
 import ./drill
 import ./keys { Command }
 import ./rules/batch { Batch }
+import ./rules/batch_log { BatchLog }
+import ./rules/score { Score }
+
+// These are saved apart from the shifts, since any change to those stops an open round counting.
+live saved = storage.slot("bib-numbers-at-a-glance-batches", BatchLog())
+pub live log = @saved.value
 
 pub var batch: Batch? = none
 
@@ -15,6 +22,8 @@ pub fn start() {
   @batch = Batch(edit rng, Clock.monotonic())
   drill.go_to(:batch)
 }
+
+pub fn start_over() { @saved.set(BatchLog()) }
 
 task pause_when_away {
   loop {
@@ -35,6 +44,10 @@ pub fn obey(command: Command) {
     :pause => playing.pause(now)
   }
 
-  // The result is read from its top.
-  if playing.is_over() { Window.scroll("html", 0, 0) }
+  if playing.score() is some(score) { finish(score) }
+}
+
+fn finish(score: Score) {
+  @saved.change(latest => latest.add(score))
+  Window.scroll("html", 0, 0)
 }

@@ -1,11 +1,15 @@
-// What the rounds so far say about her eyes, her memory and her fingers.
+// What the rounds so far say about her eyes, her memory and her fingers, and how her batches went.
 import widgets/dialog
 import widgets/tabs
 import ../drill
+import ../rules/batch_log { batches_kept }
 import ../rules/diagnosis { Cause }
 import ../rules/history { Shift, shift_length, shifts_kept }
 import ../rules/outcome { Outcome, copying_pace, digits_lost }
 import ../rules/summary { main_causes, totals_of, worst_causes }
+import ../timed
+import ./batch_offer { BatchOffer }
+import ./batch_table { BatchTable }
 import ./cause_card { CauseCard }
 import ./shift_chart { ShiftChart }
 import ./shift_table { ShiftTable }
@@ -16,6 +20,7 @@ type Span = latest_shift | all_shifts
 
 pub view Report() {
   var span = Span.latest_shift
+  live has_batches = not timed.log.scores.is_empty()
 
   <section class="report" tabindex="-1" autofocus>
     <UnreadableNotice/>
@@ -42,14 +47,18 @@ pub view Report() {
           }
         </div>
       </tabs.Panel>
-      <Footer/>
     } else {
       <div class="empty">
-        <h1>"Nothing to report yet"</h1>
+        <h1>
+          if @has_batches { "No shifts yet" } else { "Nothing to report yet" }
+        </h1>
         <p>"Tag a few photos, and this will show where your digits go."</p>
         <StartButton/>
       </div>
     }
+    <BatchOffer/>
+    if @has_batches { <BatchTable log={timed.log}/> }
+    if @has_batches or not drill.past.shifts.is_empty() { <Footer/> }
   </section>
 }
 
@@ -61,16 +70,17 @@ fn title_of(shift: Shift) -> Text {
 view Footer() {
   <footer>
     <p class="muted">
-      "Your latest {shifts_kept} shifts are kept in this browser, and nowhere else."
+      "Your latest {shifts_kept} shifts and {batches_kept} batches are kept in this browser, and nowhere else."
     </p>
     <button class="ghost" on.click={await ask_to_start_over()}>"Start over"</button>
   </footer>
 }
 
 fn ask_to_start_over() {
-  detail = "This erases all your shifts, and puts the photos back to the first level."
+  detail = "This erases all your shifts and batches, and puts the photos back to the first level."
   if await dialog.confirm("Start over?", detail: detail, accept: "Erase", is_destructive: true) {
     drill.start_over()
+    timed.start_over()
   }
 }
 

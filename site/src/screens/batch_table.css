@@ -1,0 +1,3 @@
+.batches {
+  --background: var(--card);
+}
