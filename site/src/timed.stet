@@ -10,6 +10,7 @@ import ./rules/score { Score }
 // These are saved apart from the shifts, since any change to those stops an open round counting.
 live saved = storage.slot("bib-numbers-at-a-glance-batches", BatchLog())
 pub live log = @saved.value
+pub live is_unreadable = @saved.is_unreadable
 
 pub var batch: Batch? = none
 

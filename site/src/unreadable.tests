@@ -1,13 +1,14 @@
-// A saved history that can't be read gives a fresh start, and she's told so.
+// Saved shifts or batches that can't be read give a fresh start, and she's told so.
 import json
 import test_tabs { BrowserTab, css, open_tab }
 import ./rules/history { History }
 import ./rules/notation { round_of }
-import ./tagger { enter, glance, history_key, start_shift }
+import ./tagger { batches_key, enter, glance, history_key, open_after, start_shift, tag_blindly }
 
 with test_tabs
 
 const notice = "Your saved shifts couldn't be read, so the drill is starting afresh."
+const batches_notice = "Your saved batches couldn't be read, so their list is starting afresh."
 
 fn open_with(saved: Str) -> BrowserTab {
   tab = open_tab("/")
@@ -17,11 +18,11 @@ fn open_with(saved: Str) -> BrowserTab {
 }
 
 // Whether the first screen has the notice, and whether the report has.
-fn notices(tab: BrowserTab) -> (Bool, Bool) {
+fn notices(tab: BrowserTab, words: Str = notice) -> (Bool, Bool) {
   tab.click("Bib Numbers at a Glance")
-  on_first_screen = tab.is_visible(notice)
+  on_first_screen = tab.is_visible(words)
   tab.click("My report")
-  (on_first_screen, tab.is_visible(notice))
+  (on_first_screen, tab.is_visible(words))
 }
 
 test "the first screen and the report say so until a round is handed in" {
@@ -76,4 +77,37 @@ test "a round that's open doesn't silently replace what another tab has saved an
   expect tab.is_visible("That round didn't count")
   expect tab.stored(:local, history_key) == `{"level":{"rung":99}}`
   expect notices(tab) == (true, true)
+}
+
+test "batches that can't be read are announced until one is finished, and spare her shifts" {
+  tab = open_after([round_of("482", "482")])
+  expect notices(tab, batches_notice) == (false, false)
+  tab.store(
+    :local,
+    batches_key,
+    each(
+      `{"scores":[{"tagged":30,`,
+      `{"scores":[{"tagged":31,"wrong_tags":0,"microseconds":60000000}]}`,
+      `{"scores":[{"tagged":30,"wrong_tags":0,"microseconds":0}]}`,
+    ),
+  )
+  tab.reload()
+  expect notices(tab, batches_notice) == (true, true) and notices(tab) == (false, false)
+  expect tab.is_visible("Shift 1 so far")
+  tab.click("Start a batch")
+  tag_blindly(tab, 12)
+  expect notices(tab, batches_notice) == (false, false) and tab.is_visible("Batch 1")
+}
+
+test "shifts that can't be read spare her batches, and a batch doesn't replace them" {
+  tab = open_with(`{"level":{"rung":99}}`)
+  tab.store(
+    :local,
+    batches_key,
+    `{"scores":[{"tagged":30,"wrong_tags":0,"microseconds":60000000}]}`,
+  )
+  tab.click("Start a batch")
+  tag_blindly(tab, 12)
+  expect notices(tab) == (true, true) and tab.is_visible("Batch 2") and tab.is_visible("1,800")
+  expect tab.stored(:local, history_key) == `{"level":{"rung":99}}`
 }

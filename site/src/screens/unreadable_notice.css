@@ -1,0 +1,3 @@
+.alert + .alert {
+  margin-top: 0.5rem;
+}
