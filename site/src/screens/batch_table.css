@@ -1,3 +1,7 @@
 .batches {
   --background: var(--card);
 }
+
+.badge {
+  margin-inline: 0.4rem 0;
+}

@@ -52,7 +52,7 @@ pub view Report() {
         <h1>
           if @has_batches { "No shifts yet" } else { "Nothing to report yet" }
         </h1>
-        <p>"Tag a few photos, and this will show where your digits go."</p>
+        <p>"Tag a few photos in a shift, and this will show where your digits go."</p>
         <StartButton/>
       </div>
     }
