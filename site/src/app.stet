@@ -11,7 +11,13 @@ import ./timed
 // write to storage.
 claim before drill.start_over() { dialog.confirm returned true }
 claim before timed.start_over() { dialog.confirm returned true }
-claim never uses Storage.set except [drill.start_over, drill.hand_in, timed.start_over, timed.finish]
+
+claim never uses Storage.set except [
+  drill.start_over,
+  drill.hand_in,
+  timed.start_over,
+  timed.finish,
+]
 
 // Which entry she's in, or none if there are no entries on show.
 live cursor: Int? = if drill.has_entries_on_show {

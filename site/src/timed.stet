@@ -19,6 +19,8 @@ pub live has_entries_on_show = @is_playing and @batch?.is_running() == true
 
 // This is the only way to the batch's screen, so one that she has left is never seen again.
 pub fn start() {
+  claim never uses Storage
+
   var rng = random.new(Random.bytes(8).load_le64(0))
   @batch = Batch(edit rng, Clock.monotonic())
   drill.go_to(:batch)
@@ -34,6 +36,11 @@ task pause_when_away {
 }
 
 pub fn obey(command: Command) {
+  // A batch never adds to her shifts or erases them, and saves nothing until it's finished.
+  claim never uses drill.hand_in
+  claim never uses drill.start_over
+  claim never uses Storage.set except [finish]
+
   if not @is_playing { return }
   edit playing = @batch else return
   now = Clock.monotonic()

@@ -59,10 +59,19 @@ fn Batch.time(self, now: MonotonicTime) -> Duration {
 pub fn Batch.photo_in_view(self) -> List<Runner>? {
   claim result == if @is_running() { @photos.get(@position()) } else { none }
 
-  // A photo is in view just while time passes on the clock.
-  claim (result is none) == (@shown_at is none)
-
   if @is_running() { @photos[@position()] } else { none }
+}
+
+// No photo can be had while the clock stands still, until the batch is over.
+pub proof fn clock_runs_while_a_photo_shows(
+  batch: Batch,
+  now: MonotonicTime,
+  later: MonotonicTime,
+) {
+  // A Duration stops growing at some 36,000 years, and this is far short of that.
+  require 0s <= batch.time(now) < 1_000_000h and now < later
+  claim (batch.photo_in_view() is none) == (batch.time(later) == batch.time(now))
+  claim batch.is_over() or batch.photos_to_review().is_empty()
 }
 
 pub fn Batch.press(edit self, symbol: Symbol, now: MonotonicTime) {

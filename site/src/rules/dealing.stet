@@ -73,12 +73,17 @@ spec fn is_photo_of(runners: [Runner], crowd: Int, length: Int) -> Bool {
 fn deal_runners(edit rng: Rng, crowd: Int, length: Int, practice: [Digit]) -> List<Runner> {
   claim is_photo_of(result, crowd, length)
 
-  deal_numbers(edit rng, crowd, length, practice).map(number => Runner {
-    number,
-    wear: deal_wear(edit rng, number.size),
-    tilt: rng.between(-most_tilt, most_tilt),
-    look: Size(rng.below(1_000_000)),
-  })
+  var runners = List<Runner>()
+  for number in deal_numbers(edit rng, crowd, length, practice) {
+    runners.push(Runner {
+      number,
+      wear: deal_wear(edit rng, number.size),
+      tilt: rng.between(-most_tilt, most_tilt),
+      look: Size(rng.below(1_000_000)),
+    })
+  }
+
+  runners
 }
 
 spec fn read_differently(one: Runner, other: Runner) -> Bool {
