@@ -31,6 +31,46 @@ async function pausesOnBlur(tab) {
   assert.deepEqual(await tab.waitFor(".message h2"), ["Paused"]);
 }
 
+const sleep = (ms) => new Promise((resolve) => setTimeout(resolve, ms));
+
+async function timesABatch(tab) {
+  const began = performance.now();
+  await tab.run(() => document.querySelector(".offer button").click());
+  await tab.waitFor(".batch .photo");
+
+  // A pause disables the keypad while it has the focus, and Enter has to be heard all the same.
+  await tab.run(() => {
+    const seven = document.querySelector(".keypad button");
+    seven.focus();
+    seven.click();
+    document.body.appendChild(document.createElement("iframe")).contentWindow.focus();
+  });
+  assert.deepEqual(await tab.waitFor(".message h2"), ["Paused"]);
+  const pausedAt = performance.now();
+  assert.equal(await tab.run(() => document.querySelector(".photo, .slot")), null);
+  await sleep(2000);
+  await tab.run(() => window.focus());
+  const away = performance.now() - pausedAt;
+  await tab.press("Enter", "NumpadEnter");
+  assert.deepEqual(await tab.waitFor(".slot"), ["7"]);
+
+  for (let photo = 0; photo < 12; photo++) {
+    const slots = await tab.waitFor(".slot");
+    await sleep(450);
+    for (const _ of slots) {
+      for (let key = 0; key < 7; key++) await tab.press("End", "Numpad1");
+      await tab.press("+", "NumpadAdd");
+    }
+  }
+
+  const [tagged, wrongTags, time, pace] = await tab.waitFor(".stats dd");
+  assert.deepEqual([tagged, wrongTags, pace], ["0 of 30", "30", "0"]);
+  const timed = 1000 * parseFloat(time);
+  assert.ok(timed >= 12 * 450 - 50 && timed <= performance.now() - began - away + 50, time);
+  await tab.press("Enter", "NumpadEnter");
+  assert.equal((await tab.waitFor(".photo")).length, 12);
+}
+
 async function giveUpOnPhoto(tab) {
   await tab.waitFor(".time-left");
   await tab.press("/", "NumpadDivide");
@@ -41,7 +81,7 @@ async function giveUpOnPhoto(tab) {
   // A review ignores Enter at first.
   while (await tab.run(() => document.querySelector(".review") !== null)) {
     await tab.press("Enter", "NumpadEnter");
-    await new Promise((resolve) => setTimeout(resolve, 100));
+    await sleep(100);
   }
 }
 
@@ -124,6 +164,7 @@ async function drawsCoversAndDigits(tab) {
 
 await runChecks({
   "a window that loses the focus pauses the photo, though its tab still shows": pausesOnBlur,
+  "a batch is timed by the real clock, but not while the window has lost the focus": timesABatch,
   "a round on a real number pad is judged by the pad's neighbors": copiesOnTheNumberPad,
   "each kind of cover can be seen in the flash, and so can most of every other digit": drawsCoversAndDigits,
 });
