@@ -60,7 +60,7 @@ The first screen and the report offer a batch, even during a shift. It has 12 fr
 
 ## What's proved
 
-These hold for all bibs and entries, whenever the code returns. But for the last two, they're about the functions in site/src/rules, and not the page that calls them.
+These hold for all bibs and entries, whenever the code returns. But for the last three under Keeping, they're about the functions in site/src/rules, and not the page that calls them.
 
 **Marking**
 
@@ -88,13 +88,24 @@ Each step is from the saved level. That it's the photo's own is only tested.
 - A photo has its level's runners and digits, and no two of its bibs read the same, whatever is covered.
 - There are at most four practice digits, and each is in the pool that digits are drawn from three times, where the rest are there once. A digit that gave trouble is passed over only for four that gave at least as much. Counting that trouble, and the draw itself, are only tested.
 
+**A timed batch**
+
+- It has those 12 photos, and no two bibs in one read the same. It's dealt from random numbers alone. Tilt, wear and even chances for the digits are only tested.
+- It tags just the bibs that the drill would. An entry is empty, safe or a wrong tag exactly by the rule above, so a right entry is never a wrong tag.
+- Question marks in place of digits never add a wrong tag, and the order of the entries never matters.
+- Until it's over, it gives the page a photo just while its clock runs. A pause changes neither the time, the photo nor the entries, and nothing can be typed during one. That Escape and leaving the window pause it, and that the page then draws no entries, are only tested.
+- Enter changes nothing for 0.4 s after a photo appears or comes back. After that, in the last entry and only there, it hands in just what you typed.
+- Its figures are the sums over its photos, and the clock's time. Bibs an hour, passing and the best are as given above. The photos to show again are just those with an untagged bib. Rounding the time, the result's wording, and that every wrong tag is in one of those photos, are only tested.
+
 **Keeping**
 
 - A key goes on the end of the current entry, up to seven, and changes no other. Erasing is only tested.
 - A round is kept with its level, and the tags, points and slips that it was marked with. It begins a shift just when the last has twelve rounds. Adding it to the history loses no earlier round, but for the oldest shift's when a 21st begins.
+- Adding a batch to the list loses no other, but for the oldest of 20. That it's added to the newest saved list is only tested.
 - A round is refused, and the history left as it was, just when that differs from the one that it's compared with. That this is the one it was dealt from, and that nothing is then written, are only tested.
 - However many tabs you use, the page adds a round only where its kind belongs. So a shift has copying as rounds 3 and 9, and ten photos once it's finished. One that an older version left out of order is kept as it is.
-- On the page, only handing in a round and "Start over" write to the browser's storage, and "Start over" only after a yes. That handing in adds to what's saved, and doesn't replace it, is only tested. This rests on Stet's experimental model of a page.
+- On the page, only handing in a round, finishing a batch and "Start over" write to the browser's storage, and "Start over" only after a yes. That handing in adds to what's saved, and doesn't replace it, is only tested. This rests on Stet's experimental model of a page.
+- A batch never hands in a round or starts over. That it's saved apart from your shifts, and so leaves them and any open round alone, is only tested.
 
 ## What's only tested
 
@@ -102,13 +113,14 @@ Each step is from the saved level. That it's the photo's own is only tested.
 - Where an entry stops being like a bib.
 - Tilt and wear, the review's wording, and all of the report's figures.
 - The page: its timing, keys, storage and drawings, and what it passes to the rules. Page tests see that each bib is in full view, and read back the reviews and reports. They read each digit by comparing its ink with a separate drawing of the ten digits, and it has to be upright. All ten are read that way, creased and not, and have to be marked right.
-- test/real_browser.mjs tries the built site for what a page test can't: a window that loses the focus, a number pad's key codes, the pixels of covers and digits in a flashed photo, and that no style or outer shape turns or mirrors a digit.
+- A batch is compared with a plain model of its keys and clock. Page tests see that its bibs, entries and keypad are in view together, in windows down to 320 by 560 and 568 by 320.
+- test/real_browser.mjs tries the built site for what a page test can't: a window that loses the focus, a batch on the real clock, a number pad's key codes, the pixels of covers and digits in a flashed photo, and that no style or outer shape turns or mirrors a digit.
 
 That a crease or a pouch leaves enough of each digit to tell it from the rest was only checked by eye.
 
 ## What's checked as it runs
 
-A saved history is checked as it's read, and one that's damaged, or has a level or a shift's length out of range, gives a fresh start. The first screen and the report say so until a new history is saved. Any index or sum that isn't proved safe is checked too, and a failure ends just that event.
+A saved history is checked as it's read, and one that's damaged, or has a level or a shift's length out of range, gives a fresh start. The first screen and the report say so until a new history is saved. Saved batches are checked and announced in the same way, apart from the shifts. Any index or sum that isn't proved safe is checked too, and a failure ends just that event.
 
 Run `stet prove --thorough` and `stet test --thorough --scripts` to check it all. A few of the tests need Chromium, and the script needs node too.
 
@@ -116,9 +128,9 @@ Run `stet prove --thorough` and `stet test --thorough --scripts` to check it all
 
 | In site/src | What it has |
 |-|-|
-| rules/ | Lining up, pairing, marking, diagnosing, levels and history, as plain functions |
-| drill.stet, keys.stet | The page's state, and what the keys do |
-| screens/ | The first screen, a round and the report |
+| rules/ | Lining up, pairing, marking, diagnosing, levels, history and batches, as plain functions |
+| drill.stet, timed.stet, keys.stet | The state of the drill and of a batch, and what the keys do |
+| screens/ | The first screen, a round, a batch and its result, and the report |
 | pictures/ | The photo, its runners and bibs, and the map of wrong keys, in SVG |
 
 It uses Stet's look, icons, tabs, dialog and data table. It leaves out widgets/shortcuts, because a round's keys are typing and not commands, and it has to know which physical key each digit came from.
