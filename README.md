@@ -104,7 +104,7 @@ Each step is from the saved level. That it's the photo's own is only tested.
 
 **Keeping**
 
-- A key goes on the end of the current entry, up to seven, and changes no other. Erasing is only tested.
+- A key goes on the end of the current entry, up to ten, and changes no other. Erasing is only tested.
 - A round is kept with its level, and the tags, points and slips that it was marked with. It begins a shift just when the last has twelve rounds. Adding it to the history loses no earlier round, but for the oldest shift's when a 21st begins.
 - Adding a batch to the list loses no other, but for the oldest of 20. That it's added to the newest saved list is only tested.
 - A round is refused, and the history left as it was, just when that differs from the one that it's compared with. That this is the one it was dealt from, and that nothing is then written, are only tested.

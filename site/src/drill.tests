@@ -229,3 +229,19 @@ test "each photo is kept with the level that it was played at" {
   expect tab.texts(css(".photo-stack b")) == ["2×3", "2×3", "2×4"]
   expect tab.texts(css(".photo-stack small")) == ["3.0 s", "2.7 s", "3.2 s"]
 }
+
+test "an entry holds ten keys, which all stay in view, and so does their lineup" {
+  set_time_limit(120s)
+  (width, height) = each((320, 560), (568, 320), (1280, 600))
+  is_copying = each(false, true)
+  tab = open_after(List.filled(if is_copying { 2 } else { 0 }, round_of("482", "482")))
+  tab.resize(width, height)
+  tab.click(css(".hero button"))
+  wait(10s)
+  type_keys(tab, "420??????12")
+  expect slots(tab)[0] == "420??????1"
+  expect not tab.overflows_horizontally(css(".slot[aria-current]"))
+
+  enter(tab, List.filled(slots(tab).size, Text("7")))
+  expect tab.count(css(".review")) == 1 and not tab.overflows_horizontally(css("html"))
+}

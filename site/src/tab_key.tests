@@ -73,7 +73,7 @@ test "in either kind of round, digits and Tabs fill the entries of a plain form"
       :digit => {
         tab.press("7")
         at = max(at, 0)
-        if entries[at].size < 7 { entries[at].add("7") }
+        if entries[at].size < 10 { entries[at].add("7") }
       }
       :forward => {
         tab.press("tab")

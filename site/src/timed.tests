@@ -157,7 +157,7 @@ test "on a phone, either way up, the bibs, the entries and the keypad are all in
   tab.click("Start a batch")
   keypad = tab.bounding_box(css(".keypad"))
   for _ in 0..4 {
-    type_keys(tab, "8888888")
+    type_keys(tab, "8888888888")
     photo = tab.bounding_box(css(".photo"))
     expect tab.bounding_boxes(css(".bib")).all(bib => is_inside(bib, photo))
     expect tab.bounding_boxes(css(".photo, .slot, .keypad")).all(part => is_inside(part, window))

@@ -63,7 +63,7 @@ fn Model.make(edit self, move: Move) {
   }
 
   match move {
-    :seven => if @entries[@cursor].size < 7 { @entries[@cursor].add("7") }
+    :seven => if @entries[@cursor].size < 10 { @entries[@cursor].add("7") }
     :erase if not @entries[@cursor].is_empty() =>
       @entries[@cursor].truncate(@entries[@cursor].size - 1)
     :erase | :back => @cursor = max(@cursor - 1, 0)

@@ -2,8 +2,8 @@
 // tagger can't try several spellings of one bib without giving up another.
 import ./bib { Entry, Symbol }
 
-// This leaves room for the longest bib and a couple of extra keys.
-const longest_entry = 7
+// This leaves room for two of the longest bibs, with no Enter between them.
+const longest_entry = 10
 
 pub type Draft {
   pub readonly slots: List<Entry>,
@@ -37,7 +37,7 @@ pub fn Draft.add(edit self, symbol: Symbol, now: Duration) {
   // A key goes on the end of the current entry, if there's room, and changes no other.
   spec before = (old @slots)[old @cursor]
   claim @cursor == old @cursor and @slots.size == (old @slots).size
-  claim if before.size < 7 {
+  claim if before.size < 10 {
     @slots[@cursor] == before + [symbol]
   } else {
     @slots[@cursor] == before

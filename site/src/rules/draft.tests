@@ -21,7 +21,7 @@ expect after_keys(2, "48? 91") == "48?,91|"
 expect after_keys(2, "482<1") == "481|,"
 expect after_keys(2, "482 <<") == "48|,"
 expect after_keys(2, "<<4   9") == "4,9|"
-expect after_keys(1, "123456789") == "1234567|"
+expect after_keys(1, "123456789?12") == "123456789?|"
 
 test "an empty slot isn't an entry" {
   var draft = Draft(3)

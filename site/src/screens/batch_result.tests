@@ -47,9 +47,9 @@ test "the longest result fits the narrowest phone, and opens at its top" {
   set_time_limit(120s)
   tab = start_batch()
   tab.resize(320, 560)
-  tag_blindly(tab, 11, "1111111")
+  tag_blindly(tab, 11, "1111111111")
   tab.scroll_by(css("html"), 0, 60)
-  tag_blindly(tab, 1, "1111111")
+  tag_blindly(tab, 1, "1111111111")
   expect tab.count(css(".photo")) == 12 and not tab.overflows_horizontally(css("html"))
   expect tab.bounding_box(css(".masthead")).y == 0.0
 }

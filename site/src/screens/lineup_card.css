@@ -9,6 +9,7 @@
 
 .lineup {
   display: flex;
+  flex-wrap: wrap;
   gap: 3px;
   line-height: 1.75rem;
 }

@@ -172,7 +172,7 @@ test "extra keys in copying aren't counted among the digits that she mistyped" {
 }
 
 test "the digits that she mistyped in copying are just those that earned no point" (typed: u32) {
-  round = round_of("48215", "{typed % 10_000_000}", :copying)
+  round = round_of("48215", "{typed}", :copying)
   expect report_after([round])
     .has_text(css(".fingerwork"), "mistyped {5 - round.points} of 5 digits")
 }

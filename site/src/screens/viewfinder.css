@@ -75,7 +75,10 @@
   border-radius: 8px;
   background: #dcdad4;
   color: #17181c;
-  font: 700 4.5cqw var(--font-digits);
+  --type-size: 4.5cqw;
+
+  /* Seven keys fit at the full size, and more are set smaller so that all stay in view. */
+  font: 700 calc(var(--type-size) * 7 / max(7, var(--keys))) var(--font-digits);
 
   &[aria-current] {
     border-color: #d9432b;
@@ -112,7 +115,7 @@
   .slot {
     width: 42cqw;
     height: 16cqw;
-    font-size: 8cqw;
+    --type-size: 8cqw;
   }
 }
 
@@ -145,6 +148,6 @@
     height: auto;
     padding: 0;
     border-top-width: 1.2cqw;
-    font-size: min(5cqw, 2rem);
+    --type-size: min(5cqw, 2rem);
   }
 }

@@ -119,6 +119,7 @@ view Slot(typed: Draft, at: Int, can_type: Bool, on.choose) {
   <button
     class="plain slot"
     tabindex="-1"
+    style.--keys={entry.size}
     aria-label="Entry {at + 1}: {if entry.is_empty() { "empty" } else { entry }}"
     aria-current={if can_type and at == typed.cursor { "true" }}
     on.click={on.choose()}
