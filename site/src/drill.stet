@@ -30,7 +30,7 @@ pub data Round {
   was_unreadable: Bool = false,
 } where kind == kind_of_round(dealt_from.position())
 
-pub data Review { marks: Marks, setting: Setting, outcome: Outcome }
+pub data Review { marks: Marks, setting: Setting, outcome: Outcome, has_missed_enter: Bool }
 
 live saved = storage.slot("bib-numbers-at-a-glance", History())
 pub live past = @saved.value
@@ -168,11 +168,14 @@ fn catch_up() {
 fn hand_in() {
   setting = Setting { kind: @round.kind, keyboard: @keyboard, habits: @past.habits() }
   bibs = @round.runners.map(runner => runner.bib())
-  marks = mark(bibs, @typed.entries(), setting.kind, setting.keyboard)
+  handed_in = if setting.kind == :photo { @typed.with_missed_enters(bibs[0].size) } else { @typed }
+  has_missed_enter = handed_in.slots != @typed.slots
+  marks = mark(bibs, handed_in.entries(), setting.kind, setting.keyboard)
   key_gap_ms = @typed.usual_key_gap().map(gap => u16(gap.ms().clamp(1, 60_000)))
   outcome = Outcome(marks, setting, @round.level, key_gap_ms)
   is_kept = keep(outcome, @round)
-  @stage = if is_kept { :marked(Review { marks, setting, outcome }) } else { :overtaken }
+  review = Review { marks, setting, outcome, has_missed_enter }
+  @stage = if is_kept { :marked(review) } else { :overtaken }
   hold_review()
 }
 

@@ -1,6 +1,7 @@
 // The entries that are being typed, in a slot for each runner. With no more slots than runners, a
 // tagger can't try several spellings of one bib without giving up another.
 import ./bib { Entry, Symbol }
+import ./missed_enter { split_run_together }
 
 // This leaves room for two of the longest bibs, with no Enter between them.
 const longest_entry = 10
@@ -27,6 +28,13 @@ pub fn Draft.entries(self) -> List<Entry> {
   claim every entry: Entry { result.has(entry) == (@slots.has(entry) and entry.size > 0) }
 
   @slots.filter(slot => not slot.is_empty())
+}
+
+// The draft that's marked, for a photo whose bibs are this long.
+pub fn Draft.with_missed_enters(self, bib_length: Int) -> Draft {
+  require bib_length > 0
+
+  Draft { ..self, slots: split_run_together(@slots, bib_length) }
 }
 
 pub fn Draft.is_on_last_slot(self) -> Bool { @cursor == @slots.size - 1 }

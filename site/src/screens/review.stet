@@ -24,6 +24,9 @@ pub view ReviewPanel(review: Review) {
         <kbd aria-hidden="true" class="wide-only">"Enter"</kbd>
       </button>
     </header>
+    if review.has_missed_enter {
+      <p class="missed-enter muted">"You missed an Enter between two bibs. That costs nothing."</p>
+    }
     <ul>
       for at, verdict in review.marks.verdicts key at {
         <LineupCard verdict={verdict} setting={review.setting}/>

@@ -1,0 +1,72 @@
+// Two bibs in one entry, as the page takes them.
+import json
+import test_tabs { BrowserTab, css, open_tab, wait }
+import ./rules/history { History }
+import ./rules/notation { round_of }
+import ./rules/outcome { Outcome }
+import ./tagger {
+  enter, glance, history_key, leave_review, numbers_to_copy, open_after, tag_first_photo,
+}
+
+with test_tabs
+
+fn marks(tab: BrowserTab) -> List<Text> { tab.texts(css(".review hgroup > *")) }
+
+fn times_told(tab: BrowserTab) -> Int { tab.screen().split_text("missed an Enter").list().size - 1 }
+
+test "two bibs in one entry are both tagged, and the next photo is harder" {
+  tab = tag_first_photo(["420286"])
+  expect tab.texts(css(".slot")) == ["420286", ""]
+  tab.press("enter")
+  expect marks(tab) == ["2 of 2 tagged", "6 of 6 points"] and tab.count(css(".remark")) == 0
+  expect tab.texts(css(".verdict .typed")).join("") == "420286" and times_told(tab) == 1
+
+  leave_review(tab)
+  expect tab.texts(css(".dial dd"))[..3] == ["2", "3", "2.7 s"]
+  enter(tab, glance(tab))
+  expect marks(tab)[0] == "2 of 2 tagged" and times_told(tab) == 0
+}
+
+test "a slip in one half is only that slip" {
+  tab = tag_first_photo(["420236", ""])
+  expect marks(tab) == ["1 of 2 tagged", "5 of 6 points"] and times_told(tab) == 1
+  expect tab.texts(css(".remark")) == ["Misseen. 8 looks like 3."]
+}
+
+test "with no entry left empty, nothing is split" {
+  tab = tag_first_photo(["420286", "286"])
+  expect marks(tab)[0] == "1 of 2 tagged" and times_told(tab) == 0
+}
+
+test "nor is an entry that's a key short of two bibs" {
+  tab = tag_first_photo(["42028", ""])
+  expect marks(tab) == ["0 of 2 tagged", "3 of 6 points"] and times_told(tab) == 0
+}
+
+test "two missed Enters in the hardest photo are both forgiven, and she's told once" {
+  tab = open_tab("/")
+  tab.store(:local, history_key, `{"level":{"rung":9}}`)
+  tab.click("Start a shift")
+  bibs = glance(tab)
+  wait(10s)
+  enter(tab, ["", bibs[3] + bibs[0], "", bibs[1] + bibs[2]])
+  expect marks(tab) == ["4 of 4 tagged", "20 of 20 points"] and times_told(tab) == 1
+}
+
+test "the round is saved as if the halves had been typed apart" {
+  halves = each("286 420", "319 286", "402 2?6", "420 420", "777 ???")
+  tab = tag_first_photo([halves.replace(" ", ""), ""])
+  saved = json.decode<History>(tab.stored(:local, history_key) else "").rounds()[0]
+  apart = round_of("42~0 28~6", halves)
+  expect Outcome { ..saved, key_gap_ms: none } == apart
+}
+
+test "nothing is split in copying" {
+  tab = open_after(List.filled(2, round_of("482", "482")))
+  tab.click("Carry on with the shift")
+  numbers = numbers_to_copy(tab)
+  enter(tab, [numbers[0] + numbers[1], numbers[2], numbers[3], ""])
+  expect tab.texts(css(".slot")) == [numbers[0] + numbers[1], numbers[2], numbers[3], ""]
+  enter(tab, [numbers[1]])
+  expect marks(tab)[0] == "3 of 4 copied" and times_told(tab) == 0
+}
