@@ -5,7 +5,8 @@ import ./rules/history { History }
 import ./rules/notation { round_of }
 import ./rules/outcome { Outcome }
 import ./tagger {
-  enter, glance, history_key, leave_review, numbers_to_copy, open_after, tag_first_photo,
+  bibs_in_photo, enter, glance, history_key, leave_review, numbers_to_copy, open_after, start_batch,
+  tag_first_photo, tag_rightly,
 }
 
 with test_tabs
@@ -69,4 +70,38 @@ test "nothing is split in copying" {
   expect tab.texts(css(".slot")) == [numbers[0] + numbers[1], numbers[2], numbers[3], ""]
   enter(tab, [numbers[1]])
   expect marks(tab)[0] == "3 of 4 copied" and times_told(tab) == 0
+}
+
+fn figures(tab: BrowserTab) -> List<Text> { tab.texts(css(".stats dd")) }
+
+test "a batch's last photo can be tagged in two entries, and isn't shown again" {
+  tab = start_batch()
+  tag_rightly(tab, 11)
+  bibs = bibs_in_photo(tab)
+  wait(5s)
+  enter(tab, [bibs[0] + bibs[1] + "7", bibs[2] + bibs[3], ""])
+  expect tab.texts(css(".slot")) == [bibs[0] + bibs[1], bibs[2] + bibs[3], "", ""]
+  tab.press("enter")
+  expect figures(tab) == ["30 of 30", "0", "60.0 s", "1,800"] and tab.count(css(".photo")) == 0
+}
+
+test "a photo with one runner has no entry for a second half" {
+  tab = start_batch()
+  expect bibs_in_photo(tab) == ["420"]
+  wait(5s)
+  enter(tab, ["420420"])
+  tag_rightly(tab, 11)
+  expect figures(tab)[..2] == ["29 of 30", "1"]
+  expect tab.texts(css(".entries dd")) == ["420420 Wrong tag"]
+}
+
+test "a photo that's shown again has the halves as her entries" {
+  tab = start_batch()
+  tag_rightly(tab, 3)
+  expect bibs_in_photo(tab) == ["454", "213", "525", "321"]
+  wait(5s)
+  enter(tab, ["", "213455", "321", ""])
+  tag_rightly(tab, 8)
+  expect figures(tab)[..2] == ["28 of 30", "1"]
+  expect tab.texts(css(".entries dd")) == ["213 Safe", "455 Wrong tag", "321 Safe", "Empty"]
 }

@@ -3,6 +3,7 @@ import random { Rng }
 import ./bib { Bib, Entry, Symbol }
 import ./dealing { Runner, deal_batch, is_batch, photos_in_batch }
 import ./draft { Draft }
+import ./missed_enter { split_run_together }
 import ./score { Score }
 import ./tags { count_tagged, count_wrong_tags }
 
@@ -123,13 +124,14 @@ pub fn Batch.go_on(edit self, now: MonotonicTime) {
 
   claim if before.shown_at is some(then) and now - then < 400ms { self == before }
 
-  // After that, Enter in the last entry hands in just what she typed, and nothing else does.
+  // After that, Enter in the last entry hands in just what she typed, with any missed Enter
+  // forgiven, and nothing else does. The bibs have three digits, and one more every fourth photo.
   spec hands_in = before.shown_at is some(then)
     and now - then >= 400ms
     and before.typed.cursor == before.typed.slots.size - 1
+  spec entries = split_run_together(before.typed.slots, 3 + before.position() / 4)
   claim @answered.map(photo => photo.entries)
-    == before.answered.map(photo => photo.entries)
-      + if hands_in { [before.typed.slots] } else { [] }
+    == before.answered.map(photo => photo.entries) + if hands_in { [entries] } else { [] }
 
   if @is_over() { return }
   appeared_at = @shown_at else {
@@ -146,7 +148,9 @@ fn Batch.hand_in(edit self, now: MonotonicTime) {
 
   @pause(now)
   position = @position()
-  @answered.push(Answered { position, runners: @photos[position], entries: @typed.slots })
+  runners = @photos[position]
+  entries = split_run_together(@typed.slots, runners[0].number.size)
+  @answered.push(Answered { position, runners, entries })
   next = @photos.get(position + 1) else return
   @typed = Draft(next.size)
   @shown_at = now

@@ -43,7 +43,7 @@ test "Enter works from 0.4 s after a photo appears, or comes back" {
 }
 
 type Tenths = Int where 0 <= it <= 6
-type Move = seven | erase | back | enter | escape | wait(Tenths)
+type Move = seven | sevens | erase | back | enter | escape | wait(Tenths)
 
 // This is written from the ticket's words, and counts time in tenths of a second.
 data Model {
@@ -53,6 +53,22 @@ data Model {
   is_paused: Bool = false,
   in_view_for: Int = 0,
   clock: Int = 0,
+  handed_in: List<List<Text>> = [],
+}
+
+// Her entries that aren't empty, once each missed Enter has used up an empty one.
+fn Model.forgiven(self) -> List<Text> {
+  length = 3 + @photo / 4
+  var kept = List<Text>()
+  for entry in @entries {
+    if entry.size == 2 * length {
+      kept.extend([Text(entry[..length]), Text(entry[length..])])
+    } else if entry != "" {
+      kept.push(entry)
+    }
+  }
+
+  if kept.size <= @entries.size { kept } else { @entries.filter(entry => entry != "") }
 }
 
 fn Model.make(edit self, move: Move) {
@@ -64,6 +80,7 @@ fn Model.make(edit self, move: Move) {
 
   match move {
     :seven => if @entries[@cursor].size < 10 { @entries[@cursor].add("7") }
+    :sevens => for _ in 0..3 + @photo / 4 { @make(:seven) }
     :erase if not @entries[@cursor].is_empty() =>
       @entries[@cursor].truncate(@entries[@cursor].size - 1)
     :erase | :back => @cursor = max(@cursor - 1, 0)
@@ -72,6 +89,7 @@ fn Model.make(edit self, move: Move) {
     :enter if @in_view_for < 4 => return
     :enter if @cursor + 1 < @entries.size => @cursor += 1
     :enter => {
+      @handed_in.push(@forgiven())
       @photo += 1
       (@entries, @cursor, @in_view_for) = (List.filled(@photo % 4 + 1, Text()), 0, 0)
     }
@@ -88,6 +106,7 @@ test "whatever she does, a batch agrees with a plain model" (seed: u32, moves: L
       model.make(move)
       match move {
         :seven => batch.press(:digit(7), now)
+        :sevens => for _ in 0..3 + batch.position() / 4 { batch.press(:digit(7), now) }
         :erase => batch.erase()
         :back => batch.move_to(batch.typed.cursor - 1)
         :enter => batch.go_on(now)
@@ -103,6 +122,9 @@ test "whatever she does, a batch agrees with a plain model" (seed: u32, moves: L
       }
     }
   }
+
+  expect batch.answered.map(photo => photo.entries.map(spell).filter(entry => entry != ""))
+    == model.handed_in
 
   // Every wrong tag is in a photo that's shown again.
   expect batch.score()?.wrong_tags == batch.photos_to_review().sum(photo => photo.wrong_tags())

@@ -1,5 +1,8 @@
 import ./bib { spell }
+import ./dealing { Runner }
+import ./marking { mark }
 import ./notation { entry_of }
+import ./tags { Tag, count_tagged, tag_of }
 
 // Commas part the slots.
 fn split(slots: Str, bib_length: Int) -> Text {
@@ -28,4 +31,19 @@ test "nothing is split unless each second half has an empty entry" {
   slots =
     each("420420", "420286,286", "420286,517903,", "420286,420286,,1", "111111,222222,333333,")
   expect split(slots, 3) == slots
+}
+
+test "a half needs a question mark for a cover, in the drill and in a batch" {
+  runners = [Runner { number: [4, 8, 2, 1] }, Runner { number: [3, 0, 5, 6], wear: :cover(1) }]
+  bibs = runners.map(runner => runner.bib())
+  (typed, tagged, points, second_tag) =
+    each(("48213?56", 2, 8, Tag.safe), ("48213056", 1, 7, Tag.wrong))
+  entries = split_run_together([entry_of(typed), []], 4)
+  expect entries.map(spell) == [typed[..4], typed[4..]]
+
+  verdicts = mark(bibs, entries, :photo, :top_row).verdicts
+  expect verdicts.count(verdict => verdict.is_tagged()) == tagged
+  expect verdicts.sum(verdict => verdict.points()) == points
+  expect count_tagged(bibs, entries) == tagged
+  expect entries.map(entry => tag_of(entry, bibs)) == [:safe, second_tag]
 }
