@@ -110,7 +110,9 @@ test "while it's paused, Tab is the browser's, and Enter works after the keypad 
 test "Enter doesn't leave the result" {
   tab = start_batch()
   tag_blindly(tab, 12)
-  result = tab.screen()
+
+  // All that changes is that the offer of another batch comes on.
+  result = tab.screen().replace("[Start another batch, disabled]", "[Start another batch]")
   for _ in 0..2 {
     press_all(tab, "enter space + escape 7")
     wait(1s)

@@ -11,6 +11,12 @@ h1 {
   line-height: 1.1;
 }
 
+/* This keeps the button away from the right, where "Hand in" just was. */
+.result :global(.offer) {
+  flex-direction: column;
+  align-items: start;
+}
+
 .photos {
   display: grid;
   grid-template-columns: repeat(auto-fill, minmax(min(22rem, 100%), 1fr));

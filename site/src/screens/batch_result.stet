@@ -5,9 +5,20 @@ import ../rules/batch { Answered }
 import ../rules/bib { Bib, Entry, answer_to, spell }
 import ../rules/score { Score, bibs_in_batch }
 import ../rules/tags { is_tagged, tag_of }
+import ./batch_offer { BatchOffer }
 
-// Nothing here is a button, so a second press of Enter, or of the keypad's, can't leave it.
+// The offer is off for this long, or a double tap on the keypad could press it.
+const shortest_result = 400ms
+
+// The offer doesn't take the focus, so a second press of Enter can't leave the result.
 pub view BatchResult(score: Score, to_review: List<Answered>) {
+  var is_held = true
+
+  task hold_result {
+    await sleep(shortest_result)
+    @is_held = false
+  }
+
   <section class="result" tabindex="-1" autofocus>
     <hgroup role="status">
       <h1>
@@ -21,6 +32,7 @@ pub view BatchResult(score: Score, to_review: List<Answered>) {
       <div><dt>"Time"</dt><dd>{score.time_label()}</dd></div>
       <div><dt>"Bibs an hour"</dt><dd>{score.bibs_an_hour().with_commas()}</dd></div>
     </dl>
+    <BatchOffer label="Start another batch" disabled={@is_held}/>
     if not to_review.is_empty() {
       <h2>"Photos with an untagged bib"</h2>
       <ul class="photos">
