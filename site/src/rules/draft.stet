@@ -31,8 +31,9 @@ pub fn Draft.entries(self) -> List<Entry> {
 }
 
 // The draft that's marked, for a photo whose bibs are this long.
-pub fn Draft.with_missed_enters(self, bib_length: Int) -> Draft {
+pub fn Draft.with_missed_enters(self, bib_length: Size) -> Draft {
   require bib_length > 0
+  claim result.slots == split_run_together(@slots, bib_length)
 
   Draft { ..self, slots: split_run_together(@slots, bib_length) }
 }

@@ -5,7 +5,7 @@ import ./notation { entry_of }
 import ./tags { Tag, count_tagged, tag_of }
 
 // Commas part the slots.
-fn split(slots: Str, bib_length: Int) -> Text {
+fn split(slots: Str, bib_length: Size) -> Text {
   split_run_together(slots.split(',').list().map(slot => entry_of(slot)), bib_length)
     .map(spell)
     .join(",")

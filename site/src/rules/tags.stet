@@ -71,7 +71,7 @@ pub proof fn question_marks_add_no_wrong_tag(bibs: [Bib], bold: [Entry], wary: [
   claim count_wrong_tags(bibs, wary) <= count_wrong_tags(bibs, bold)
 }
 
-spec fn is_masked(entry: [Symbol], masked: [Symbol]) -> Bool {
+pub spec fn is_masked(entry: [Symbol], masked: [Symbol]) -> Bool {
   masked.size == entry.size
     and every at, symbol in masked { symbol == entry[at] or symbol == :question_mark }
 }
