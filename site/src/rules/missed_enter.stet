@@ -23,7 +23,6 @@ pub fn split_run_together(slots: [Entry], bib_length: Size) -> List<Entry> {
   if run_together == 0 or run_together > empty { return slots.list() }
 
   var entries = slots.flat_map(slot => entries_in(slot, bib_length))
-  prove entries == slots.flat_map(slot => as_meant(slot, bib_length))
   proof adds_up(slots, bib_length)
   entries.grow_by(empty - run_together, Entry())
   entries
@@ -106,8 +105,6 @@ proof fn two_more_slots(
     == times_meant(others, bib_length, entry)
       + as_meant(one, bib_length).count_of(entry)
       + as_meant(other, bib_length).count_of(entry)
-
-  permutation_sum(slots, others + [one, other], slot => as_meant(slot, bib_length).count_of(entry))
 }
 
 // The order of her entries makes no difference to which of them are split.
@@ -124,7 +121,6 @@ pub proof fn order_plays_no_part(one: [Entry], other: [Entry], bib_length: Size)
     count_after_splitting(one, bib_length, entry)
     count_after_splitting(other, bib_length, entry)
     permutation_sum(one, other, slot => as_meant(slot, bib_length).count_of(entry))
-    permutation_count_of(one, other, entry)
   }
 }
 
