@@ -13,7 +13,7 @@ What if a photo has more entries of twice its bibs' length than empty ones, as i
 
 ## Using it
 
-A shift is ten photos and two copying rounds, and ends with a report. Type each bib, in any order, and press Enter or Space after it. An entry holds ten keys. Type `?` for a digit that's fully covered. On a number pad, `/`, `*` and `.` do for `?`, `+` for Enter and `-` for Backspace. There's a keypad on the screen too. A key that's no digit is never taken for a wrong key: a letter is ignored, and the pad's other keys keep their meanings, though they touch its digits.
+A shift is ten photos and two copying rounds, and ends with a report. Type each bib, in any order, and press Enter or Space after it. An entry holds ten keys, and is set smaller after seven so that they all show. Type `?` for a digit that's fully covered. On a number pad, `/`, `*` and `.` do for `?`, `+` for Enter and `-` for Backspace. There's a keypad on the screen too. A key that's no digit is never taken for a wrong key: a letter is ignored, and the pad's other keys keep their meanings, though they touch its digits.
 
 While the entries are on show, Tab goes to the next one and Shift+Tab to the one before. Tab does nothing in the last, and never hands a round in. Shift+Tab from the first goes to the masthead, and Tab comes back through it.
 
@@ -75,6 +75,15 @@ These hold for all bibs and entries, whenever the code returns. But for the last
 - A place earns its point just when it's lined up with its own answer. However they're lined up, a digit that wasn't typed earns nothing, and nor does a key that's nowhere on the bib. An exact entry earns every point, and no other of its length does.
 - What's under a cover makes no difference to the bib that's marked. A bib earns at most its visible digits and one point for each question mark in its own entry, whatever the other entries have. A digit in a cover's place always loses the tag.
 
+**A missed Enter**
+
+The other claims on entries are about those that are handed in, after any split. That the drill splits a photo's entries by its bibs' length, with a slot for each runner, and never a copying round's, is only tested.
+
+- Entries are split exactly by the rule above, and no key is lost, made up or moved. With no entry of twice the bibs' length, or too few empty ones, they're left as they were.
+- Splitting never gives you more entries than you had slots.
+- Two bibs in one entry are handed in as the same entries as if you'd typed them apart, but for their order, and so get the same marks.
+- The order of your entries makes no difference to which are split, and question marks in place of digits add no wrong tag, whether or not they're split.
+
 **Causes**
 
 - Each wrong step of a lineup is counted as exactly one slip, except in a number that was passed over in copying.
@@ -99,7 +108,7 @@ Each step is from the saved level. That it's the photo's own is only tested.
 - It tags just the bibs that the drill would. An entry is empty, safe or a wrong tag exactly by the rule above, so a right entry is never a wrong tag.
 - Question marks in place of digits never add a wrong tag, and the order of the entries never matters.
 - Until it's over, it gives the page a photo just while its clock runs. A pause changes neither the time, the photo nor the entries, and nothing can be typed during one. That Escape and leaving the window pause it, and that the page then draws no entries, are only tested.
-- Enter changes nothing for 0.4 s after a photo appears or comes back. After that, in the last entry and only there, it hands in just what you typed.
+- Enter changes nothing for 0.4 s after a photo appears or comes back. After that, in the last entry and only there, it hands in just what you typed, with any missed Enter forgiven.
 - Its figures are the sums over its photos, and the clock's time. Bibs an hour, passing and the best are as given above. The photos to show again are just those with an untagged bib. Rounding the time, the result's wording, and that every wrong tag is in one of those photos, are only tested.
 
 **Keeping**
@@ -118,7 +127,7 @@ Each step is from the saved level. That it's the photo's own is only tested.
 - Where an entry stops being like a bib.
 - Tilt and wear, the review's wording, and all of the report's figures.
 - The page: its timing, keys, storage and drawings, and what it passes to the rules. Page tests see that each bib is in full view, and read back the reviews and reports. They read each digit by comparing its ink with a separate drawing of the ten digits, and it has to be upright. All ten are read that way, creased and not, and have to be marked right.
-- A batch is compared with a plain model of its keys and clock. Page tests see that its bibs, entries and keypad are in view together, in windows down to 320 by 560 and 568 by 320.
+- A batch is compared with a plain model of its keys, its clock and its missed Enters. Page tests see that its bibs, entries and keypad are in view together, in windows down to 320 by 560 and 568 by 320. They also see that all ten keys of an entry show, there and in the drill, and that a double tap and Enter don't leave a result.
 - test/real_browser.mjs tries the built site for what a page test can't: a window that loses the focus, a batch on the real clock, a number pad's key codes, the pixels of covers and digits in a flashed photo, and that no style or outer shape turns or mirrors a digit.
 
 That a crease or a pouch leaves enough of each digit to tell it from the rest was only checked by eye.
@@ -133,7 +142,7 @@ Run `stet prove --thorough` and `stet test --thorough --scripts` to check it all
 
 | In site/src | What it has |
 |-|-|
-| rules/ | Lining up, pairing, marking, diagnosing, levels, history and batches, as plain functions |
+| rules/ | Splitting, lining up, pairing, marking, diagnosing, levels, history and batches, as plain functions |
 | drill.stet, timed.stet, keys.stet | The state of the drill and of a batch, and what the keys do |
 | screens/ | The first screen, a round, a batch and its result, and the report |
 | pictures/ | The photo, its runners and bibs, and the map of wrong keys, in SVG |
