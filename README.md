@@ -65,23 +65,23 @@ The first screen and the report offer a batch, even during a shift. It has 12 fr
 
 ## What's proved
 
-These hold for all bibs and entries, whenever the code returns. But for the last three under Keeping, they're about the functions in site/src/rules, and not the page that calls them.
+These hold for all bibs and entries, whenever the code returns. They're proved of the rules in site/src/rules, and the page's use of those rules is only tested. The last three under Keeping are the exception, and are proved of the page itself. Where a rule speaks of marking entries, it means those that are handed in, after any split.
 
 **Marking**
 
 - The same entries get the same marks in any order.
 - No entry is matched to two bibs, and each lineup holds exactly its own bib and its own entry.
 - A bib is tagged if the entry that it's matched with is exactly right, and only then. An entry that's exactly right always tags a bib that reads that way, whatever is entered with it, and a repeat of it is never a try at a bib that reads otherwise.
-- A place earns its point just when it's lined up with its own answer. However they're lined up, a digit that wasn't typed earns nothing, and nor does a key that's nowhere on the bib. An exact entry earns every point, and no other of its length does.
+- A place counts as right just when it's lined up with its own answer. A digit that wasn't typed earns nothing, and nor does a key that's nowhere on the bib. An exact entry earns every point, and no other of its length does, though a longer one can. That a partly right entry gets a point for each right place is only tested.
 - What's under a cover makes no difference to the bib that's marked. A bib earns at most its visible digits and one point for each question mark in its own entry, whatever the other entries have. A digit in a cover's place always loses the tag.
 
 **A missed Enter**
 
-The other claims on entries are about those that are handed in, after any split. That the drill splits a photo's entries by its bibs' length, with a slot for each runner, and never a copying round's, is only tested.
+It's only tested that the drill gives you a slot for each runner, splits by the length of the photo's bibs, and splits nothing in copying.
 
 - Entries are split exactly by the rule above, and no key is lost, made up or moved. With no entry of twice the bibs' length, or too few empty ones, they're left as they were.
 - Splitting never gives you more entries than you had slots.
-- Two bibs in one entry are handed in as the same entries as if you'd typed them apart, but for their order, and so get the same marks.
+- If you left an entry empty for each missed Enter, two bibs in one entry are handed in as if you'd typed them apart, and so get the same marks.
 - The order of your entries makes no difference to which are split, and question marks in place of digits add no wrong tag, whether or not they're split.
 
 **Causes**
@@ -91,11 +91,11 @@ The other claims on entries are about those that are handed in, after any split.
 - In a photo's bib that got an entry, a cover that's lined up with a digit or with nothing is never put down to eyes, memory or fingers. A question mark that's extra or out of order can be. A wrong digit in such a bib is the fingers' only if its key is a neighbor, and a doubtful one or a swap only if you have that habit or the whole hand was shifted.
 - An entry that's matched to a bib for which it's a shifted hand is never blamed on your eyes or memory, and each of its digits is a neighboring key. That it gets matched, and in its turn, is only tested.
 - Neighbors are just the keys that share an edge on a top row or a number pad. Lookalikes go both ways, and their list is only tested.
-- A set of rounds shows a habit exactly by the rule above, and so never without such a slip in copying. Picking the last 36, and counting each round's keyed digits, are only tested.
+- You're given a habit exactly by the rule above, and so never without such a slip in copying. Picking your last 36 rounds, and counting each round's keyed digits, are only tested.
 
 **Adapting and dealing**
 
-Each step is from the saved level. That it's the photo's own is only tested.
+Each change starts from your saved level. That this is the level of the photo you just saw is only tested.
 
 - Within the limits above, a slip of the eyes or a missed bib earns a fifth more time for each digit, and one of memory earns the next size down. After any of those, or a guess, the next photo never has more runners, more digits in all or less time for each digit. A guess alone changes none of those.
 - A clean photo takes off a tenth of the time, and every second one in a row adds digits. One whose only slips are the fingers' counts as clean, and copying leaves the level alone.
@@ -105,18 +105,18 @@ Each step is from the saved level. That it's the photo's own is only tested.
 **A timed batch**
 
 - It has those 12 photos, and no two bibs in one read the same. It's dealt from random numbers alone. Tilt, wear and even chances for the digits are only tested.
-- It tags just the bibs that the drill would. An entry is empty, safe or a wrong tag exactly by the rule above, so a right entry is never a wrong tag.
+- A bib is tagged just when the drill would tag it. An entry is empty, safe or a wrong tag exactly by the rule above, so a right entry is never a wrong tag. Counting up a photo's tagged bibs and wrong tags is only tested, and your totals, your pass and the photos shown again all rest on those counts.
 - Question marks in place of digits never add a wrong tag, and the order of the entries never matters.
-- Until it's over, it gives the page a photo just while its clock runs. A pause changes neither the time, the photo nor the entries, and nothing can be typed during one. That Escape and leaving the window pause it, and that the page then draws no entries, are only tested.
+- Until it's over, there's a photo to see just while its clock runs. A pause changes neither the time, the photo nor the entries, and nothing can be typed during one. It's only tested that the clock keeps true time, that Escape and leaving the window pause it, and that a pause hides your entries.
 - Enter changes nothing for 0.4 s after a photo appears or comes back. After that, in the last entry and only there, it hands in just what you typed, with any missed Enter forgiven.
-- Its figures are the sums over its photos, and the clock's time. Bibs an hour, passing and the best are as given above. The photos to show again are just those with an untagged bib. Rounding the time, the result's wording, and that every wrong tag is in one of those photos, are only tested.
+- Its totals add up the counts of all its photos, and its time is the clock's. Bibs an hour, passing and the best follow from those as given above. A photo is shown again just when fewer bibs were counted as tagged than it has runners. Rounding the time, the result's wording, and that every wrong tag is in one of those photos, are only tested.
 
 **Keeping**
 
 - A key goes on the end of the current entry, up to ten, and changes no other. Erasing is only tested.
 - A round is kept with its level, and the tags, points and slips that it was marked with. It begins a shift just when the last has twelve rounds. Adding it to the history loses no earlier round, but for the oldest shift's when a 21st begins.
 - Adding a batch to the list loses no other, but for the oldest of 20. That it's added to the newest saved list is only tested.
-- A round is refused, and the history left as it was, just when that differs from the one that it's compared with. That this is the one it was dealt from, and that nothing is then written, are only tested.
+- A round is refused just when the history differs from an earlier copy, and the history is then left as it was. It's only tested that the copy is from when the round was dealt, and that nothing is written to storage after a refusal.
 - However many tabs you use, the page adds a round only where its kind belongs. So a shift has copying as rounds 3 and 9, and ten photos once it's finished. One that an older version left out of order is kept as it is.
 - On the page, only handing in a round, finishing a batch and "Start over" write to the browser's storage, and "Start over" only after a yes. That handing in adds to what's saved, and doesn't replace it, is only tested. This rests on Stet's experimental model of a page.
 - A batch never hands in a round or starts over. That it's saved apart from your shifts, and so leaves them and any open round alone, is only tested.
