@@ -1,5 +1,9 @@
 // Tapping the screen's keypad, where one thumb may go down before the other is up.
+import random
 import test_tabs { BrowserTab, css, open_blank_tab, wait }
+import ./rules/bib { spell }
+import ./rules/draft { Draft }
+import ./rules/notation { entry_of }
 import ./tagger { tag_blindly }
 
 with test_tabs
@@ -58,4 +62,46 @@ test "Enter can overlap a digit, and the review stays however long her thumb res
   tab.finger_up()
   wait(1s)
   expect tab.is_visible("0 of 2 tagged")
+}
+
+// Half of the keys that are drawn are Erase and Enter, and the same key often comes twice.
+const some_keys: List<Text> = ["7", "2", "Question mark", "Erase", "Erase", "Next bib"]
+
+test "however up to four fingers overlap, the entries are those of pressing each key in turn" {
+  set_time_limit(120s)
+  tab = open_on_phone(each(false, true))
+  var rng = random.new(each(1, 2)), in_turn = Draft(2), down = List<Int>()
+  for _ in 0..150 {
+    if rng.below(4) < down.size {
+      tab.finger_up(finger: down.remove(rng.below(down.size)))
+      if down.is_empty() { expect slots(tab) == in_turn.slots.map(slot => spell(slot)) }
+      continue
+    }
+
+    key = some_keys[rng.below(some_keys.size)]
+    match key {
+      "Next bib" if in_turn.is_on_last_slot() => continue
+      "Next bib" => in_turn.move_to(1)
+      "Erase" => in_turn.erase()
+      else => in_turn.add(entry_of(key)[0], 0s)
+    }
+
+    finger = [1, 2, 3, 4].first_where(finger => not down.has(finger)) else panic("one is free")
+    put_down(tab, if key == "Next bib" { css(".enter") } else { key }, finger)
+    down.push(finger)
+  }
+}
+
+test "a drag that scrolls the page types nothing, and nor does a touch that's interrupted" {
+  set_time_limit(120s)
+  tab = open_on_phone(each(false, true))
+  tab.resize(390, 560)
+  put_down(tab, "2")
+  tab.finger_move("2", 20.0, -60.0)
+  tab.finger_up()
+  expect tab.bounding_box(css(".masthead")).y < 0.0
+  play(tab, "+7 +8")
+  tab.cancel_touch()
+  play(tab, "+6 -6")
+  expect slots(tab) == ["6", ""]
 }
