@@ -13,7 +13,9 @@ What if a photo has more entries of twice its bibs' length than empty ones, as i
 
 ## Using it
 
-A shift is ten photos and two copying rounds, and ends with a report. Type each bib, in any order, and press Enter or Space after it. An entry holds ten keys, and is set smaller after seven so that they all show. Type `?` for a digit that's fully covered. On a number pad, `/`, `*` and `.` do for `?`, `+` for Enter and `-` for Backspace. There's a keypad on the screen too. A key that's no digit is never taken for a wrong key: a letter is ignored, and the pad's other keys keep their meanings, though they touch its digits.
+A shift is ten photos and two copying rounds, and ends with a report. Type each bib, in any order, and press Enter or Space after it. An entry holds ten keys, and is set smaller after seven so that they all show. Type `?` for a digit that's fully covered. On a number pad, `/`, `*` and `.` do for `?`, `+` for Enter and `-` for Backspace. A key that's no digit is never taken for a wrong key: a letter is ignored, and the pad's other keys keep their meanings, though they touch its digits.
+
+There's a keypad on the screen too. Each tap on it counts once, in the order that your fingers went down, however they overlap. A tap is typed when it has come up, and so have all that went down before it. A finger that scrolls or zooms the page, or slides more than 15 pixels, types nothing.
 
 While the entries are on show, Tab goes to the next one and Shift+Tab to the one before. Tab does nothing in the last, and never hands a round in. Shift+Tab from the first goes to the masthead, and Tab comes back through it.
 
@@ -65,7 +67,7 @@ The first screen and the report offer a batch, even during a shift. It has 12 fr
 
 ## What's proved
 
-These hold for all bibs and entries, whenever the code returns. They're proved of the rules in site/src/rules, and the page's use of those rules is only tested. The last three under Keeping are the exception, and are proved of the page itself. Where a rule speaks of marking entries, it means those that are handed in, after any split.
+These hold for all bibs and entries, whenever the code returns. They're proved of the rules in site/src/rules and taps.stet, and the page's use of those rules is only tested. The last three under Keeping are the exception, and are proved of the page itself. Where a rule speaks of marking entries, it means those that are handed in, after any split.
 
 **Marking**
 
@@ -113,6 +115,7 @@ Each change starts from your saved level. That this is the level of the photo yo
 
 **Keeping**
 
+- Taps that are waiting are typed in the order that they went down, each once, and none while its finger is down. Telling a tap from a drag or a click, and which finger came up, are only tested.
 - A key goes on the end of the current entry, up to ten, and changes no other. Erasing is only tested.
 - A round is kept with its level, and the tags, points and slips that it was marked with. It begins a shift just when the last has twelve rounds. Adding it to the history loses no earlier round, but for the oldest shift's when a 21st begins.
 - Adding a batch to the list loses no other, but for the oldest of 20. That it's added to the newest saved list is only tested.
@@ -128,7 +131,8 @@ Each change starts from your saved level. That this is the level of the photo yo
 - Tilt and wear, the review's wording, and all of the report's figures.
 - The page: its timing, keys, storage and drawings, and what it passes to the rules. Page tests see that each bib is in full view, and read back the reviews and reports. They read each digit by comparing its ink with a separate drawing of the ten digits, and it has to be upright. All ten are read that way, creased and not, and have to be marked right.
 - A batch is compared with a plain model of its keys, its clock and its missed Enters. Page tests see that its bibs, entries and keypad are in view together, in windows down to 320 by 560 and 568 by 320. They also see that all ten keys of an entry show, there and in the drill, and that a double tap and Enter don't leave a result.
-- test/real_browser.mjs tries the built site for what a page test can't: a window that loses the focus, a batch on the real clock, a number pad's key codes, the pixels of covers and digits in a flashed photo, and that no style or outer shape turns or mirrors a digit.
+- The keypad's taps are drawn with up to four fingers down, and compared with pressing each key in turn. All touches are emulated, and no real phone or screen reader has been tried.
+- test/real_browser.mjs tries the built site for what a page test can't: a window that loses the focus, a batch on the real clock, a number pad's key codes, three taps in every overlap with a phone's finger numbers and unsteady thumbs, the pixels of covers and digits in a flashed photo, and that no style or outer shape turns or mirrors a digit.
 
 That a crease or a pouch leaves enough of each digit to tell it from the rest was only checked by eye.
 
@@ -143,7 +147,7 @@ Run `stet prove --thorough` and `stet test --thorough --scripts` to check it all
 | In site/src | What it has |
 |-|-|
 | rules/ | Splitting, lining up, pairing, marking, diagnosing, levels, history and batches, as plain functions |
-| drill.stet, timed.stet, keys.stet | The state of the drill and of a batch, and what the keys do |
+| drill.stet, timed.stet, keys.stet, taps.stet | The state of the drill and of a batch, what the keys do, and the order of the keypad's taps |
 | screens/ | The first screen, a round, a batch and its result, and the report |
 | pictures/ | The photo, its runners and bibs, and the map of wrong keys, in SVG |
 

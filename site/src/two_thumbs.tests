@@ -43,6 +43,7 @@ test "taps that overlap are typed in the order that they went down" {
 }
 
 test "a mouse presses each key once" {
+  set_time_limit(120s)
   tab = open_on_phone(each(false, true))
   for key in ["7", "2", "8"] { tab.click(key) }
   expect slots(tab) == ["728", ""]
@@ -70,6 +71,7 @@ const some_keys: List<Text> = ["7", "2", "Question mark", "Erase", "Erase", "Nex
 test "however up to four fingers overlap, the entries are those of pressing each key in turn" {
   set_time_limit(120s)
   tab = open_on_phone(each(false, true))
+  wait(3s)
   var rng = random.new(each(1, 2)), in_turn = Draft(2), down = List<Int>()
   for _ in 0..150 {
     if rng.below(4) < down.size {
@@ -99,9 +101,60 @@ test "a drag that scrolls the page types nothing, and nor does a touch that's in
   put_down(tab, "2")
   tab.finger_move("2", 20.0, -60.0)
   tab.finger_up()
-  expect tab.bounding_box(css(".masthead")).y < 0.0
+  masthead = tab.bounding_box(css(".masthead"))
+  expect masthead.y < 0.0
   play(tab, "+7 +8")
   tab.cancel_touch()
   play(tab, "+6 -6")
-  expect slots(tab) == ["6", ""]
+  expect slots(tab) == ["6", ""] and tab.bounding_box(css(".masthead")) == masthead
+}
+
+test "a finger that slides off in the middle of a roll types nothing, and the rest still count" {
+  set_time_limit(120s)
+  tab = open_on_phone(true)
+  play(tab, "+7 +2 +8")
+  tab.finger_move("2", 20.0, 50.0, finger: 2)
+  play(tab, "-8 -2 -7")
+  expect slots(tab) == ["78", ""]
+}
+
+test "a paused batch's keypad takes no taps, and a thumb that was on it holds up no others" {
+  set_time_limit(120s)
+  tab = open_on_phone(true)
+  play(tab, "+7")
+  tab.press("escape")
+  play(tab, "-7")
+
+  // These are on Enter and the 7, which a test can't name while they're off.
+  tab.finger_down(css("aside"), 330.0, 150.0)
+  tab.finger_up()
+  expect tab.is_visible("Paused")
+  tab.finger_down(css("aside"), 20.0, 20.0)
+  tab.press("enter")
+  tab.finger_up()
+  play(tab, "+8 -8")
+  expect slots(tab) == ["8", ""]
+}
+
+test "two thumbs on Check hand in one round, and leave its review in place" {
+  set_time_limit(120s)
+  tab = open_on_phone(false)
+  for key in ["7", "Next bib"] { tab.tap(key) }
+  for finger in [1, 2] { put_down(tab, "Check", finger) }
+  wait(1s)
+  first = each(1, 2)
+  tab.finger_up(finger: first)
+  wait(1s)
+  tab.finger_up(finger: 3 - first)
+  expect tab.is_visible("Round 1 of 12") and tab.is_visible("0 of 2 tagged")
+}
+
+test "after a tap, a real Enter belongs to the round, even if the masthead had the focus" {
+  set_time_limit(120s)
+  tab = open_on_phone(false)
+  tab.focus("My report")
+  tab.tap("7")
+  tab.press("enter")
+  tab.tap("2")
+  expect slots(tab) == ["7", "2"]
 }
