@@ -158,3 +158,22 @@ test "after a tap, a real Enter belongs to the round, even if the masthead had t
   tab.tap("2")
   expect slots(tab) == ["7", "2"]
 }
+
+test "the second half of a double tap doesn't skip the review, however long it rests there" {
+  set_time_limit(120s)
+  tab = open_on_phone(false)
+  tab.resize(568, 320)
+  for key in ["7", "Next bib"] { tab.tap(key) }
+  check = tab.bounding_box("Check")
+  tab.tap("Check")
+  expect tab.bounding_box("Next").overlaps(check)
+  wait(200ms)
+  put_down(tab, "Next")
+  wait(each(100ms, 250ms, 1s))
+  tab.finger_up()
+  expect tab.is_visible("0 of 2 tagged")
+
+  wait(500ms)
+  tab.tap("Next")
+  expect tab.is_visible("Round 2 of 12")
+}
