@@ -4,7 +4,7 @@ import test_tabs { BrowserTab, css, open_blank_tab, wait }
 import ./rules/bib { spell }
 import ./rules/draft { Draft }
 import ./rules/notation { entry_of }
-import ./tagger { tag_blindly }
+import ./tagger { enter, tag_blindly }
 
 with test_tabs
 
@@ -176,4 +176,20 @@ test "the second half of a double tap doesn't skip the review, however long it r
   wait(500ms)
   tab.tap("Next")
   expect tab.is_visible("Round 2 of 12")
+}
+
+test "no touch that begins in the first 0.4 s of a review or a result leaves it" {
+  set_time_limit(120s)
+  is_batch = each(false, true)
+  (delay, rest) = each((0ms, 400ms), (390ms, 20ms))
+  tab = open_on_phone(is_batch)
+  if is_batch { tag_blindly(tab, 11) } else { enter(tab, ["7", ""]) }
+
+  heading = tab.texts(css("hgroup"))
+  (page, way_out) = (tab.bounding_box(css("html")), tab.bounding_box(css("main button")))
+  wait(delay)
+  tab.finger_down(css("html"), way_out.x + 20.0 - page.x, way_out.y + 20.0 - page.y)
+  wait(rest)
+  tab.finger_up()
+  expect heading.size == 1 and tab.texts(css("hgroup")) == heading
 }
