@@ -15,7 +15,7 @@ What if a photo has more entries of twice its bibs' length than empty ones, as i
 
 A shift is ten photos and two copying rounds, and ends with a report. Type each bib, in any order, and press Enter or Space after it. An entry holds ten keys, and is set smaller after seven so that they all show. Type `?` for a digit that's fully covered. On a number pad, `/`, `*` and `.` do for `?`, `+` for Enter and `-` for Backspace. A key that's no digit is never taken for a wrong key: a letter is ignored, and the pad's other keys keep their meanings, though they touch its digits.
 
-There's a keypad on the screen too. Each tap on it counts once, in the order that your fingers went down, however they overlap. A tap is typed when it has come up, and so have all that went down before it. A finger that scrolls or zooms the page, or slides more than 15 pixels, types nothing.
+There's a keypad on the screen too. Each tap on it counts once, in the order that your fingers went down, however they overlap. A tap is typed when it has come up, and so have all that went down before it. A finger that scrolls or zooms the page, or slides more than 15 pixels, types nothing. A touch that begins in the first 0.4 s of a review or a result doesn't press its button, so a double tap skips neither.
 
 While the entries are on show, Tab goes to the next one and Shift+Tab to the one before. Tab does nothing in the last, and never hands a round in. Shift+Tab from the first goes to the masthead, and Tab comes back through it.
 

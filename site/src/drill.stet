@@ -47,6 +47,7 @@ var opened_at = Clock.monotonic()
 
 pub live can_type = @screen == :round and @stage is :viewing | :typing
 pub live has_entries_on_show = @screen == :round and @stage == :typing
+pub live is_review_held = hold_review.running
 
 // Where Enter goes, or none if it hands the round in. A bib may be left out, but a number to copy
 // can't.

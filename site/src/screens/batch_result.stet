@@ -7,7 +7,8 @@ import ../rules/score { Score, bibs_in_batch }
 import ../rules/tags { is_tagged, tag_of }
 import ./batch_offer { BatchOffer }
 
-// The offer is off for this long, or a double tap on the keypad could press it.
+// The offer is off for this long, or a double tap on the keypad could press it. A touch that
+// begins meanwhile doesn't count, whenever it ends.
 const shortest_result = 400ms
 
 // The offer doesn't take the focus, so a second press of Enter can't leave the result.
@@ -32,7 +33,7 @@ pub view BatchResult(score: Score, to_review: List<Answered>) {
       <div><dt>"Time"</dt><dd>{score.time_label()}</dd></div>
       <div><dt>"Bibs an hour"</dt><dd>{score.bibs_an_hour().with_commas()}</dd></div>
     </dl>
-    <BatchOffer label="Start another batch" disabled={@is_held}/>
+    <BatchOffer label="Start another batch" disabled={@is_held} on.touchstart={if @is_held { event.prevent_default() }}/>
     if not to_review.is_empty() {
       <h2>"Photos with an untagged bib"</h2>
       <ul class="photos">

@@ -19,7 +19,8 @@ pub view ReviewPanel(review: Review) {
           if copying_pace([outcome]) is some(pace) { <p>"{pace} digits a minute"</p> }
         }
       </hgroup>
-      <button class="primary" on.click={drill.go_on()}>
+      // A double tap's second touch may not come up until the review can be left.
+      <button class="primary" on.touchstart={if drill.is_review_held { event.prevent_default() }} on.click={drill.go_on()}>
         if drill.past.position() == 0 { "Report" } else { "Next" }
         <kbd aria-hidden="true" class="wide-only">"Enter"</kbd>
       </button>
