@@ -65,11 +65,33 @@ test "a shifted hand's digits count as neighboring keys from then on" {
   expect weak_digits([round_of("4?2", "5?3")]) == [2, 3, 4, 5]
 }
 
-test "in copying, a shifted hand is lined up and explained slip by slip" {
+test "in copying too, a shifted hand is lined up place for place, and explained once" {
   setting = Setting { kind: :copying, keyboard: :top_row }
   marks = mark(bibs_of("45678 13572"), entries_of("56789 24683"), :copying, :top_row)
   expect marks.verdicts.map(verdict => (verdict.points(), remarks(verdict, setting).size))
-    == [(4, 2), (0, 5)]
+    == [(0, 1), (0, 1)]
+}
+
+test "two numbers that are copied one key along aren't crossed over, and give no habit of swapping" {
+  round = round_of("82431 44224", "93542 55335", :copying)
+  expect round.slips.map(slip => slip.pattern) == List.filled(10, :neighbor)
+  expect habits_in([round]) == Habits { hits_neighbors: true }
+}
+
+test "three shifted numbers are each marked against their own, in any order" (seed: u32) {
+  var rng = random.new(seed), entries = entries_of("87425 42780 99037 92986")
+  rng.shuffle(edit entries)
+  setting = Setting { kind: :copying, keyboard: :top_row }
+  marks = mark(bibs_of("76314 31679 99037 81875"), entries, :copying, :top_row)
+  expect marks.verdicts.map(verdict => columns(verdict, setting).map(step => step.typed).join(" "))
+    == ["8 7 4 2 5", "4 2 7 8 0", "9 9 0 3 7", "9 2 9 8 6"]
+  expect marks.verdicts
+      .flat_map(verdict => remarks(verdict, setting))
+      .map(remark => remark.sentence)
+    == List.filled(3, "Your hand was one key along.")
+
+  round = Outcome(marks, setting, Level {})
+  expect round.tagged == 1 and round.slips.map(slip => slip.pattern) == List.filled(15, :neighbor)
 }
 
 // Each has the keys that are hit for 0 to 9, with a dash where the hand runs off the digits.

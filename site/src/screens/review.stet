@@ -20,7 +20,11 @@ pub view ReviewPanel(review: Review) {
         }
       </hgroup>
       // A double tap's second touch may not come up until the review can be left.
-      <button class="primary" on.touchstart={if drill.is_review_held { event.prevent_default() }} on.click={drill.go_on()}>
+      <button
+        class="primary"
+        on.touchstart={if drill.is_review_held { event.prevent_default() }}
+        on.click={drill.go_on()}
+      >
         if drill.past.position() == 0 { "Report" } else { "Next" }
         <kbd aria-hidden="true" class="wide-only">"Enter"</kbd>
       </button>

@@ -59,3 +59,24 @@ test "a hand that's one key along is told so once, and doesn't get an easier pho
   expect tab.texts(css(".findings li")) == ["Neighboring keys 3"]
   expect tab.name_of(css(".key-map")) == "On the top row, you hit 9 for 0, 1 for 2, 3 for 4"
 }
+
+test "in copying, each number that's one key along is told so once, and the level stays" {
+  tab = start_shift()
+  play_cleanly(tab, 2)
+  expect tab.texts(css(".to-copy")) == ["76314", "31679", "99037", "81875"]
+  enter(
+    tab,
+    each("87425 42780 99037 92986", "92986 99037 87425 42780")
+      .words()
+      .list()
+      .map(word => Text(word)),
+  )
+  expect tab.is_visible("1 of 4 copied")
+  expect row(tab, "shown") == "7 6 3 1 4 3 1 6 7 9 9 9 0 3 7 8 1 8 7 5"
+  expect row(tab, "typed") == "8 7 4 2 5 4 2 7 8 0 9 9 0 3 7 9 2 9 8 6"
+  expect tab.texts(css(".remark")) == List.filled(3, "Wrong key. Your hand was one key along.")
+  leave_review(tab)
+  expect tab.texts(css(".dial dd"))[..3] == ["2", "4", "3.2 s"]
+  tab.click("My report")
+  expect tab.is_visible("In plain copying, you mistyped 15 of 20 digits.")
+}
