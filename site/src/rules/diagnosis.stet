@@ -95,10 +95,9 @@ pub fn diagnose(verdict: Verdict, setting: Setting) -> List<Slip> {
 }
 
 // An entry that's matched as a shifted hand is never blamed on her eyes or her memory. Each of its
-// digits is a neighboring key, whatever the wear, the lookalikes or her habits.
+// digits is a neighboring key, whatever the kind of round, the wear, the lookalikes or her habits.
 pub proof fn shifted_hand_is_the_fingers(bibs: [Bib], entries: [Entry], setting: Setting) {
-  require setting.kind == :photo
-  claim if mark(bibs, entries, :photo, setting.keyboard) returns marks {
+  claim if mark(bibs, entries, setting.kind, setting.keyboard) returns marks {
     every verdict in marks.verdicts {
       if is_matched_as_shifted(verdict, marks.entries, setting.keyboard) {
         every slip in diagnose(verdict, setting) {

@@ -75,10 +75,8 @@ pub fn mark(bibs: [Bib], entries: [Entry], kind: RoundKind, keyboard: Keyboard) 
   // Nor does it, or a repeat of it, count as a try at another bib.
   claim every verdict in result.verdicts { is_no_repeat(verdict, result.entries, bibs) }
 
-  // In a photo, no other lineup hides a shifted hand.
-  claim if kind == :photo {
-    every verdict in result.verdicts { shows_any_shift(verdict, result.entries, keyboard) }
-  }
+  // No other lineup hides a shifted hand.
+  claim every verdict in result.verdicts { shows_any_shift(verdict, result.entries, keyboard) }
 
   mark_in_order(bibs, in_order(entries), kind, keyboard)
 }
@@ -121,9 +119,7 @@ fn mark_in_order(
   }
 
   claim every verdict in result.verdicts { is_no_repeat(verdict, result.entries, bibs) }
-  claim if kind == :photo {
-    every verdict in result.verdicts { shows_any_shift(verdict, result.entries, keyboard) }
-  }
+  claim every verdict in result.verdicts { shows_any_shift(verdict, result.entries, keyboard) }
 
   fits = bibs.map(bib => entries.map(entry => fit_of(bib, entry, bibs, kind, keyboard)))
   pairing = pair_up(fits)
@@ -141,7 +137,7 @@ fn verdict_on(
 ) -> Verdict {
   claim result.bib == bib and result.entry == entry and is_faithful(result, entries)
   claim result.is_tagged() == has_exact_entry(result, entries)
-  claim if kind == :photo { shows_any_shift(result, entries, keyboard) }
+  claim shows_any_shift(result, entries, keyboard)
 
   steps = steps_for(bib, if entry is some(at) { entries[at] } else { [] }, kind, keyboard)
   Verdict { bib, entry, steps }

@@ -1,10 +1,11 @@
 // A hand that's one key along gets every digit wrong, though she saw and remembered them all.
 import random { Rng }
 import ./bib { Bib, Entry, Symbol, answer_to, spell }
-import ./dealing { deal_photo }
+import ./dealing { deal_copying, deal_photo }
 import ./diagnosis { Habits, Setting }
 import ./level { Level }
 import ./likeness { Keyboard }
+import ./lineup { line_up }
 import ./marking { mark }
 import ./notation { bibs_of, entries_of, entry_of, round_of }
 import ./outcome { Outcome, habits_in, weak_digits }
@@ -163,4 +164,31 @@ test "a shifted hand gives way only to a match that's as good, whatever is enter
       })
     }
   }
+}
+
+// Such an entry could as well have been meant for the other number.
+fn is_close_to(entry: Entry, other: Bib, keyboard: Keyboard) -> Bool {
+  line_up(other, entry, keyboard).count(step => not step.is_right()) <= 1
+    or shifted_entries(other, keyboard).has(entry)
+}
+
+test "however many numbers are copied one key along, they're judged just as in a photo" (
+  seed: u32,
+  keyboard: Keyboard,
+) {
+  var rng = random.new(seed)
+  bibs = deal_copying(edit rng, [4, 5, 6, 8]).map(runner => runner.bib())
+  entries = bibs.map(bib => {
+    choices = shifted_entries(bib, keyboard)
+      .filter(entry => bibs.all(other => other == bib or not is_close_to(entry, other, keyboard)))
+    (choices + [answer_to(bib)])[rng.below(choices.size + 1)]
+  })
+
+  marks = mark(bibs, entries, :copying, keyboard)
+  expect marks.verdicts.map(verdict => verdict.steps.flat_map(step => step.symbols())) == entries
+  expect marks == mark(bibs, entries, :photo, keyboard)
+
+  (copying, photo) = (Setting { kind: :copying, keyboard }, Setting { kind: :photo, keyboard })
+  expect Outcome(marks, copying, Level {}).slips == Outcome(marks, photo, Level {}).slips
+  expect marks.verdicts.all(verdict => remarks(verdict, copying) == remarks(verdict, photo))
 }
