@@ -28,7 +28,7 @@ A round is kept only if the saved history is still what it was when that round w
 - Bibs may be entered in any order, and each entry is matched to at most one bib. There's one slot for each runner. Exact entries are matched first, then those with one slip, then shifted hands, and then as many others as can be. An entry that's like no bib, or repeats a right one, is matched to none. A slip that spells another runner's bib is taken as that bib, or a repeat of it, so its own bib is missed.
 - **A missed Enter** is no slip, and costs nothing. When you hand in a photo, in the drill or a batch, each entry that's exactly twice as long as its bibs is split in the middle, so long as you've left an entry empty for each second half. A question mark counts toward an entry's length, so one of question marks alone isn't empty here. The halves needn't be right, and are your entries from then on. The review says once that you missed an Enter, however many you did. Nothing is split while you type, or in copying.
 - In a photo, an entry is like a bib if it has one of its digits, and no more against it than for it: a right or swapped digit is two for, a wrong or extra one is two against, and a near miss or one that's left out is one against. A near miss is a lookalike, a neighboring key, or any wrong digit for one that's creased or partly hidden. A question mark in a digit's place counts neither for nor against, and an extra one counts against as any extra key does: 4???? is like 48213 but not like 482, and 4 is like neither.
-- In a photo, an entry is a *shifted hand* for a bib if it's as long, has a question mark for any cover, and every other digit is the neighboring key in one and the same direction: left or right, or on the number pad also up or down, where both 1 and 2 are above the 0. It's like that bib, and is lined up place for place, even if another lineup would earn points. The review says once that the hand was one key along, and each digit counts as a neighboring key from then on. A hand that's only partly shifted, or runs off the digits, is judged slip by slip, and so is any hand in copying.
+- In a photo or in copying, an entry is a *shifted hand* for a bib if it's as long, has a question mark for any cover, and every other digit is the neighboring key in one and the same direction: left or right, or on the number pad also up or down, where both 1 and 2 are above the 0. It's like that bib, and is lined up place for place, even if another lineup would earn points. The review says once that the hand was one key along, and each digit counts as a neighboring key from then on. A hand that's only partly shifted, or runs off the digits, is judged slip by slip, and such an entry can be matched to a number that it wasn't typed under.
 - Each right digit earns a point, and so does a question mark for a covered one. A guess at a covered digit earns nothing, even if it's lucky. A bib is *tagged* when its entry is exactly right.
 
 | A slip in a photo | Is put down to |
@@ -91,7 +91,7 @@ It's only tested that the drill gives you a slot for each runner, splits by the 
 - Each wrong step of a lineup is counted as exactly one slip, except in a number that was passed over in copying.
 - In a photo, each of those gets the cause in the table above, with the doubtful cases settled by your habits. Every slip in copying is the fingers'. That the lineup has found the step that you really took is only tested.
 - In a photo's bib that got an entry, a cover that's lined up with a digit or with nothing is never put down to eyes, memory or fingers. A question mark that's extra or out of order can be. A wrong digit in such a bib is the fingers' only if its key is a neighbor, and a doubtful one or a swap only if you have that habit or the whole hand was shifted.
-- An entry that's matched to a bib for which it's a shifted hand is never blamed on your eyes or memory, and each of its digits is a neighboring key. That it gets matched, and in its turn, is only tested.
+- In a photo or in copying, an entry that's matched to a bib for which it's a shifted hand is never blamed on your eyes or memory, and each of its digits is a neighboring key. That it gets matched, and in its turn, is only tested.
 - Neighbors are just the keys that share an edge on a top row or a number pad. Lookalikes go both ways, and their list is only tested.
 - You're given a habit exactly by the rule above, and so never without such a slip in copying. Picking your last 36 rounds, and counting each round's keyed digits, are only tested.
 

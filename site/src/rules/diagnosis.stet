@@ -45,9 +45,8 @@ pub data Habits { hits_neighbors: Bool = false, swaps_keys: Bool = false }
 
 pub data Setting { kind: RoundKind, keyboard: Keyboard, habits: Habits = Habits {} }
 
-// In copying, a hand that's one key along is judged slip by slip.
 pub fn has_shifted_hand(verdict: Verdict, setting: Setting) -> Bool {
-  setting.kind == :photo and is_shifted_hand(verdict.steps, setting.keyboard)
+  is_shifted_hand(verdict.steps, setting.keyboard)
 }
 
 pub fn diagnose(verdict: Verdict, setting: Setting) -> List<Slip> {

@@ -123,29 +123,22 @@ fn mark_in_order(
 
   fits = bibs.map(bib => entries.map(entry => fit_of(bib, entry, bibs, kind, keyboard)))
   pairing = pair_up(fits)
-  verdicts =
-    List.filled_by(bibs.size, at => verdict_on(bibs[at], pairing[at], entries, kind, keyboard))
+  verdicts = List.filled_by(bibs.size, at => verdict_on(bibs[at], pairing[at], entries, keyboard))
   Marks { entries, verdicts }
 }
 
-fn verdict_on(
-  bib: Bib,
-  entry: Int?,
-  entries: [Entry],
-  kind: RoundKind,
-  keyboard: Keyboard,
-) -> Verdict {
+fn verdict_on(bib: Bib, entry: Int?, entries: [Entry], keyboard: Keyboard) -> Verdict {
   claim result.bib == bib and result.entry == entry and is_faithful(result, entries)
   claim result.is_tagged() == has_exact_entry(result, entries)
   claim shows_any_shift(result, entries, keyboard)
 
-  steps = steps_for(bib, if entry is some(at) { entries[at] } else { [] }, kind, keyboard)
+  steps = steps_for(bib, if entry is some(at) { entries[at] } else { [] }, keyboard)
   Verdict { bib, entry, steps }
 }
 
-// In a photo, a shifted hand is lined up place for place, even if another lineup would earn points.
-fn steps_for(bib: Bib, entry: Entry, kind: RoundKind, keyboard: Keyboard) -> List<Step> {
-  if kind == :photo and entry.size == bib.size {
+// A shifted hand is lined up place for place, even if another lineup would earn points.
+fn steps_for(bib: Bib, entry: Entry, keyboard: Keyboard) -> List<Step> {
+  if entry.size == bib.size {
     place_for_place = List.filled_by(bib.size, at => Step.typed(bib[at], entry[at]))
     if is_shifted_hand(place_for_place, keyboard) { return place_for_place }
   }
@@ -170,8 +163,8 @@ fn fit_of(bib: Bib, entry: Entry, crowd: [Bib], kind: RoundKind, keyboard: Keybo
   // A bib that's entered twice doesn't count as a try at another one.
   if crowd.any(other => entry == answer_to(other)) { return :unlike }
 
-  steps = steps_for(bib, entry, kind, keyboard)
-  is_shifted = kind == :photo and is_shifted_hand(steps, keyboard)
+  steps = steps_for(bib, entry, keyboard)
+  is_shifted = is_shifted_hand(steps, keyboard)
 
   // When the numbers are in plain view, even a wild entry was meant for one of them.
   if kind == :photo and not is_shifted and not is_recognizable(steps, keyboard) { return :unlike }
