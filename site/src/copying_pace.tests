@@ -1,0 +1,100 @@
+// The pace of a copying round, as the page times it and shows it.
+import test_tabs { BrowserTab, css, open_tab, wait }
+import ./rules/notation { round_of }
+import ./tagger { history_key, leave_review, numbers_to_copy, open_after, play_cleanly }
+
+with test_tabs
+
+fn start_copying() -> BrowserTab {
+  tab = open_after(List.filled(2, round_of("482", "482")))
+  tab.click("Carry on with the shift")
+  tab
+}
+
+fn marks(tab: BrowserTab) -> List<Text> { tab.texts(css(".review hgroup > *")) }
+
+// Waits 0.25 s after each digit, or a minute after the one at `stop_at`, and never after Enter.
+fn copy_evenly(tab: BrowserTab, entries: [Text], stop_at: Int? = none) {
+  var typed = 0
+  for entry in entries {
+    for key in entry.chars {
+      tab.press("{key}")
+      wait(if stop_at == typed { 1m } else { 250ms })
+      typed += 1
+    }
+
+    tab.press("enter")
+  }
+}
+
+fn copy_in_bursts(tab: BrowserTab) {
+  for number in numbers_to_copy(tab) {
+    wait(1s)
+    for at, delay in [0ms, 125ms, 125ms, 1400ms, 125ms] {
+      wait(delay)
+      tab.press(number[at..at + 1])
+    }
+
+    tab.press("enter")
+  }
+}
+
+test "twenty digits in bursts, over 10.1 s, are slower than twenty in 5 s, and the report has both" {
+  tab = start_copying()
+  wait(1m)
+  copy_evenly(tab, numbers_to_copy(tab))
+  expect marks(tab) == ["4 of 4 copied", "240 digits a minute"]
+  leave_review(tab)
+  play_cleanly(tab, 5)
+  copy_in_bursts(tab)
+  expect marks(tab) == ["4 of 4 copied", "118 digits a minute"]
+
+  tab.reload()
+  tab.click("My report")
+  expect tab.texts(css(".stats dd")).last() == "158"
+  tab.click("All shifts")
+  expect tab.texts(css("tbody tr > *")).last() == "158"
+}
+
+test "a wrong key isn't a digit that she copied" {
+  tab = start_copying()
+  var entries = numbers_to_copy(tab)
+  entries[1] = "{if entries[1][0] == '1' { 2 } else { 1 }}{entries[1][1..]}"
+  copy_evenly(tab, entries)
+  expect marks(tab) == ["3 of 4 copied", "228 digits a minute"]
+}
+
+test "an interruption counts for 5 s, whether a digit or an Enter comes after it" {
+  tab = start_copying()
+  copy_evenly(tab, numbers_to_copy(tab), stop_at: each(0, 4, 12, 19))
+  expect marks(tab) == ["4 of 4 copied", "123 digits a minute"]
+}
+
+// This was saved when a round's pace was the usual gap between its keys.
+const old_shift = """
+  \{"level":\{"rung":3,"glance":54,"has_clean_photo":true},"shifts":[\{"number":1,"rounds":[
+  \{"kind":"photo","level":\{"rung":3,"glance":50,"has_clean_photo":false},"keyboard":"top_row",
+  "bibs":2,"tagged":1,"points":5,"possible":6,"keyed":6,"key_gap_ms":300,
+  "slips":[\{"step":\{"typed":[\{"clear":8},\{"digit":3}]},"pattern":"lookalike","cause":"eyes"}]},
+  \{"kind":"photo","level":\{"rung":3,"glance":60,"has_clean_photo":false},"keyboard":"top_row",
+  "bibs":2,"tagged":2,"points":6,"possible":6,"keyed":6,"key_gap_ms":300,"slips":[]},
+  \{"kind":"copying","level":\{"rung":3,"glance":54,"has_clean_photo":true},"keyboard":"top_row",
+  "bibs":4,"tagged":4,"points":20,"possible":20,"keyed":20,"key_gap_ms":125,"slips":[]}]}]}
+  """
+
+test "a shift from before rounds were timed keeps its other figures, and has no pace" {
+  tab = open_tab("/")
+  tab.store(:local, history_key, old_shift)
+  tab.click("My report")
+  expect tab.texts(css(".stats dd")) == ["3 of 4", "11 of 12", "6 digits", "0", "Not yet"]
+  expect tab.is_visible("In plain copying, you mistyped 0 of 20 digits.")
+  tab.click("All shifts")
+  expect tab.texts(css("tbody tr > *")).join(",") == "Shift 1,4,3,1,0,0,"
+
+  tab.click("Carry on with the shift")
+  play_cleanly(tab, 5)
+  copy_in_bursts(tab)
+  tab.click("My report")
+  expect tab.texts(css(".stats dd")).last() == "118"
+  expect tab.is_visible("In plain copying, you mistyped 0 of 40 digits.")
+}
