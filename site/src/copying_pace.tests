@@ -1,7 +1,9 @@
 // The pace of a copying round, as the page times it and shows it.
+import json
 import test_tabs { BrowserTab, css, open_tab, wait }
+import ./rules/history { History }
 import ./rules/notation { round_of }
-import ./tagger { history_key, leave_review, numbers_to_copy, open_after, play_cleanly }
+import ./tagger { history_key, leave_review, numbers_to_copy, open_after, play_cleanly, type_keys }
 
 with test_tabs
 
@@ -68,6 +70,53 @@ test "an interruption counts for 5 s, whether a digit or an Enter comes after it
   tab = start_copying()
   copy_evenly(tab, numbers_to_copy(tab), stop_at: each(0, 4, 12, 19))
   expect marks(tab) == ["4 of 4 copied", "123 digits a minute"]
+}
+
+table Key | pressed: Str {
+  digit   | "7"
+  query   | "/"
+  erase   | "backspace"
+  left    | "left"
+  tab     | "tab"
+  enter   | "enter"
+  click   | ""
+}
+
+type Tenths = Int where 0 <= it <= 80
+type Strokes = List<(Tenths, Key)> where it.size <= 12
+
+test "whatever she presses and however she pauses, the pace is her points for the time she took" (
+  strokes: Strokes,
+) {
+  set_time_limit(120s)
+  tab = start_copying()
+  numbers = numbers_to_copy(tab)
+
+  var has_begun = false, taken = 0s
+  for (tenths, key) in strokes {
+    if tab.count(css(".review")) == 1 { break }
+    wait(100ms * tenths)
+    if has_begun { taken += min(100ms * tenths, 5s) }
+    if key is :digit | :query { has_begun = true }
+    if key == :click {
+      tab.click(css(".slots > :last-child .slot"))
+    } else {
+      tab.press(key.pressed)
+    }
+  }
+
+  // She copies the numbers into whichever entries are left.
+  for number in numbers {
+    if tab.count(css(".review")) == 1 { break }
+    type_keys(tab, number)
+    wait(1s)
+    taken += 1s
+    tab.press("enter")
+  }
+
+  points = json.decode<History>(tab.stored(:local, history_key) else "").rounds()[2].points
+  paces = if taken == 0s { List<Text>() } else { ["{1m * points / taken} digits a minute"] }
+  expect marks(tab)[1..] == paces
 }
 
 // This was saved when a round's pace was the usual gap between its keys.
