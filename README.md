@@ -43,6 +43,8 @@ Where an entry can be lined up in several ways, a near miss or a worn digit that
 
 Every slip in a copying round is the fingers'. Copying also settles two doubtful cases: a swap of digits that are side by side, and a neighboring key that could as well be a misreading. They go to the fingers if, over your last 36 rounds, you've made that kind of slip in copying, and at least half as often per digit as in photos. Neighbors are keys that share an edge, on the top row or the number pad, whichever the round's last digit was typed on, even if you used both in that round.
 
+Your **pace** in copying is the digits that you copied rightly, which are the round's points, for each minute, rounded down. Time runs from your first digit or question mark until you hand in, and includes pauses and corrections. Any one wait between keys counts for 5 s at most. Every key that a round uses ends a wait, and so does choosing an entry, but a letter doesn't. For several rounds, the report divides their total digits by their total time. Rounds that were saved before they were timed in this way are left out of the pace, and otherwise count as usual.
+
 | After a photo with | The next has |
 |-|-|
 | A misseen digit, or a missed bib | A fifth more time for each digit, up to 1 s |
@@ -95,6 +97,11 @@ It's only tested that the drill gives you a slot for each runner, splits by the 
 - Neighbors are just the keys that share an edge on a top row or a number pad. Lookalikes go both ways, and their list is only tested.
 - You're given a habit exactly by the rule above, and so never without such a slip in copying. Picking your last 36 rounds, and counting each round's keyed digits, are only tested.
 
+**Pace**
+
+- The pace of any rounds is the timed copying rounds' points for each minute of their saved time, rounded down. There's none just when they have no time. So a round that took longer and got no more right never has the better pace.
+- The stopwatch starts at a digit or question mark, and each later key adds its wait, up to 5 s. That it hears each key, starts afresh for each round and is saved with it is only tested.
+
 **Adapting and dealing**
 
 Each change starts from your saved level. That this is the level of the photo you just saw is only tested.
@@ -128,7 +135,7 @@ Each change starts from your saved level. That this is the level of the photo yo
 
 - That the lineup is the likeliest one, and the pairing of inexact entries the best. Both are compared with a search of every possibility, on small cases. In dealt photos, each kind of single slip is made, and has to be found in its own bib. So are swaps of any two digits, pairs of slips in one bib, each shifted hand, and rough tries that compete with a good one.
 - Where an entry stops being like a bib.
-- Tilt and wear, the review's wording, and all of the report's figures.
+- Tilt and wear, the review's wording, and the report's figures, but for the pace.
 - The page: its timing, keys, storage and drawings, and what it passes to the rules. Page tests see that each bib is in full view, and read back the reviews and reports. They read each digit by comparing its ink with a separate drawing of the ten digits, and it has to be upright. All ten are read that way, creased and not, and have to be marked right.
 - A batch is compared with a plain model of its keys, its clock and its missed Enters. Page tests see that its bibs, entries and keypad are in view together, in windows down to 320 by 560 and 568 by 320. They also see that all ten keys of an entry show, there and in the drill, and that a double tap and Enter don't leave a result.
 - The keypad's taps are drawn with up to four fingers down, and compared with pressing each key in turn. All touches are emulated, and no real phone or screen reader has been tried.
@@ -146,7 +153,7 @@ Run `stet prove --thorough` and `stet test --thorough --scripts` to check it all
 
 | In site/src | What it has |
 |-|-|
-| rules/ | Splitting, lining up, pairing, marking, diagnosing, levels, history and batches, as plain functions |
+| rules/ | Splitting, lining up, pairing, marking, diagnosing, pace, levels, history and batches, as plain functions |
 | drill.stet, timed.stet, keys.stet, taps.stet | The state of the drill and of a batch, what the keys do, and the order of the keypad's taps |
 | screens/ | The first screen, a round, a batch and its result, and the report |
 | pictures/ | The photo, its runners and bibs, and the map of wrong keys, in SVG |

@@ -11,6 +11,7 @@ import ./rules/level { Level }
 import ./rules/likeness { Keyboard }
 import ./rules/marking { Marks, RoundKind, mark }
 import ./rules/outcome { Outcome }
+import ./rules/pace { Stopwatch }
 
 const focusing_time = 900ms
 
@@ -43,7 +44,7 @@ pub var typed = Draft(1)
 
 // The keys that the latest digit was typed on.
 var keyboard = Keyboard.top_row
-var opened_at = Clock.monotonic()
+var stopwatch = Stopwatch()
 
 pub live can_type = @screen == :round and @stage is :viewing | :typing
 pub live has_entries_on_show = @screen == :round and @stage == :typing
@@ -72,6 +73,7 @@ pub fn start_round() {
   }
 
   @typed = Draft(runners.size)
+  @stopwatch = Stopwatch()
   @round = Round {
     position: @past.position(),
     kind,
@@ -121,6 +123,7 @@ task pause_when_away {
 pub fn wait_until_away() { await Window.wait_for(["blur", "visibilitychange"]) }
 
 pub fn obey(command: Command) {
+  @stopwatch.note_key(command is :press(_, _), Clock.monotonic())
   match command {
     :press(symbol, source) => press(symbol, source)
     :erase => erase()
@@ -135,14 +138,14 @@ fn press(symbol: Symbol, source: Keyboard) {
   if not @can_type { return }
   @stage = :typing
   if symbol is :digit(_) { @keyboard = source }
-  @typed.add(symbol, Clock.monotonic() - @opened_at)
+  @typed.add(symbol)
 }
 
 fn erase() {
   if @stage == :typing { @typed.erase() }
 }
 
-pub fn move_to(slot: Int) {
+fn move_to(slot: Int) {
   if @stage == :typing { @typed.move_to(slot) }
 }
 
@@ -172,8 +175,8 @@ fn hand_in() {
   handed_in = if setting.kind == :photo { @typed.with_missed_enters(bibs[0].size) } else { @typed }
   has_missed_enter = handed_in.slots != @typed.slots
   marks = mark(bibs, handed_in.entries(), setting.kind, setting.keyboard)
-  key_gap_ms = @typed.usual_key_gap().map(gap => u16(gap.ms().clamp(1, 60_000)))
-  outcome = Outcome(marks, setting, @round.level, key_gap_ms)
+  microseconds: Size? = if setting.kind == :copying { Size(@stopwatch.time.micros()) } else { none }
+  outcome = Outcome(marks, setting, @round.level, microseconds)
   is_kept = keep(outcome, @round)
   review = Review { marks, setting, outcome, has_missed_enter }
   @stage = if is_kept { :marked(review) } else { :overtaken }

@@ -3,7 +3,6 @@ import json
 import test_tabs { BrowserTab, css, open_tab, wait }
 import ./rules/history { History }
 import ./rules/notation { round_of }
-import ./rules/outcome { Outcome }
 import ./tagger {
   bibs_in_photo, enter, glance, history_key, leave_review, numbers_to_copy, open_after, start_batch,
   tag_first_photo, tag_rightly,
@@ -59,7 +58,7 @@ test "the round is saved as if the halves had been typed apart" {
   tab = tag_first_photo([halves.replace(" ", ""), ""])
   saved = json.decode<History>(tab.stored(:local, history_key) else "").rounds()[0]
   apart = round_of("42~0 28~6", halves)
-  expect Outcome { ..saved, key_gap_ms: none } == apart
+  expect saved == apart
 }
 
 test "nothing is split in copying" {

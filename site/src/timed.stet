@@ -45,7 +45,7 @@ pub fn obey(command: Command) {
   edit playing = @batch else return
   now = Clock.monotonic()
   match command {
-    :press(symbol, _) => playing.press(symbol, now)
+    :press(symbol, _) => playing.press(symbol)
     :erase => playing.erase()
     :go_on => playing.go_on(now)
     :move(slots) | :tab(slots) => playing.move_to(playing.typed.cursor + slots)

@@ -85,7 +85,7 @@ test "however up to four fingers overlap, the entries are those of pressing each
       "Next bib" if in_turn.is_on_last_slot() => continue
       "Next bib" => in_turn.move_to(1)
       "Erase" => in_turn.erase()
-      else => in_turn.add(entry_of(key)[0], 0s)
+      else => in_turn.add(entry_of(key)[0])
     }
 
     finger = [1, 2, 3, 4].first_where(finger => not down.has(finger)) else panic("one is free")

@@ -75,10 +75,10 @@ pub proof fn clock_runs_while_a_photo_shows(
   claim batch.is_over() or batch.photos_to_review().is_empty()
 }
 
-pub fn Batch.press(edit self, symbol: Symbol, now: MonotonicTime) {
+pub fn Batch.press(edit self, symbol: Symbol) {
   claim only_types(old self, self)
 
-  if @is_running() { @typed.add(symbol, @time(now)) }
+  if @is_running() { @typed.add(symbol) }
 }
 
 pub fn Batch.erase(edit self) {

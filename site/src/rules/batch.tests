@@ -10,7 +10,7 @@ fn new_batch(seed: u32, now: MonotonicTime) -> Batch {
 fn tag_photo(edit batch: Batch, now: MonotonicTime) {
   runners = batch.photo_in_view() else panic("no photo is in view")
   for runner in reverse runners {
-    for symbol in answer_to(runner.bib()) { batch.press(symbol, now) }
+    for symbol in answer_to(runner.bib()) { batch.press(symbol) }
     batch.go_on(now)
   }
 }
@@ -105,8 +105,8 @@ test "whatever she does, a batch agrees with a plain model" (seed: u32, moves: L
     for move in moves + [:enter, :wait(4), :enter, :enter, :enter, :enter] {
       model.make(move)
       match move {
-        :seven => batch.press(:digit(7), now)
-        :sevens => for _ in 0..3 + batch.position() / 4 { batch.press(:digit(7), now) }
+        :seven => batch.press(:digit(7))
+        :sevens => for _ in 0..3 + batch.position() / 4 { batch.press(:digit(7)) }
         :erase => batch.erase()
         :back => batch.move_to(batch.typed.cursor - 1)
         :enter => batch.go_on(now)

@@ -6,12 +6,7 @@ import ./missed_enter { split_run_together }
 // This leaves room for two of the longest bibs, with no Enter between them.
 const longest_entry = 10
 
-pub type Draft {
-  pub readonly slots: List<Entry>,
-  pub readonly cursor: Int = 0,
-  last_key_at: Duration? = none,
-  key_gaps: List<Duration> = [],
-}
+pub type Draft { pub readonly slots: List<Entry>, pub readonly cursor: Int = 0 }
   claim 0 <= @cursor < @slots.size
   claim every slot in @slots { slot.size <= longest_entry }
 
@@ -42,7 +37,7 @@ pub fn Draft.is_on_last_slot(self) -> Bool { @cursor == @slots.size - 1 }
 
 pub fn Draft.first_empty_slot(self) -> Int? { @slots.find_where(slot => slot.is_empty()) }
 
-pub fn Draft.add(edit self, symbol: Symbol, now: Duration) {
+pub fn Draft.add(edit self, symbol: Symbol) {
   // A key goes on the end of the current entry, if there's room, and changes no other.
   spec before = (old @slots)[old @cursor]
   claim @cursor == old @cursor and @slots.size == (old @slots).size
@@ -55,14 +50,11 @@ pub fn Draft.add(edit self, symbol: Symbol, now: Duration) {
   claim every at, slot in old @slots { at == @cursor or @slots[at] == slot }
 
   if @slots[@cursor].size == longest_entry { return }
-  if @last_key_at is some(then) { @key_gaps.push(now - then) }
-  @last_key_at = now
   @slots[@cursor].push(symbol)
 }
 
 // In an empty slot, this goes back to the one before.
 pub fn Draft.erase(edit self) {
-  @last_key_at = none
   if @slots[@cursor].pop() is none { @move_to(@cursor - 1) }
 }
 
@@ -70,9 +62,5 @@ pub fn Draft.erase(edit self) {
 pub fn Draft.move_to(edit self, slot: Int) {
   claim @slots == old @slots
 
-  @last_key_at = none
   if 0 <= slot < @slots.size { @cursor = slot }
 }
-
-// The median time between keys within an entry, which one pause doesn't spoil.
-pub fn Draft.usual_key_gap(self) -> Duration? { @key_gaps.sorted().get(@key_gaps.size / 2) }

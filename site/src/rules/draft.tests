@@ -8,7 +8,7 @@ fn after_keys(runners: Int, keys: Str) -> Text {
     match key {
       ' ' => draft.move_to(draft.cursor + 1)
       '<' => draft.erase()
-      else => draft.add(entry_of("{key}")[0], 0s)
+      else => draft.add(entry_of("{key}")[0])
     }
   }
 
@@ -26,23 +26,6 @@ expect after_keys(1, "123456789?12") == "123456789?|"
 test "an empty slot isn't an entry" {
   var draft = Draft(3)
   draft.move_to(1)
-  draft.add(:digit(7), 0s)
+  draft.add(:digit(7))
   expect draft.entries() == [entry_of("7")]
-}
-
-test "the usual gap leaves out the time between entries, and isn't moved by a pause" {
-  var draft = Draft(2)
-  expect draft.usual_key_gap() is none
-  for now in [0ms, 200ms, 500ms] { draft.add(:digit(1), now) }
-  draft.move_to(1)
-  for now in [5s, 60s] { draft.add(:digit(1), now) }
-  expect draft.usual_key_gap() == 300ms
-}
-
-test "the time that a correction takes isn't a gap between keys" {
-  var draft = Draft(1)
-  draft.add(:digit(1), 0s)
-  draft.erase()
-  draft.add(:digit(2), 5s)
-  expect draft.usual_key_gap() is none
 }

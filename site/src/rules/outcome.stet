@@ -17,17 +17,17 @@ pub data Outcome {
   // The places of the bibs that got an entry, which are all that she had a chance to mistype.
   keyed: u8,
   slips: List<Slip>,
-  // The usual time from one digit's key to the next.
-  key_gap_ms: u16? = none,
+  // How long a copying round took. Photos aren't timed, and nor were an older version's rounds.
+  microseconds: Size? = none,
 }
 
-pub Outcome is Json
+pub Outcome is Json { removed = ["key_gap_ms"] }
 
 pub fn Outcome.new(
   marks: Marks,
   setting: Setting,
   level: Level,
-  key_gap_ms: u16? = none,
+  microseconds: Size? = none,
 ) -> Outcome {
   // What's kept is what was marked.
   claim result.kind == setting.kind and result.keyboard == setting.keyboard
@@ -48,7 +48,7 @@ pub fn Outcome.new(
     possible: u8(verdicts.sum(verdict => verdict.bib.size)),
     keyed: u8(verdicts.sum(verdict => if verdict.entry is none { 0 } else { verdict.bib.size })),
     slips: verdicts.flat_map(verdict => diagnose(verdict, setting)),
-    key_gap_ms,
+    microseconds,
   }
 }
 
@@ -63,13 +63,6 @@ pub fn digits_lost(rounds: [Outcome], cause: Cause) -> Int {
 }
 
 pub fn digits_keyed(rounds: [Outcome]) -> Int { rounds.sum(round => Int(round.keyed)) }
-
-// Digits a minute, at the average of her copying rounds' usual gaps.
-pub fn copying_pace(rounds: [Outcome]) -> Int? {
-  gaps = of_kind(rounds, :copying).filter_map(round => round.key_gap_ms)
-  total_ms = gaps.sum(gap => Int(gap))
-  if total_ms == 0 { none } else { 60_000 * gaps.size / total_ms }
-}
 
 pub fn habits_in(rounds: [Outcome]) -> Habits {
   claim result.hits_neighbors == is_habit(rounds, [:neighbor, :misread_or_neighbor])

@@ -29,16 +29,6 @@ test "a bib that she missed gave her no chance to swap its digits" {
   expect not habits_in([one_in_eight, round_of("482 917", "428")]).swaps_keys
 }
 
-fn timed(kind: RoundKind, key_gap_ms: u16?) -> Outcome {
-  Outcome { ..round_of("482", "482", kind), key_gap_ms }
-}
-
-test "her pace is that of the average gap, in copying alone" {
-  rounds = [timed(:copying, 200), timed(:photo, 900), timed(:copying, 400), timed(:copying, none)]
-  expect copying_pace(rounds) == 200
-  expect copying_pace([timed(:photo, 900)]) is none
-}
-
 test "both digits of a misreading or a wrong key are practiced, but not a forgotten one" {
   expect weak_digits([round_of("4821", "4321")]) == [3, 8]
   expect weak_digits([round_of("4821", "5821", :copying)]) == [4, 5]

@@ -33,7 +33,11 @@ pub view BatchResult(score: Score, to_review: List<Answered>) {
       <div><dt>"Time"</dt><dd>{score.time_label()}</dd></div>
       <div><dt>"Bibs an hour"</dt><dd>{score.bibs_an_hour().with_commas()}</dd></div>
     </dl>
-    <BatchOffer label="Start another batch" disabled={@is_held} on.touchstart={if @is_held { event.prevent_default() }}/>
+    <BatchOffer
+      label="Start another batch"
+      disabled={@is_held}
+      on.touchstart={if @is_held { event.prevent_default() }}
+    />
     if not to_review.is_empty() {
       <h2>"Photos with an untagged bib"</h2>
       <ul class="photos">

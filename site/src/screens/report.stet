@@ -5,7 +5,8 @@ import ../drill
 import ../rules/batch_log { batches_kept }
 import ../rules/diagnosis { Cause }
 import ../rules/history { Shift, shift_length, shifts_kept }
-import ../rules/outcome { Outcome, copying_pace, digits_lost }
+import ../rules/outcome { Outcome, digits_lost }
+import ../rules/pace { copying_pace }
 import ../rules/summary { main_causes, totals_of, worst_causes }
 import ../timed
 import ./batch_offer { BatchOffer }

@@ -11,7 +11,7 @@ fn mixed_rounds() -> List<Outcome> {
   [
     round_of("482 917", "917 482"),
     round_of("4821 9?73", "4321 9573"),
-    Outcome { ..round_of("48215 73066", "48215 73067", :copying), key_gap_ms: 400 },
+    Outcome { ..round_of("48215 73066", "48215 73067", :copying), microseconds: 3_600_000 },
     round_of("8012 7355", "3021 1355"),
     round_of("4821 7305", "3821"),
   ]

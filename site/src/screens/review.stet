@@ -1,7 +1,7 @@
 // What's shown beside the photo once a round is marked.
 import ../drill { Review }
 import ../rules/bib { spell }
-import ../rules/outcome { copying_pace }
+import ../rules/pace { copying_pace }
 import ./lineup_card { LineupCard }
 
 pub view ReviewPanel(review: Review) {

@@ -2,7 +2,8 @@
 import fields
 import extra/data_table
 import ../rules/history { Shift }
-import ../rules/outcome { copying_pace, digits_lost, of_kind }
+import ../rules/outcome { digits_lost, of_kind }
+import ../rules/pace { copying_pace }
 import ../rules/summary { totals_of }
 
 data ShiftRow {

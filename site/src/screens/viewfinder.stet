@@ -110,7 +110,12 @@ pub view BatchViewfinder(batch: Batch) {
 }
 
 view RoundSlot(at: Int) {
-  <Slot typed={drill.typed} at={at} can_type={drill.can_type} on.choose={drill.move_to(at)}/>
+  <Slot
+    typed={drill.typed}
+    at={at}
+    can_type={drill.can_type}
+    on.choose={drill.obey(:move(at - drill.typed.cursor))}
+  />
 }
 
 view Slot(typed: Draft, at: Int, can_type: Bool, on.choose) {
