@@ -1,6 +1,6 @@
 #!/usr/bin/env node
 // What a page test can't do: take the focus from the window, press a real number pad's keys, number
-// its fingers as a phone does, and look at the pixels of a flashed photo.
+// its fingers as a phone does, change the font size, and look at the pixels of a flashed photo.
 import assert from "node:assert/strict";
 import { runChecks } from "./support/chromium.mjs";
 
@@ -167,6 +167,64 @@ async function typesWithTwoThumbs(tab, height, tremor) {
   assert.ok(await tab.run(() => visualViewport.scale > 1));
 }
 
+async function resize(tab, [width, height, fontSize]) {
+  await tab.send("Emulation.setDeviceMetricsOverride", { width, height, deviceScaleFactor: 1, mobile: false });
+  await tab.send("Page.setFontSizes", { fontSizes: { standard: fontSize } });
+  assert.deepEqual(
+    await tab.run(() => [innerWidth, innerHeight, parseFloat(getComputedStyle(document.documentElement).fontSize)]),
+    [width, height, fontSize]);
+}
+
+// This runs in the page. It scrolls the window to each number and entry, as she could, and gives
+// those that still aren't wholly in view, or whose keys don't fit.
+function findCutOff() {
+  const isInside = (inner, outer) => inner.left >= outer.left - 0.5 && inner.right <= outer.right + 0.5
+    && inner.top >= outer.top - 0.5 && inner.bottom <= outer.bottom + 0.5;
+
+  return [...document.querySelectorAll(".to-copy, .slot")].filter((part) => {
+    scrollBy(0, part.getBoundingClientRect().top - 10);
+    const box = part.getBoundingClientRect();
+    const keys = new Range();
+    keys.selectNodeContents(part);
+    return !isInside(box, new DOMRect(0, 0, innerWidth, innerHeight))
+      || !isInside(box, part.closest(".viewfinder").getBoundingClientRect())
+      || !isInside(keys.getBoundingClientRect(), box)
+      || document.elementFromPoint(box.right - 4, box.bottom - 4) !== part;
+  }).map((part) => part.ariaLabel ?? part.textContent);
+}
+
+// Each window is a width, a height and the browser's font size.
+const windows = [[480, 320, 16], [568, 320, 20], [640, 360, 24], [320, 200, 16]];
+
+async function showsEntriesWhole(tab) {
+  const slots = await tab.waitFor(".slot");
+  assert.equal(slots.length, 4);
+  for (const [at, length] of [5, 7, 8, 10].entries()) {
+    for (let key = 0; key < length; key++) await tab.press("8", "Digit8");
+    if (at < 3) await tab.press("ArrowRight");
+  }
+
+  for (const window of windows) {
+    await resize(tab, window);
+    assert.deepEqual(await tab.run(findCutOff), [], `cut off in ${window}`);
+  }
+}
+
+async function showsCopyingWhole(tab) {
+  await startSlowShift(tab);
+  await giveUpOnPhoto(tab);
+  await giveUpOnPhoto(tab);
+  assert.equal((await tab.waitFor(".to-copy")).length, 4);
+  await showsEntriesWhole(tab);
+}
+
+async function showsAPhotosEntriesWhole(tab) {
+  await startSlowShift(tab);
+  await tab.waitFor(".time-left");
+  await tab.press("/", "Slash");
+  await showsEntriesWhole(tab);
+}
+
 // This runs in the page. It gives the share of each cover's place that isn't bare paper, the share
 // of each digit's stroke that shows as ink, and whether every digit ends up the right way round.
 async function measure(screenshot) {
@@ -225,5 +283,7 @@ await runChecks({
   "a round on a real number pad is judged by the pad's neighbors": copiesOnTheNumberPad,
   "three taps count in order however they overlap, with fingers numbered as on a phone": (tab) => typesWithTwoThumbs(tab, 800, 0),
   "so do those of unsteady thumbs, on a page that can scroll": (tab) => typesWithTwoThumbs(tab, 560, 2),
+  "in small windows and with large text, no number to copy or entry is cut off": showsCopyingWhole,
+  "nor is an entry for a photo": showsAPhotosEntriesWhole,
   "each kind of cover can be seen in the flash, and so can most of every other digit": drawsCoversAndDigits,
 });
