@@ -194,7 +194,8 @@ function findCutOff() {
 }
 
 // Each window is a width, a height and the browser's font size.
-const windows = [[480, 320, 16], [568, 320, 20], [640, 360, 24], [320, 200, 16]];
+const windows = [320, 390, 480, 568, 640, 844, 1100, 1600].flatMap((width) =>
+  [200, 320, 360, 560, 900, 1700].flatMap((height) => [12, 16, 20, 24].map((fontSize) => [width, height, fontSize])));
 
 async function showsEntriesWhole(tab) {
   const slots = await tab.waitFor(".slot");
@@ -204,10 +205,14 @@ async function showsEntriesWhole(tab) {
     if (at < 3) await tab.press("ArrowRight");
   }
 
+  const faults = [];
   for (const window of windows) {
     await resize(tab, window);
-    assert.deepEqual(await tab.run(findCutOff), [], `cut off in ${window}`);
+    const parts = await tab.run(findCutOff);
+    if (parts.length > 0) faults.push(`${window}: ${parts}`);
   }
+
+  assert.deepEqual(faults, [], `something is cut off in ${faults.length} of ${windows.length} windows`);
 }
 
 async function showsCopyingWhole(tab) {
@@ -222,6 +227,16 @@ async function showsAPhotosEntriesWhole(tab) {
   await startSlowShift(tab);
   await tab.waitFor(".time-left");
   await tab.press("/", "Slash");
+  await showsEntriesWhole(tab);
+}
+
+async function showsABatchsEntriesWhole(tab) {
+  await tab.run(() => document.querySelector(".offer button").click());
+  while ((await tab.waitFor(".slot")).length < 4) {
+    await tab.press("Enter");
+    await sleep(100);
+  }
+
   await showsEntriesWhole(tab);
 }
 
@@ -283,7 +298,8 @@ await runChecks({
   "a round on a real number pad is judged by the pad's neighbors": copiesOnTheNumberPad,
   "three taps count in order however they overlap, with fingers numbered as on a phone": (tab) => typesWithTwoThumbs(tab, 800, 0),
   "so do those of unsteady thumbs, on a page that can scroll": (tab) => typesWithTwoThumbs(tab, 560, 2),
-  "in small windows and with large text, no number to copy or entry is cut off": showsCopyingWhole,
+  "in any window and at any font size up to 24, no number to copy or entry is cut off": showsCopyingWhole,
   "nor is an entry for a photo": showsAPhotosEntriesWhole,
+  "nor is one in a batch": showsABatchsEntriesWhole,
   "each kind of cover can be seen in the flash, and so can most of every other digit": drawsCoversAndDigits,
 });

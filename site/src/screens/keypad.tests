@@ -1,6 +1,6 @@
-import test_tabs { BoundingBox, BrowserTab, css }
+import test_tabs { BoundingBox, BrowserTab, css, open_tab, wait }
 import ../rules/likeness { Keyboard }
-import ../tagger { enter, glance, start_shift, type_keys }
+import ../tagger { enter, glance, history_key, start_shift, type_keys }
 
 with test_tabs
 
@@ -73,4 +73,17 @@ test "the keys that touch on the screen are those that count as neighbors" {
       expect share_an_edge(keys[a], keys[b]) == Keyboard.number_pad.are_neighbors(a, b)
     }
   }
+}
+
+test "the keypad stays under her thumb when the photo gives way to its entries" {
+  set_time_limit(120s)
+  (width, height) = each((320, 560), (390, 800), (480, 320), (320, 200))
+  tab = open_tab("/")
+  tab.store(:local, history_key, `{"level":{"rung":9}}`)
+  tab.resize(width, height)
+  tab.click("Start a shift")
+  wait(1s)
+  keypad = tab.bounding_box(css(".keypad"))
+  tab.press("7")
+  expect tab.count(css(".slot")) == 4 and tab.bounding_box(css(".keypad")) == keypad
 }
