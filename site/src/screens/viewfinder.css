@@ -2,7 +2,9 @@
   position: relative;
   display: grid;
   aspect-ratio: 960 / 540;
-  overflow: hidden;
+
+  /* Unlike `hidden`, this lets the frame grow taller than a photo, to hold what's in it. */
+  overflow: clip;
   border-radius: 14px;
   background: radial-gradient(at 50% 40%, #343846, #1b1d25);
   color: #f4f2ee;
@@ -15,7 +17,7 @@
   gap: clamp(0.5rem, 3cqw, 1.75rem);
   place-content: center;
   justify-items: center;
-  padding: 0.75rem;
+  padding: 0.75rem min(0.75rem, 4cqw);
   text-align: center;
 
   h2 {
@@ -119,6 +121,14 @@
   }
 }
 
+/* With the keypad below it, a photo's frame mustn't grow as she starts to type. It's wide enough
+   here to hold the entries. */
+@media (width < 62rem) and (orientation: portrait) {
+  .viewfinder:not(.copying) {
+    min-height: 0;
+  }
+}
+
 /* Every photo of a batch is one size, so the keypad never moves under her thumb. In a low window
    it loses some sky and road, which leaves room for the entries and the keypad. */
 .viewfinder.batch {
@@ -148,6 +158,6 @@
     height: auto;
     padding: 0;
     border-top-width: 1.2cqw;
-    --type-size: min(5cqw, 2rem);
+    --type-size: min(5cqw, 2rem, 0.45 * var(--entries-height));
   }
 }
