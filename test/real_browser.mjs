@@ -1,6 +1,6 @@
 #!/usr/bin/env node
-// What a page test can't do: take the focus from the window, press a real number pad's keys, number
-// its fingers as a phone does, change the font size, and look at the pixels of a flashed photo.
+// What a page test can't do: take the focus from the window, press a real keyboard's keys, number its
+// fingers as a phone does, change the font size, and look at the pixels of a flashed photo.
 import assert from "node:assert/strict";
 import { runChecks } from "./support/chromium.mjs";
 
@@ -108,6 +108,28 @@ async function copiesOnTheNumberPad(tab) {
 
   assert.deepEqual(await tab.waitFor(".review h2"), ["3 of 4 copied"]);
   assert.equal((await tab.waitFor(".remark"))[0], `Wrong key. ${hit} is the key next to ${meant}.`);
+}
+
+async function holdsShiftTooLong(tab) {
+  async function typeIt() {
+    await tab.press("3", "Digit3");
+    for (const [key, code] of [["?", "Slash"], ["%", "Digit5"], ["*", "Digit8"]]) await tab.press(key, code, { shift: true });
+    assert.equal((await tab.waitFor(".slot"))[0], "3?58");
+  }
+
+  await tab.run(() => document.querySelector(".offer button").click());
+  await tab.waitFor(".slot");
+  await typeIt();
+
+  await tab.run(() => document.querySelector(".wordmark").click());
+  await tab.waitFor(".hero");
+  await startSlowShift(tab);
+  await tab.waitFor(".time-left");
+  await typeIt();
+  for (let entry = 0; entry < 4; entry++) await tab.press("Enter");
+  await tab.waitFor(".review");
+  const saved = await tab.run(() => JSON.parse(localStorage["bib-numbers-at-a-glance"]));
+  assert.equal(saved.shifts[0].rounds[0].keyboard, "top_row");
 }
 
 // Every way that these keys can go down in order and come up, as in ["+7", "+2", "-7", "-2"].
@@ -296,6 +318,7 @@ await runChecks({
   "a window that loses the focus pauses the photo, though its tab still shows": pausesOnBlur,
   "a batch is timed by the real clock, but not while the window has lost the focus": timesABatch,
   "a round on a real number pad is judged by the pad's neighbors": copiesOnTheNumberPad,
+  "Shift that's held after a question mark still gives digits, in a batch and in the drill": holdsShiftTooLong,
   "three taps count in order however they overlap, with fingers numbered as on a phone": (tab) => typesWithTwoThumbs(tab, 800, 0),
   "so do those of unsteady thumbs, on a page that can scroll": (tab) => typesWithTwoThumbs(tab, 560, 2),
   "in any window and at any font size up to 24, no number to copy or entry is cut off": showsCopyingWhole,

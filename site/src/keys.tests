@@ -47,3 +47,11 @@ test "on any layout, no key at or beside the top row's digits erases or ends a b
     }
   }
 }
+
+fn with_shift(key: Str, code: Str) -> Command? { command_for(KeyEvent { key, code, shift: true }) }
+
+test "on a US keyboard, Shift that's held after a question mark doesn't spoil the next digits" {
+  expect with_shift("?", "Slash") is some(:press(:question_mark, _))
+  expect with_shift("%", "Digit5") == :press(:digit(5), :top_row)
+  expect with_shift("*", "Digit8") == :press(:digit(8), :top_row)
+}

@@ -78,8 +78,9 @@ async function openTab(call, address) {
       throw new Error(`Nothing matched ${selector}: ${await tab.run(() => document.body.innerText)}`);
     },
 
-    async press(key, code = key) {
-      for (const type of ["keyDown", "keyUp"]) await send("Input.dispatchKeyEvent", { type, key, code });
+    async press(key, code = key, { shift = false } = {}) {
+      const modifiers = shift ? 8 : 0;
+      for (const type of ["keyDown", "keyUp"]) await send("Input.dispatchKeyEvent", { type, key, code, modifiers });
     },
   };
 
