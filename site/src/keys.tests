@@ -55,3 +55,32 @@ test "on a US keyboard, Shift that's held after a question mark doesn't spoil th
   expect with_shift("%", "Digit5") == :press(:digit(5), :top_row)
   expect with_shift("*", "Digit8") == :press(:digit(8), :top_row)
 }
+
+test "on any layout, a top row key with Shift gives its digit, unless it types ? or / or a digit" {
+  for digit in 0..=9 {
+    for key in List.filled_by(95, at => "{Char(u8(32 + at))}") + ["Dead", "§", "№"] {
+      symbol = match key {
+        "?" | "/" => Symbol.question_mark
+        else => Symbol.digit(key.parse_digits(10) else digit)
+      }
+
+      expect with_shift(key, "Digit{digit}") == :press(symbol, :top_row)
+    }
+  }
+}
+
+test "Shift changes nothing on the number pad" {
+  pad = [
+    ("*", "Multiply"), ("/", "Divide"), ("-", "Subtract"), ("+", "Add"), ("Enter", "Enter"),
+    ("Delete", "Decimal"), ("Clear", "5"), ("8", "8"),
+  ]
+  for (key, name) in pad {
+    expect meaning(key, "Numpad{name}") is not none
+    expect with_shift(key, "Numpad{name}") == meaning(key, "Numpad{name}")
+  }
+}
+
+test "the browser keeps its shortcuts that have Shift and a digit" {
+  expect command_for(KeyEvent { key: "%", code: "Digit5", shift: true, meta: true }) is none
+  expect command_for(KeyEvent { key: "%", code: "Digit5", shift: true, ctrl: true }) is none
+}
