@@ -15,6 +15,12 @@ pub fn command_for(event: KeyEvent) -> Command? {
   }
 
   if digit_named(event.key) is some(digit) { return :press(:digit(digit), :top_row) }
+
+  // Shift may still be down from a question mark.
+  if event.shift and event.key is not "?" | "/" and event.code.strip_prefix("Digit") is some(name) {
+    return :press(:digit(try digit_named(name)), :top_row)
+  }
+
   match event.key {
     "?" | "/" | "*" | "." => :press(:question_mark, :top_row)
     "-" | "+" if is_by_top_row_digits(event.code) => none
