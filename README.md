@@ -7,10 +7,6 @@ A number entry drill for race photo taggers. It flashes a drawn finish photo, yo
 
 It's written in Stet, whose pages are experimental, and it has only been tried in Chromium. It has no server, and your latest 20 shifts and 20 batches are kept in your browser.
 
-## An open question
-
-What if a photo has more entries of twice its bibs' length than empty ones, as in 420286, 517903 and an empty entry for three runners? For now none is split. Splitting the first would make the order of your entries matter. Choosing by their digits would let a question mark add a wrong tag, and choosing the better one would give you four tries at three runners.
-
 ## Using it
 
 A shift is ten photos and two copying rounds, and ends with a report. Type each bib, in any order, and press Enter or Space after it. An entry holds ten keys, and is set smaller after seven so that they all show. Type `?` for a digit that's fully covered. With Shift held, a digit key on the top row gives its digit, unless it types `?` or `/` on your keyboard. On a number pad, `/`, `*` and `.` do for `?`, `+` for Enter and `-` for Backspace. A key that's no digit is never taken for a wrong key: a letter is ignored, and the pad's other keys keep their meanings, though they touch its digits.
@@ -28,7 +24,7 @@ A round is kept only if the saved history is still what it was when that round w
 ## Its rules
 
 - Bibs may be entered in any order, and each entry is matched to at most one bib. There's one slot for each runner. Exact entries are matched first, then those with one slip, then shifted hands, and then as many others as can be. An entry that's like no bib, or repeats a right one, is matched to none. A slip that spells another runner's bib is taken as that bib, or a repeat of it, so its own bib is missed.
-- **A missed Enter** is no slip, and costs nothing. When you hand in a photo, in the drill or a batch, each entry that's exactly twice as long as its bibs is split in the middle, so long as you've left an entry empty for each second half. A question mark counts toward an entry's length, so one of question marks alone isn't empty here. The halves needn't be right, and are your entries from then on. The review says once that you missed an Enter, however many you did. Nothing is split while you type, or in copying.
+- **A missed Enter** is no slip, and costs nothing. When you hand in a photo, in the drill or a batch, each entry that's exactly twice as long as its bibs is split in the middle, so long as you've left an entry empty for each second half. With too few empty entries, nothing is split, as in 420286, 517903 and one empty entry for three runners. A question mark counts toward an entry's length, and an entry of question marks alone isn't empty here. The halves needn't be right, and are your entries from then on. The review says once that you missed an Enter, however many you did. Nothing is split while you type, or in copying.
 - In a photo, an entry is like a bib if it has one of its digits, and no more against it than for it: a right or swapped digit is two for, a wrong or extra one is two against, and a near miss or one that's left out is one against. A near miss is a lookalike, a neighboring key, or any wrong digit for one that's creased or partly hidden. A question mark in a digit's place counts neither for nor against, and an extra one counts against as any extra key does: 4???? is like 48213 but not like 482, and 4 is like neither.
 - In a photo or in copying, an entry is a *shifted hand* for a bib if it's as long, has a question mark for any cover, and every other digit is the neighboring key in one and the same direction: left or right, or on the number pad also up or down, where both 1 and 2 are above the 0. It's like that bib, and is lined up place for place, even if another lineup would earn points. The review says once that the hand was one key along, and each digit counts as a neighboring key from then on. A hand that's only partly shifted, or runs off the digits, is judged slip by slip, and such an entry can be matched to a number that it wasn't typed under.
 - Each right digit earns a point, and so does a question mark for a covered one. A guess at a covered digit earns nothing, even if it's lucky. A bib is *tagged* when its entry is exactly right.
@@ -68,6 +64,11 @@ The first screen and the report offer a batch, even during a shift. It has 12 fr
 - **The result** has the bibs tagged, the wrong tags, the time to the nearest tenth of a second, and *bibs an hour*: those tagged for each hour of the exact time, rounded down. It shows again each photo with an untagged bib, with the halves of any entry that was split. It offers another batch, by a button that doesn't take the focus and is off for the first 0.4 s, so neither Enter nor a double tap on the keypad leaves it.
 - A batch **passes** with at least 27 tagged and no wrong tag. That pass mark is a judgment, and not a measured standard.
 - **Keeping.** A finished batch is kept whatever other tabs did meanwhile, even "Start over", and never stops their rounds from counting. The report lists the latest 20, newest first. The *best* of those 20 is the one that passed with most bibs an hour, as rounded down, and the earlier in a tie. "Start over" erases the batches too.
+
+## Its limits
+
+- A missed Enter with a key too many or too few isn't forgiven.
+- The report's chart is blank in high contrast.
 
 ## What's proved
 
