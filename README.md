@@ -11,7 +11,7 @@ It's written in Stet, whose pages are experimental, and it has only been tried i
 
 A shift is ten photos and two copying rounds, and ends with a report. Type each bib, in any order, and press Enter or Space after it. An entry holds ten keys, and is set smaller after seven so that they all show. Type `?` for a digit that's fully covered. With Shift held, a digit key on the top row gives its digit, unless it types `?` or `/` on your keyboard. On a number pad, `/`, `*` and `.` do for `?`, `+` for Enter and `-` for Backspace. A key that's no digit is never taken for a wrong key: a letter is ignored, and the pad's other keys keep their meanings, though they touch its digits.
 
-There's a keypad on the screen too. Each tap on it counts once, in the order that your fingers went down, however they overlap. A tap is typed when it has come up, and so have all that went down before it. A finger that scrolls or zooms the page, or slides more than 15 pixels, types nothing. A touch that begins in the first 0.4 s of a review or a result doesn't press its button, so a double tap skips neither.
+There's a keypad on the screen too. Each tap on it counts once, in the order that your fingers went down, however they overlap. A key is typed once its finger and all the earlier ones are up. A finger that scrolls or zooms the page, or slides more than 15 pixels, types nothing. A touch that begins in the first 0.4 s of a review or a result doesn't press its button, so a double tap skips neither.
 
 In any window from 320 by 200 up, at font sizes up to 24, each entry and each number to copy can be seen whole, or scrolled to.
 
@@ -125,7 +125,7 @@ Each change starts from your saved level. That this is the level of the photo yo
 
 **Keeping**
 
-- Taps that are waiting are typed in the order that they went down, each once, and none while its finger is down. Telling a tap from a drag or a click, and which finger came up, are only tested.
+- Taps that are waiting are typed in the order that they went down, each once, and none while its finger is down. A finger that drags loses no other finger's tap. Telling a tap from a drag or a click, and which finger came up, are only tested.
 - A key goes on the end of the current entry, up to ten, and changes no other. Erasing is only tested.
 - A round is kept with its level, and the tags, points and slips that it was marked with. It begins a shift just when the last has twelve rounds. Adding it to the history loses no earlier round, but for the oldest shift's when a 21st begins.
 - Adding a batch to the list loses no other, but for the oldest of 20. That it's added to the newest saved list is only tested.
@@ -138,10 +138,10 @@ Each change starts from your saved level. That this is the level of the photo yo
 
 - That the lineup is the likeliest one, and the pairing of inexact entries the best. Both are compared with a search of every possibility, on small cases. In dealt photos, each kind of single slip is made, and has to be found in its own bib. So are swaps of any two digits, pairs of slips in one bib, each shifted hand, and rough tries that compete with a good one.
 - Where an entry stops being like a bib.
-- Tilt and wear, the review's wording, and the report's figures, but for the pace.
+- Tilt and wear, the review's wording, and all of the report's figures but the pace.
 - The page: its timing, keys, storage and drawings, and what it passes to the rules. Page tests see that each bib is in full view, and read back the reviews and reports. They read each digit by comparing its ink with a separate drawing of the ten digits, and it has to be upright. All ten are read that way, creased and not, and have to be marked right.
 - A batch is compared with a plain model of its keys, its clock and its missed Enters. Page tests see that its bibs, entries and keypad are in view together, in windows down to 320 by 560 and 568 by 320. They also see that all ten keys of an entry show, there and in the drill, and that a double tap and Enter don't leave a result.
-- The keypad's taps are drawn with up to four fingers down, and compared with pressing each key in turn. All touches are emulated, and no real phone or screen reader has been tried.
+- Random runs of taps on the keypad, with up to four fingers down, are compared with pressing each key in turn. All touches are emulated, and no real phone or screen reader has been tried.
 - test/real_browser.mjs tries the built site for what a page test can't: a window that loses the focus, a batch on the real clock, a number pad's key codes, a held Shift, three taps in every overlap with a phone's finger numbers and unsteady thumbs, that no entry or number to copy is cut off in 48 windows at four font sizes, the pixels of covers and digits in a flashed photo, and that no style or outer shape turns or mirrors a digit.
 
 That a crease or a pouch leaves enough of each digit to tell it from the rest was only checked by eye.

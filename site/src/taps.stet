@@ -21,6 +21,8 @@ pub fn Taps.new() -> Taps { Taps {} }
 
 spec fn Taps.commands(self) -> [Command] { @waiting.map(tap => tap.command) }
 
+spec fn Taps.apart_from(self, id: Int) -> [Tap] { @waiting.filter(tap => tap.finger?.id != id) }
+
 pub fn Taps.put_down(edit self, finger: Finger, command: Command) {
   claim @commands() == (old self).commands() + [command]
 
@@ -29,6 +31,8 @@ pub fn Taps.put_down(edit self, finger: Finger, command: Command) {
 }
 
 pub fn Taps.slide(edit self, to: Finger) {
+  claim identical(@apart_from(to.id), (old self).apart_from(to.id))
+
   at = @place_of(to.id) else return
   from = @waiting[at].finger else return
   if (to.x - from.x).hypot(to.y - from.y) > longest_slide { @call_off(to.id) }
@@ -40,8 +44,10 @@ pub fn Taps.lift(edit self, id: Int) {
   if @place_of(id) is some(at) { @waiting[at].finger = none }
 }
 
-// A finger that hasn't come up types nothing.
+// If this finger is still down, it will type nothing. Every other tap keeps its turn.
 pub fn Taps.call_off(edit self, id: Int) {
+  claim identical(@apart_from(id), (old self).apart_from(id))
+
   at = @place_of(id) else return
   _ = @waiting.remove(at)
   @in_a_row = 0
