@@ -123,17 +123,18 @@ test "whatever she presses and however she pauses, the pace is her points for th
 const old_shift = """
   \{"level":\{"rung":3,"glance":54,"has_clean_photo":true},"shifts":[\{"number":1,"rounds":[
   \{"kind":"photo","level":\{"rung":3,"glance":50,"has_clean_photo":false},"keyboard":"top_row",
-  "bibs":2,"tagged":1,"points":5,"possible":6,"keyed":6,"key_gap_ms":300,
-  "slips":[\{"step":\{"typed":[\{"clear":8},\{"digit":3}]},"pattern":"lookalike","cause":"eyes"}]},
+  "bibs":2,"tagged":1,"points":5,"possible":6,"keyed":6,
+  "slips":[\{"step":\{"typed":[\{"clear":8},\{"digit":3}]},"pattern":"lookalike","cause":"eyes"}],
+  "key_gap_ms":300},
   \{"kind":"photo","level":\{"rung":3,"glance":60,"has_clean_photo":false},"keyboard":"top_row",
-  "bibs":2,"tagged":2,"points":6,"possible":6,"keyed":6,"key_gap_ms":300,"slips":[]},
+  "bibs":2,"tagged":2,"points":6,"possible":6,"keyed":6,"slips":[],"key_gap_ms":300},
   \{"kind":"copying","level":\{"rung":3,"glance":54,"has_clean_photo":true},"keyboard":"top_row",
-  "bibs":4,"tagged":4,"points":20,"possible":20,"keyed":20,"key_gap_ms":125,"slips":[]}]}]}
+  "bibs":4,"tagged":4,"points":20,"possible":20,"keyed":20,"slips":[],"key_gap_ms":125}]}]}
   """
 
 test "a shift from before rounds were timed keeps its other figures, and has no pace" {
   tab = open_tab("/")
-  tab.store(:local, history_key, old_shift)
+  tab.store(:local, history_key, old_shift.replace("\n", ""))
   tab.click("My report")
   expect tab.texts(css(".stats dd")) == ["3 of 4", "11 of 12", "6 digits", "0", "Not yet"]
   expect tab.is_visible("In plain copying, you mistyped 0 of 20 digits.")
@@ -146,4 +147,5 @@ test "a shift from before rounds were timed keeps its other figures, and has no 
   tab.click("My report")
   expect tab.texts(css(".stats dd")).last() == "118"
   expect tab.is_visible("In plain copying, you mistyped 0 of 40 digits.")
+  expect tab.stored_keys(:local).filter(key => key.starts_with(history_key)) == [history_key]
 }

@@ -19,9 +19,12 @@ pub data Outcome {
   slips: List<Slip>,
   // How long a copying round took. Photos aren't timed, and nor were an older version's rounds.
   microseconds: Size? = none,
+  // Only those older rounds have this, and nothing reads it. If a save dropped it, storage would
+  // keep a copy of the old history, which "Start over" doesn't erase.
+  key_gap_ms: u16? = none,
 }
 
-pub Outcome is Json { removed = ["key_gap_ms"] }
+pub Outcome is Json
 
 pub fn Outcome.new(
   marks: Marks,
