@@ -1,7 +1,7 @@
 // Tab moves among the entries while they're on show, and is the browser's at other times.
 import test_tabs { BrowserTab, css, wait }
-import ./rules/notation { round_of }
-import ./tagger { glance, open_after, press_all, start_shift, tag_first_photo }
+import ../rules/notation { round_of }
+import ./support/tagger { glance, open_after, press_all, start_shift, tag_first_photo }
 
 with test_tabs
 

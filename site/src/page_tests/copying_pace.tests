@@ -1,9 +1,11 @@
 // The pace of a copying round, as the page times it and shows it.
 import json
 import test_tabs { BrowserTab, css, open_tab, wait }
-import ./rules/history { History }
-import ./rules/notation { round_of }
-import ./tagger { history_key, leave_review, numbers_to_copy, open_after, play_cleanly, type_keys }
+import ../rules/history { History }
+import ../rules/notation { round_of }
+import ./support/tagger {
+  history_key, leave_review, numbers_to_copy, open_after, play_cleanly, type_keys,
+}
 
 with test_tabs
 

@@ -1,10 +1,10 @@
 // What's kept of a batch, how the report lists it, and what it leaves alone.
 import json
 import test_tabs { BrowserTab, css, open_tab, wait }
-import ./rules/batch_log { log_of }
-import ./rules/notation { round_of }
-import ./rules/score { Score, score_of }
-import ./tagger {
+import ../rules/batch_log { log_of }
+import ../rules/notation { round_of }
+import ../rules/score { Score, score_of }
+import ./support/tagger {
   batches_key, bibs_in_photo, enter, glance, history_key, open_after, play_cleanly, start_batch,
   start_shift, tag_blindly, tag_rightly,
 }

@@ -1,5 +1,5 @@
 import test_tabs { BrowserTab, css, open_tab, wait }
-import ./tagger { bibs_in_photo, enter, glance, leave_review, play_cleanly, start_shift }
+import ./support/tagger { bibs_in_photo, enter, glance, leave_review, play_cleanly, start_shift }
 
 with test_tabs
 

@@ -1,9 +1,9 @@
 // Two bibs in one entry, as the page takes them.
 import json
 import test_tabs { BrowserTab, css, open_tab, wait }
-import ./rules/history { History }
-import ./rules/notation { round_of }
-import ./tagger {
+import ../rules/history { History }
+import ../rules/notation { round_of }
+import ./support/tagger {
   bibs_in_photo, enter, glance, history_key, leave_review, numbers_to_copy, open_after, start_batch,
   tag_first_photo, tag_rightly,
 }

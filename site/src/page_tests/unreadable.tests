@@ -1,9 +1,11 @@
 // Saved shifts or batches that can't be read give a fresh start, and she's told so.
 import json
 import test_tabs { BrowserTab, css, open_tab }
-import ./rules/history { History }
-import ./rules/notation { round_of }
-import ./tagger { batches_key, enter, glance, history_key, open_after, start_shift, tag_blindly }
+import ../rules/history { History }
+import ../rules/notation { round_of }
+import ./support/tagger {
+  batches_key, enter, glance, history_key, open_after, start_shift, tag_blindly,
+}
 
 with test_tabs
 

@@ -1,5 +1,5 @@
 import test_tabs { BoundingBox, BrowserTab, css, open_blank_tab, wait }
-import ../tagger { bibs_in_photo, enter, start_batch, tag_blindly, tag_rightly }
+import ./support/tagger { bibs_in_photo, enter, start_batch, tag_blindly, tag_rightly }
 
 with test_tabs
 

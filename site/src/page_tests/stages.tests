@@ -1,8 +1,8 @@
 // What each stage of a round ignores. These are the ways to see a photo for too long, or to have a
 // round count twice or not at all.
 import test_tabs { BrowserTab, css, wait }
-import ./rules/notation { round_of }
-import ./tagger { enter, glance, open_after, press_all, start_shift, type_keys }
+import ../rules/notation { round_of }
+import ./support/tagger { enter, glance, open_after, press_all, start_shift, type_keys }
 
 with test_tabs
 

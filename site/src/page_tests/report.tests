@@ -3,7 +3,8 @@ import ../rules/level { Level }
 import ../rules/likeness { Keyboard }
 import ../rules/marking { RoundKind }
 import ../rules/notation { round_of }
-import ../tagger { enter, glance, open_after, play_cleanly, start_shift }
+import ../rules/outcome { Outcome }
+import ./support/tagger { enter, glance, open_after, play_cleanly, start_shift }
 
 with test_tabs
 

@@ -1,7 +1,7 @@
 // Playing a batch: its photos, its keys and its clock.
 import test_tabs { BoundingBox, BrowserTab, css, open_tab, wait }
-import ./rules/notation { round_of }
-import ./tagger {
+import ../rules/notation { round_of }
+import ./support/tagger {
   bibs_in_photo, enter, open_after, press_all, start_batch, tag_blindly, tag_rightly, type_keys,
 }
 

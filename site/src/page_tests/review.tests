@@ -1,6 +1,6 @@
 import test_tabs { BrowserTab, css }
-import ../pictures/reader { digit_drawn }
-import ../tagger { enter, glance, leave_review, play_cleanly, start_shift, tag_first_photo }
+import ./support/digit_shapes { digit_drawn }
+import ./support/tagger { enter, glance, leave_review, play_cleanly, start_shift, tag_first_photo }
 
 with test_tabs
 

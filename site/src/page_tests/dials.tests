@@ -1,5 +1,5 @@
 import test_tabs { BrowserTab, css, open_tab }
-import ../tagger {
+import ./support/tagger {
   enter, glance, leave_review, play_cleanly, start_shift, tag_first_photo, type_keys,
 }
 

@@ -1,10 +1,10 @@
 // A round is kept only if the saved history is still the one that it was dealt from.
 import json
 import test_tabs { BrowserTab, css, open_tab, wait }
-import ./rules/history { History }
-import ./rules/marking { RoundKind }
-import ./rules/notation { round_of }
-import ./tagger {
+import ../rules/history { History }
+import ../rules/marking { RoundKind }
+import ../rules/notation { round_of }
+import ./support/tagger {
   bibs_in_photo, enter, glance, history_key, leave_review, numbers_to_copy, open_after,
   play_cleanly, start_shift,
 }

@@ -1,9 +1,9 @@
 // Reads and plays the page as a tagger would.
 import json
 import test_tabs { BrowserTab, becomes_true, css, open_tab, wait }
-import ./pictures/reader { digit_drawn }
-import ./rules/history { History }
-import ./rules/outcome { Outcome }
+import ./digit_shapes { digit_drawn }
+import ../../rules/history { History }
+import ../../rules/outcome { Outcome }
 
 pub const history_key = "bib-numbers-at-a-glance"
 pub const batches_key = "bib-numbers-at-a-glance-batches"

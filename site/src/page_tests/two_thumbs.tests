@@ -1,10 +1,10 @@
 // Tapping the screen's keypad, where one thumb may go down before the other is up.
 import random
 import test_tabs { BrowserTab, css, open_blank_tab, wait }
-import ./rules/bib { spell }
-import ./rules/draft { Draft }
-import ./rules/notation { entry_of }
-import ./tagger { enter, tag_blindly }
+import ../rules/bib { spell }
+import ../rules/draft { Draft }
+import ../rules/notation { entry_of }
+import ./support/tagger { enter, tag_blindly }
 
 with test_tabs
 

@@ -1,6 +1,6 @@
 import test_tabs { BoundingBox, BrowserTab, css, open_tab, wait }
 import ../rules/likeness { Keyboard }
-import ../tagger { enter, glance, history_key, start_shift, type_keys }
+import ./support/tagger { enter, glance, history_key, start_shift, type_keys }
 
 with test_tabs
 

@@ -1,5 +1,5 @@
 import test_tabs { BoundingBox, BrowserTab, css, open_tab }
-import ../tagger { enter, glance, history_key, play_cleanly, start_shift }
+import ./support/tagger { enter, glance, history_key, play_cleanly, start_shift }
 
 with test_tabs
 

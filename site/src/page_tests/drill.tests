@@ -1,6 +1,6 @@
 import test_tabs { BrowserTab, css, open_tab, wait }
-import ./rules/notation { round_of }
-import ./tagger {
+import ../rules/notation { round_of }
+import ./support/tagger {
   open_after, enter, glance, leave_review, numbers_to_copy, play_cleanly, start_shift, type_keys,
 }
 
