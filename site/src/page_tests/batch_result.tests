@@ -1,5 +1,6 @@
 import test_tabs { BoundingBox, BrowserTab, css, open_blank_tab, wait }
-import ./support/tagger { bibs_in_photo, enter, start_batch, tag_blindly, tag_rightly }
+import ./support/reading { bibs_in_photo, figures, fits_across, slots }
+import ./support/tagger { enter, start_batch, tag_blindly, tag_rightly }
 
 with test_tabs
 
@@ -13,7 +14,7 @@ test "a photo with an untagged bib is shown again, with its answers and her entr
 
   expect tab.texts(css("hgroup > *"))
     == ["That batch didn't pass.", "You made 1 wrong tag, and a pass has none."]
-  expect tab.texts(css(".stats dd")) == ["27 of 30", "1", "60.0 s", "1,620"]
+  expect figures(tab) == ["27 of 30", "1", "60.0 s", "1,620"]
   expect tab.texts(css("h3")) == ["Photo 4"] and bibs_in_photo(tab) == ["454", "213", "525", "321"]
   expect tab.texts(css(".answers dd"))
     == ["454 Untagged", "213 Tagged", "525 Untagged", "321 Untagged"]
@@ -25,7 +26,7 @@ test "a batch that passes still shows the photos that she left empty" {
   tag_blindly(tab, 2)
   tag_rightly(tab, 10)
   expect tab.is_visible("That batch passed.")
-  expect tab.texts(css(".stats dd")) == ["27 of 30", "0", "51.0 s", "1,905"]
+  expect figures(tab) == ["27 of 30", "0", "51.0 s", "1,905"]
   expect tab.texts(css("h3")) == ["Photo 1", "Photo 2"]
   expect tab.texts(css(".entries dd")) == ["Empty", "Empty", "Empty"]
 }
@@ -40,7 +41,7 @@ test "each guess at a cover is a wrong tag" {
     enter(tab, bibs.map(bib => bib.replace("?", "0")))
   }
 
-  expect covers > 0 and tab.texts(css(".stats dd"))[..2] == ["{30 - covers} of 30", "{covers}"]
+  expect covers > 0 and figures(tab)[..2] == ["{30 - covers} of 30", "{covers}"]
 }
 
 test "the longest result fits the narrowest phone, and opens at its top" {
@@ -50,7 +51,7 @@ test "the longest result fits the narrowest phone, and opens at its top" {
   tag_blindly(tab, 11, "1111111111")
   tab.scroll_by(css("html"), 0, 60)
   tag_blindly(tab, 1, "1111111111")
-  expect tab.count(css(".photo")) == 12 and not tab.overflows_horizontally(css("html"))
+  expect tab.count(css(".photo")) == 12 and fits_across(tab)
   expect tab.bounding_box(css(".masthead")).y == 0.0
 }
 
@@ -61,7 +62,7 @@ test "another batch is offered after 0.4 s, and has a result of its own" {
     wait(390ms)
     expect tab.is_disabled("Start another batch")
     wait(10ms)
-    expect tab.texts(css(".stats dd"))[2] == "6.0 s" and not tab.is_focused("Start another batch")
+    expect figures(tab)[2] == "6.0 s" and not tab.is_focused("Start another batch")
     tab.press_in("My report", "tab")
     expect tab.is_focused("Start another batch")
     tab.press("enter")
@@ -103,7 +104,7 @@ test "on a phone, a double tap and then Enter don't leave the result, and its of
   offer = tab.bounding_box("Start another batch")
   expect offer.x + offer.width < hand_in.x
   tab.tap("Start another batch")
-  expect tab.is_visible("Photo 1 of 12") and tab.texts(css(".slot")) == [""]
+  expect tab.is_visible("Photo 1 of 12") and slots(tab) == [""]
   tab.tap("My report")
   expect tab.count(css(".batches tbody tr")) == 1
 }

@@ -1,4 +1,5 @@
 import test_tabs { BoundingBox, BrowserTab, css, open_tab }
+import ./support/reading { is_inside }
 import ./support/tagger { enter, glance, history_key, play_cleanly, start_shift }
 
 with test_tabs
@@ -58,13 +59,6 @@ test "a cover is solid while the photo is flashed, and can be seen through once 
   expect tab.count(css(".covering")) == 1 and tab.attribute(cover, "opacity") == "1"
   enter(tab, ["?49", "427"])
   expect tab.attribute(cover, "opacity") == "0.4"
-}
-
-fn is_inside(inner: BoundingBox, outer: BoundingBox) -> Bool {
-  inner.x >= outer.x
-    and inner.y >= outer.y
-    and inner.x + inner.width <= outer.x + outer.width
-    and inner.y + inner.height <= outer.y + outer.height
 }
 
 fn middle(box: BoundingBox) -> F64 { box.x + box.width / 2.0 }

@@ -3,9 +3,8 @@ import json
 import test_tabs { BrowserTab, css, open_tab, wait }
 import ../rules/history { History }
 import ../rules/notation { round_of }
-import ./support/tagger {
-  history_key, leave_review, numbers_to_copy, open_after, play_cleanly, type_keys,
-}
+import ./support/reading { figures, marks, numbers_to_copy }
+import ./support/tagger { history_key, leave_review, open_after, play_cleanly, type_keys }
 
 with test_tabs
 
@@ -14,8 +13,6 @@ fn start_copying() -> BrowserTab {
   tab.click("Carry on with the shift")
   tab
 }
-
-fn marks(tab: BrowserTab) -> List<Text> { tab.texts(css(".review hgroup > *")) }
 
 // Waits 0.25 s after each digit, or a minute after the one at `stop_at`, and never after Enter.
 fn copy_evenly(tab: BrowserTab, entries: [Text], stop_at: Int? = none) {
@@ -55,7 +52,7 @@ test "twenty digits in bursts, over 10.1 s, are slower than twenty in 5 s, and t
 
   tab.reload()
   tab.click("My report")
-  expect tab.texts(css(".stats dd")).last() == "158"
+  expect figures(tab).last() == "158"
   tab.click("All shifts")
   expect tab.texts(css("tbody tr > *")).last() == "158"
 }
@@ -138,7 +135,7 @@ test "a shift from before rounds were timed keeps its other figures, and has no 
   tab = open_tab("/")
   tab.store(:local, history_key, old_shift.replace("\n", ""))
   tab.click("My report")
-  expect tab.texts(css(".stats dd")) == ["3 of 4", "11 of 12", "6 digits", "0", "Not yet"]
+  expect figures(tab) == ["3 of 4", "11 of 12", "6 digits", "0", "Not yet"]
   expect tab.is_visible("In plain copying, you mistyped 0 of 20 digits.")
   tab.click("All shifts")
   expect tab.texts(css("tbody tr > *")).join(",") == "Shift 1,4,3,1,0,0,"
@@ -147,7 +144,7 @@ test "a shift from before rounds were timed keeps its other figures, and has no 
   play_cleanly(tab, 5)
   copy_in_bursts(tab)
   tab.click("My report")
-  expect tab.texts(css(".stats dd")).last() == "118"
+  expect figures(tab).last() == "118"
   expect tab.is_visible("In plain copying, you mistyped 0 of 40 digits.")
   expect tab.stored_keys(:local).filter(key => key.starts_with(history_key)) == [history_key]
 }

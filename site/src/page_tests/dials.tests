@@ -1,11 +1,8 @@
 import test_tabs { BrowserTab, css, open_tab }
-import ./support/tagger {
-  enter, glance, leave_review, play_cleanly, start_shift, tag_first_photo, type_keys,
-}
+import ./support/reading { dials }
+import ./support/tagger { enter, glance, leave_review, play_cleanly, tag_first_photo }
 
 with test_tabs
-
-fn dials(tab: BrowserTab) -> List<Text> { tab.texts(css(".dial dd")) }
 
 fn reason(tab: BrowserTab) -> Text { tab.texts(css(".reason")).join("") }
 

@@ -1,14 +1,11 @@
-import test_tabs { BrowserTab, css, open_tab, wait }
+import test_tabs { BrowserTab, css, wait }
 import ../rules/notation { round_of }
+import ./support/reading { dials, fits_across, numbers_to_copy, shows_photo, slots }
 import ./support/tagger {
-  open_after, enter, glance, leave_review, numbers_to_copy, play_cleanly, start_shift, type_keys,
+  enter, glance, leave_review, open_after, play_cleanly, start_shift, type_keys,
 }
 
 with test_tabs
-
-fn shows_photo(tab: BrowserTab) -> Bool { tab.count(css(".photo")) == 1 }
-
-fn slots(tab: BrowserTab) -> List<Text> { tab.texts(css(".slot")) }
 
 test "a photo shows for its viewing time, and then has to be typed from memory" {
   tab = start_shift()
@@ -185,7 +182,7 @@ test "a swap in copying leaves the level alone, and puts later swaps down to her
   enter(tab, numbers_to_copy(tab).map(swap_first_two))
   expect tab.count(css(".remark.cause-fingers")) == tab.count(css(".remark")) > 0
   leave_review(tab)
-  expect tab.texts(css(".dial dd")) == ["2", "4", "3.2 s", "None"]
+  expect dials(tab) == ["2", "4", "3.2 s", "None"]
   enter(tab, glance(tab).map(swap_first_two))
   expect tab.has_text(css(".review"), "you swap keys when copying")
   expect tab.count(css(".remark.cause-memory")) == 0
@@ -243,5 +240,5 @@ test "an entry holds ten keys, which all stay in view, and so does their lineup"
   expect not tab.overflows_horizontally(css(".slot[aria-current]"))
 
   enter(tab, List.filled(slots(tab).size, Text("7")))
-  expect tab.count(css(".review")) == 1 and not tab.overflows_horizontally(css("html"))
+  expect tab.count(css(".review")) == 1 and fits_across(tab)
 }

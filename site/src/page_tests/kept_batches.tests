@@ -4,9 +4,10 @@ import test_tabs { BrowserTab, css, open_tab, wait }
 import ../rules/batch_log { log_of }
 import ../rules/notation { round_of }
 import ../rules/score { Score, score_of }
+import ./support/reading { bibs_in_photo, dials, figures, fits_across }
 import ./support/tagger {
-  batches_key, bibs_in_photo, enter, glance, history_key, open_after, play_cleanly, start_batch,
-  start_shift, tag_blindly, tag_rightly,
+  batches_key, enter, glance, history_key, open_after, play_cleanly, start_batch, start_shift,
+  tag_blindly,
 }
 
 with test_tabs
@@ -61,12 +62,12 @@ test "a round that's open in another tab still counts after a batch" {
   bibs = glance(tab)
   other = start_batch()
   tag_blindly(other, 12, "1111111")
-  expect other.texts(css(".stats dd")) == ["0 of 30", "30", "6.0 s", "0"]
+  expect figures(other) == ["0 of 30", "30", "6.0 s", "0"]
 
   enter(tab, bibs)
-  expect tab.is_visible("2 of 2 tagged") and tab.texts(css(".dial dd"))[3] == "None"
+  expect tab.is_visible("2 of 2 tagged") and dials(tab)[3] == "None"
   expect rows_in_report(tab) == ["Batch 1 | 0 of 30 | 30 | 6.0 s | 0 | Didn't pass"]
-  expect tab.texts(css(".stats dd"))[0] == "4 of 4"
+  expect figures(tab)[0] == "4 of 4"
 }
 
 test "a batch in the middle of a shift leaves the saved shifts just as they were" {
@@ -150,5 +151,5 @@ test "a full list of batches fits the narrowest phone" {
   tab = open_tab("/")
   tab.resize(320, 560)
   save(tab, List.filled(20, score_of(30, 0, 4.8s)))
-  expect rows_in_report(tab).size == 20 and not tab.overflows_horizontally(css("html"))
+  expect rows_in_report(tab).size == 20 and fits_across(tab)
 }

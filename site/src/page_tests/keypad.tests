@@ -1,5 +1,6 @@
 import test_tabs { BoundingBox, BrowserTab, css, open_tab, wait }
 import ../rules/likeness { Keyboard }
+import ./support/reading { remarks, slots }
 import ./support/tagger { enter, glance, history_key, start_shift, type_keys }
 
 with test_tabs
@@ -12,18 +13,18 @@ test "a round can be played on the keypad alone, and its keys count as a number 
     tab.click(key)
   }
 
-  expect tab.texts(css(".remark")) == ["Wrong key. 1 is the key next to 4."]
+  expect remarks(tab) == ["Wrong key. 1 is the key next to 4."]
 }
 
 test "an entry is matched by the neighbors of the keys that it was typed on" {
   tab = start_shift()
   expect glance(tab) == ["420", "286"]
   for key in ["1", "5", "0", "Next bib", "2", "8", "6", "Check"] { tab.click(key) }
-  expect tab.texts(css(".remark"))
+  expect remarks(tab)
     == ["Wrong key. 1 is the key next to 4.", "Wrong key. 5 is the key next to 2."]
 }
 
-fn first_remark(tab: BrowserTab) -> Text { tab.texts(css(".remark"))[0] }
+fn first_remark(tab: BrowserTab) -> Text { remarks(tab)[0] }
 
 // The 1 is next to the 4 only on a number pad. A real pad's slash is read like the main one.
 test "a slash doesn't turn a round on the number pad into one on the top row" {
@@ -56,7 +57,7 @@ test "Enter doesn't press the last key that was clicked again" {
   _ = glance(tab)
   tab.click("4")
   tab.press("enter")
-  expect tab.texts(css(".slot")) == ["4", ""]
+  expect slots(tab) == ["4", ""]
 }
 
 // The keys are a few pixels apart.

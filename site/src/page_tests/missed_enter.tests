@@ -3,26 +3,24 @@ import json
 import test_tabs { BrowserTab, css, open_tab, wait }
 import ../rules/history { History }
 import ../rules/notation { round_of }
+import ./support/reading { bibs_in_photo, dials, figures, marks, numbers_to_copy, remarks, slots }
 import ./support/tagger {
-  bibs_in_photo, enter, glance, history_key, leave_review, numbers_to_copy, open_after, start_batch,
-  tag_first_photo, tag_rightly,
+  enter, glance, history_key, leave_review, open_after, start_batch, tag_first_photo, tag_rightly,
 }
 
 with test_tabs
-
-fn marks(tab: BrowserTab) -> List<Text> { tab.texts(css(".review hgroup > *")) }
 
 fn times_told(tab: BrowserTab) -> Int { tab.screen().split_text("missed an Enter").list().size - 1 }
 
 test "two bibs in one entry are both tagged, and the next photo is harder" {
   tab = tag_first_photo(["420286"])
-  expect tab.texts(css(".slot")) == ["420286", ""]
+  expect slots(tab) == ["420286", ""]
   tab.press("enter")
   expect marks(tab) == ["2 of 2 tagged", "6 of 6 points"] and tab.count(css(".remark")) == 0
   expect tab.texts(css(".verdict .typed")).join("") == "420286" and times_told(tab) == 1
 
   leave_review(tab)
-  expect tab.texts(css(".dial dd"))[..3] == ["2", "3", "2.7 s"]
+  expect dials(tab)[..3] == ["2", "3", "2.7 s"]
   enter(tab, glance(tab))
   expect marks(tab)[0] == "2 of 2 tagged" and times_told(tab) == 0
 }
@@ -30,7 +28,7 @@ test "two bibs in one entry are both tagged, and the next photo is harder" {
 test "a slip in one half is only that slip" {
   tab = tag_first_photo(["420236", ""])
   expect marks(tab) == ["1 of 2 tagged", "5 of 6 points"] and times_told(tab) == 1
-  expect tab.texts(css(".remark")) == ["Misseen. 8 looks like 3."]
+  expect remarks(tab) == ["Misseen. 8 looks like 3."]
 }
 
 test "with no entry left empty, nothing is split" {
@@ -66,12 +64,10 @@ test "nothing is split in copying" {
   tab.click("Carry on with the shift")
   numbers = numbers_to_copy(tab)
   enter(tab, [numbers[0] + numbers[1], numbers[2], numbers[3], ""])
-  expect tab.texts(css(".slot")) == [numbers[0] + numbers[1], numbers[2], numbers[3], ""]
+  expect slots(tab) == [numbers[0] + numbers[1], numbers[2], numbers[3], ""]
   enter(tab, [numbers[1]])
   expect marks(tab)[0] == "3 of 4 copied" and times_told(tab) == 0
 }
-
-fn figures(tab: BrowserTab) -> List<Text> { tab.texts(css(".stats dd")) }
 
 test "a batch's last photo can be tagged in two entries, and isn't shown again" {
   tab = start_batch()
@@ -79,7 +75,7 @@ test "a batch's last photo can be tagged in two entries, and isn't shown again" 
   bibs = bibs_in_photo(tab)
   wait(5s)
   enter(tab, [bibs[0] + bibs[1] + "7", bibs[2] + bibs[3], ""])
-  expect tab.texts(css(".slot")) == [bibs[0] + bibs[1], bibs[2] + bibs[3], "", ""]
+  expect slots(tab) == [bibs[0] + bibs[1], bibs[2] + bibs[3], "", ""]
   tab.press("enter")
   expect figures(tab) == ["30 of 30", "0", "60.0 s", "1,800"] and tab.count(css(".photo")) == 0
 }

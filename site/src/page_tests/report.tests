@@ -4,6 +4,7 @@ import ../rules/likeness { Keyboard }
 import ../rules/marking { RoundKind }
 import ../rules/notation { round_of }
 import ../rules/outcome { Outcome }
+import ./support/reading { figures }
 import ./support/tagger { enter, glance, open_after, play_cleanly, start_shift }
 
 with test_tabs
@@ -36,7 +37,7 @@ test "the figures leave copying out of the score" {
   tab = report_after(mixed_rounds())
   expect tab.is_visible("Shift 1 so far")
   expect tab.texts(css("h1")) == ["It was mainly your memory."]
-  expect tab.texts(css(".stats dd")) == ["2 of 8", "19 of 30", "6 digits", "1", "150"]
+  expect figures(tab) == ["2 of 8", "19 of 30", "6 digits", "1", "150"]
 }
 
 test "each cause's card has its own slips" {
@@ -84,7 +85,7 @@ test "a clean shift climbs the ladder, and ends in its report" {
   expect tab.texts(css("h1")) == ["Your eyes, memory and fingers all held up."]
 
   // There are two photos each of 2 by 3, 2 by 4, 2 by 5, 3 by 4 and 3 by 5.
-  expect tab.texts(css(".stats dd"))[..4] == ["24 of 24", "102 of 102", "15 digits", "0"]
+  expect figures(tab)[..4] == ["24 of 24", "102 of 102", "15 digits", "0"]
   tab.click("Start a shift")
   expect tab.is_visible("Round 1 of 12") and tab.is_visible("4 runners, 4 digits")
 }
@@ -106,7 +107,7 @@ test "all the shifts can be seen together, with the latest first" {
   expect tab.texts(css("h1")) == ["It was mainly your memory."]
   tab.click("All shifts")
   expect tab.texts(css("h1")) == ["It was mainly your fingers."]
-  expect tab.texts(css(".stats dd"))[..2] == ["14 of 32", "79 of 102"]
+  expect figures(tab)[..2] == ["14 of 32", "79 of 102"]
   expect tab.texts(css("tbody tr > *")).join(",") == "Shift 2,8,2,3,6,1,150,Shift 1,24,12,0,0,12,"
 }
 

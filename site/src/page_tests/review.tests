@@ -1,5 +1,6 @@
 import test_tabs { BrowserTab, css }
 import ./support/digit_shapes { digit_drawn }
+import ./support/reading { dials, numbers_to_copy, remarks }
 import ./support/tagger { enter, glance, leave_review, play_cleanly, start_shift, tag_first_photo }
 
 with test_tabs
@@ -11,7 +12,7 @@ test "each entry is lined up under its own bib, and its slips are explained" {
   expect row(tab, "shown") == "4 20 2 8 6"
   expect row(tab, "typed") == "4 02 2 3 6"
   expect tab.texts(css(".cause-eyes .typed")) == ["3"]
-  expect tab.texts(css(".remark"))
+  expect remarks(tab)
     == ["Forgotten. 20 became 02: the order was swapped.", "Misseen. 8 looks like 3."]
   expect tab.is_visible("0 of 2 tagged") and tab.is_visible("3 of 6 points")
 }
@@ -40,7 +41,7 @@ test "a guess at a covered digit earns nothing, even if it's the digit that's th
   tab = answer_covered_digit(each("5", "1"))
   expect digit_drawn(tab, ".under-cover") == 5
   expect tab.is_visible("1 of 2 tagged") and tab.is_visible("5 of 6 points")
-  expect tab.texts(css(".remark"))
+  expect remarks(tab)
     == ["Covered. It needed a question mark. A guess earns nothing, even a lucky one."]
 }
 
@@ -48,11 +49,11 @@ test "a hand that's one key along is told so once, and doesn't get an easier pho
   tab = tag_first_photo(["319", "286"])
   expect tab.count(css(".place:nth-child(3) .crease")) == 2
   expect tab.is_visible("1 of 2 tagged") and tab.is_visible("3 of 6 points")
-  expect tab.texts(css(".remark")) == ["Wrong key. Your hand was one key along."]
+  expect remarks(tab) == ["Wrong key. Your hand was one key along."]
   expect tab.texts(css(".cause-fingers .typed")) == ["3", "1", "9"]
   expect tab.count(css(".strays")) == 0
   leave_review(tab)
-  expect tab.texts(css(".dial dd"))[..3] == ["2", "3", "2.7 s"]
+  expect dials(tab)[..3] == ["2", "3", "2.7 s"]
   tab.click("My report")
   expect tab.texts(css(".lost"))
     == ["0 digits misseen in photos", "0 digits forgotten in photos", "3 digits mistyped in photos"]
@@ -63,7 +64,7 @@ test "a hand that's one key along is told so once, and doesn't get an easier pho
 test "in copying, each number that's one key along is told so once, and the level stays" {
   tab = start_shift()
   play_cleanly(tab, 2)
-  expect tab.texts(css(".to-copy")) == ["76314", "31679", "99037", "81875"]
+  expect numbers_to_copy(tab) == ["76314", "31679", "99037", "81875"]
   enter(
     tab,
     each("87425 42780 99037 92986", "92986 99037 87425 42780")
@@ -74,9 +75,9 @@ test "in copying, each number that's one key along is told so once, and the leve
   expect tab.is_visible("1 of 4 copied")
   expect row(tab, "shown") == "7 6 3 1 4 3 1 6 7 9 9 9 0 3 7 8 1 8 7 5"
   expect row(tab, "typed") == "8 7 4 2 5 4 2 7 8 0 9 9 0 3 7 9 2 9 8 6"
-  expect tab.texts(css(".remark")) == List.filled(3, "Wrong key. Your hand was one key along.")
+  expect remarks(tab) == List.filled(3, "Wrong key. Your hand was one key along.")
   leave_review(tab)
-  expect tab.texts(css(".dial dd"))[..3] == ["2", "4", "3.2 s"]
+  expect dials(tab)[..3] == ["2", "4", "3.2 s"]
   tab.click("My report")
   expect tab.is_visible("In plain copying, you mistyped 15 of 20 digits.")
 }

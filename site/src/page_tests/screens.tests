@@ -1,5 +1,6 @@
-import test_tabs { BrowserTab, css, open_tab, wait }
-import ./support/tagger { bibs_in_photo, enter, glance, leave_review, play_cleanly, start_shift }
+import test_tabs { css, open_tab, wait }
+import ./support/reading { bibs_in_photo, figures, fits_across }
+import ./support/tagger { enter, glance, leave_review, play_cleanly, start_shift }
 
 with test_tabs
 
@@ -22,8 +23,6 @@ test "each example on the first screen is marked with the cause that it's there 
   )
   expect slips == ["3", "60", "5", "5"]
 }
-
-fn fits_across(tab: BrowserTab) -> Bool { not tab.overflows_horizontally(css("html")) }
 
 test "on a small phone, each screen fits and each photo is flashed in full view" {
   tab = open_tab("/")
@@ -61,7 +60,7 @@ test "of the rounds that are played in two tabs at once, only the first is kept"
   enter(one, bibs)
   enter(other, other_bibs)
   one.click("My report")
-  expect one.texts(css(".stats dd"))[0] == "2 of 2"
+  expect figures(one)[0] == "2 of 2"
 }
 
 test "a shift goes on when the browser has no room to save it" {

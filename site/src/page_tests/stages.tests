@@ -2,11 +2,10 @@
 // round count twice or not at all.
 import test_tabs { BrowserTab, css, wait }
 import ../rules/notation { round_of }
+import ./support/reading { numbers_to_copy, shows_photo, slots }
 import ./support/tagger { enter, glance, open_after, press_all, start_shift, type_keys }
 
 with test_tabs
-
-fn shows_photo(tab: BrowserTab) -> Bool { tab.count(css(".photo")) == 1 }
 
 test "a photo is flashed for its own level's time" {
   tab = open_after([round_of("482", "432")])
@@ -33,7 +32,7 @@ test "the cursor doesn't move while the photo shows" {
   tab = start_shift()
   _ = glance(tab)
   press_all(tab, "right 7")
-  expect tab.texts(css(".slot")) == ["7", ""]
+  expect slots(tab) == ["7", ""]
 }
 
 test "a paused photo can't be answered" {
@@ -56,10 +55,10 @@ test "a marked round can't be changed, paused or handed in again" {
 test "the numbers that she copied stay as they were marked" {
   tab = open_after([round_of("482", "482"), round_of("482", "482")])
   tab.click("Carry on with the shift")
-  numbers = tab.texts(css(".to-copy"))
+  numbers = numbers_to_copy(tab)
   enter(tab, numbers)
   press_all(tab, "backspace 4")
-  expect tab.is_visible("4 of 4 copied") and tab.texts(css(".slot")) == numbers
+  expect tab.is_visible("4 of 4 copied") and slots(tab) == numbers
 }
 
 test "a round that was left can't be handed in from another screen" {
@@ -89,9 +88,9 @@ test "a digit that's held down is typed once, but Backspace repeats" {
   _ = glance(tab)
   type_keys(tab, "12")
   hold(tab, "3")
-  expect tab.texts(css(".slot")) == ["123", ""]
+  expect slots(tab) == ["123", ""]
   hold(tab, "backspace")
-  expect tab.texts(css(".slot")) == ["1", ""]
+  expect slots(tab) == ["1", ""]
 }
 
 test "the slot that's marked as current is the one that's typed in" {
@@ -117,12 +116,12 @@ test "wherever the focus was, once she types, Enter and Space belong to the roun
   type_keys(tab, "48")
   tab.focus(each("Bib Numbers at a Glance", "My report", "Erase"))
   press_all(tab, "{key} {ending} 7")
-  expect tab.texts(css(".slot")).get(1) == "7"
+  expect slots(tab).get(1) == "7"
 }
 
 test "a finger that lands beside the top row's 0 doesn't erase the digit before" {
   tab = start_shift()
   _ = glance(tab)
   type_keys(tab, "42-0")
-  expect tab.texts(css(".slot")) == ["420", ""]
+  expect slots(tab) == ["420", ""]
 }

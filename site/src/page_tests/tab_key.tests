@@ -1,11 +1,10 @@
 // Tab moves among the entries while they're on show, and is the browser's at other times.
 import test_tabs { BrowserTab, css, wait }
 import ../rules/notation { round_of }
+import ./support/reading { slots }
 import ./support/tagger { glance, open_after, press_all, start_shift, tag_first_photo }
 
 with test_tabs
-
-fn slots(tab: BrowserTab) -> List<Text> { tab.texts(css(".slot")) }
 
 fn after_first_photo(keys: Str) -> BrowserTab {
   tab = start_shift()

@@ -1,15 +1,12 @@
 // Playing a batch: its photos, its keys and its clock.
 import test_tabs { BoundingBox, BrowserTab, css, open_tab, wait }
 import ../rules/notation { round_of }
+import ./support/reading { bibs_in_photo, figures, is_inside, slots }
 import ./support/tagger {
-  bibs_in_photo, enter, open_after, press_all, start_batch, tag_blindly, tag_rightly, type_keys,
+  enter, open_after, press_all, start_batch, tag_blindly, tag_rightly, type_keys,
 }
 
 with test_tabs
-
-fn slots(tab: BrowserTab) -> List<Text> { tab.texts(css(".slot")) }
-
-fn figures(tab: BrowserTab) -> List<Text> { tab.texts(css(".stats dd")) }
 
 fn shows_no_photo(tab: BrowserTab) -> Bool { tab.count(css(".photo, .bib, .slot")) == 0 }
 
@@ -141,13 +138,6 @@ test "her level and practice digits play no part in a batch, even during a shift
 
   // Random numbers are the same in every test.
   expect bibs_in_photo(tab) == ["454", "213", "525", "321"]
-}
-
-fn is_inside(inner: BoundingBox, outer: BoundingBox) -> Bool {
-  inner.x >= outer.x
-    and inner.y >= outer.y
-    and inner.x + inner.width <= outer.x + outer.width
-    and inner.y + inner.height <= outer.y + outer.height
 }
 
 test "on a phone, either way up, the bibs, the entries and the keypad are all in view at once" {

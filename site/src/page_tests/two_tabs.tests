@@ -4,9 +4,9 @@ import test_tabs { BrowserTab, css, open_tab, wait }
 import ../rules/history { History }
 import ../rules/marking { RoundKind }
 import ../rules/notation { round_of }
+import ./support/reading { bibs_in_photo, dials, figures, numbers_to_copy }
 import ./support/tagger {
-  bibs_in_photo, enter, glance, history_key, leave_review, numbers_to_copy, open_after,
-  play_cleanly, start_shift,
+  enter, glance, history_key, leave_review, open_after, play_cleanly, start_shift,
 }
 
 with test_tabs
@@ -44,7 +44,7 @@ test "a round that's handed in from two tabs counts once, and the second goes on
   if each(true, false) { other.press("enter") } else { other.click("Carry on") }
   expect other.is_visible("Round 3 of 12") and numbers_to_copy(other).size == 4
   other.click("My report")
-  expect other.texts(css(".stats dd"))[0] == "4 of 4"
+  expect figures(other)[0] == "4 of 4"
 }
 
 test "a round that's open during Start over doesn't begin the new history" {
@@ -59,7 +59,7 @@ test "a round that's open during Start over doesn't begin the new history" {
   other.click("My report")
   expect other.is_visible("Nothing to report yet")
   leave_review(tab)
-  expect tab.is_visible("Round 1 of 12") and tab.texts(css(".dial dd"))[..3] == ["2", "3", "3.0 s"]
+  expect tab.is_visible("Round 1 of 12") and dials(tab)[..3] == ["2", "3", "3.0 s"]
 }
 
 fn hand_in_blindly(tab: BrowserTab) {

@@ -4,6 +4,7 @@ import test_tabs { BrowserTab, css, open_blank_tab, wait }
 import ../rules/bib { spell }
 import ../rules/draft { Draft }
 import ../rules/notation { entry_of }
+import ./support/reading { slots }
 import ./support/tagger { enter, tag_blindly }
 
 with test_tabs
@@ -19,8 +20,6 @@ fn open_on_phone(is_batch: Bool) -> BrowserTab {
   wait(1s)
   tab
 }
-
-fn slots(tab: BrowserTab) -> List<Text> { tab.texts(css(".slot")) }
 
 fn put_down(tab: BrowserTab, key: Str, finger: Int = 1) {
   tab.finger_down(key, 20.0, 20.0, finger: finger)

@@ -1,6 +1,6 @@
 // Saved shifts or batches that can't be read give a fresh start, and she's told so.
 import json
-import test_tabs { BrowserTab, css, open_tab }
+import test_tabs { BrowserTab, open_tab }
 import ../rules/history { History }
 import ../rules/notation { round_of }
 import ./support/tagger {

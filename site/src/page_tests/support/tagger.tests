@@ -1,26 +1,12 @@
-// Reads and plays the page as a tagger would.
+// Plays the page as a tagger would.
 import json
-import test_tabs { BrowserTab, becomes_true, css, open_tab, wait }
-import ./digit_shapes { digit_drawn }
+import test_tabs { BrowserTab, css, open_tab, wait }
 import ../../rules/history { History }
 import ../../rules/outcome { Outcome }
+import ./reading { bibs_in_photo, numbers_to_copy, shows_photo }
 
 pub const history_key = "bib-numbers-at-a-glance"
 pub const batches_key = "bib-numbers-at-a-glance-batches"
-
-// Reads each bib from the shapes that are drawn on it, with a question mark where there are none.
-pub fn bibs_in_photo(tab: BrowserTab) -> List<Text> {
-  List.filled_by(tab.count(css(".bib")), lane => {
-    bib = ".lane:nth-child({lane + 1}) .bib"
-    List
-      .filled_by(tab.count(css("{bib} .place")), at => {
-        digit = "{bib} .place:nth-child({at + 1}) .digit"
-        if tab.count(css(digit)) == 0 { return "?" }
-        "{digit_drawn(tab, digit) else panic("{digit} isn't an upright digit")}"
-      })
-      .join("")
-  })
-}
 
 pub fn start_shift() -> BrowserTab {
   tab = open_tab("/")
@@ -31,7 +17,7 @@ pub fn start_shift() -> BrowserTab {
 // Waits for the photo that's coming, and reads it.
 pub fn glance(tab: BrowserTab) -> List<Text> {
   wait(910ms)
-  expect tab.count(css(".photo")) == 1
+  expect shows_photo(tab)
   bibs_in_photo(tab)
 }
 
@@ -64,8 +50,6 @@ pub fn tag_first_photo(entries: [Text]) -> BrowserTab {
   enter(tab, entries)
   tab
 }
-
-pub fn numbers_to_copy(tab: BrowserTab) -> List<Text> { tab.texts(css(".to-copy")) }
 
 // Plays this many rounds without a slip, and leaves each one's review.
 pub fn play_cleanly(tab: BrowserTab, rounds: Int) {
