@@ -1,6 +1,7 @@
 import test_tabs { BoundingBox, BrowserTab, css, open_blank_tab, wait }
 import ./support/reading { bibs_in_photo, figures, fits_across, slots }
-import ./support/tagger { enter, start_batch, tag_blindly, tag_rightly }
+import ./support/starting { start_batch }
+import ./support/tagger { enter, tag_blindly, tag_rightly }
 
 with test_tabs
 

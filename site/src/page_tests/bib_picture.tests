@@ -1,6 +1,8 @@
 import test_tabs { BoundingBox, BrowserTab, css, open_tab }
 import ./support/reading { is_inside }
-import ./support/tagger { enter, glance, history_key, play_cleanly, start_shift }
+import ./support/saved { hardest_rung, save_rung }
+import ./support/starting { start_at_rung, start_shift }
+import ./support/tagger { enter, glance, play_cleanly }
 
 with test_tabs
 
@@ -43,7 +45,7 @@ test "each digit, creased or not, is marked right when it's read by its shape" {
     if seen.size == 20 { break }
 
     // The next photo is always the first of a shift, and the most crowded.
-    tab.store(:local, history_key, `{"level":{"rung":9}}`)
+    save_rung(tab, hardest_rung)
     tab.click("Bib Numbers at a Glance")
     tab.click("Start a shift")
   }
@@ -65,10 +67,8 @@ fn middle(box: BoundingBox) -> F64 { box.x + box.width / 2.0 }
 
 test "each bib is in full view, with its digits on the paper and in reading order" {
   set_time_limit(120s)
-  tab = open_tab("/")
+  tab = start_at_rung(each(3, 6, hardest_rung))
   tab.resize(each(1280, 360), 800)
-  tab.store(:local, history_key, "\{\"level\":\{\"rung\":{each(3, 6, 9)}}}")
-  tab.click("Start a shift")
   _ = glance(tab)
 
   papers = tab.bounding_boxes(css(".paper"))

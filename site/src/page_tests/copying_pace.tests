@@ -1,18 +1,11 @@
 // The pace of a copying round, as the page times it and shows it.
-import json
 import test_tabs { BrowserTab, css, open_tab, wait }
-import ../rules/history { History }
-import ../rules/notation { round_of }
 import ./support/reading { figures, marks, numbers_to_copy }
-import ./support/tagger { history_key, leave_review, open_after, play_cleanly, type_keys }
+import ./support/saved { history_key, saved_rounds }
+import ./support/starting { start_copying }
+import ./support/tagger { leave_review, play_cleanly, type_keys }
 
 with test_tabs
-
-fn start_copying() -> BrowserTab {
-  tab = open_after(List.filled(2, round_of("482", "482")))
-  tab.click("Carry on with the shift")
-  tab
-}
 
 // Waits 0.25 s after each digit, or a minute after the one at `stop_at`, and never after Enter.
 fn copy_evenly(tab: BrowserTab, entries: [Text], stop_at: Int? = none) {
@@ -113,7 +106,7 @@ test "whatever she presses and however she pauses, the pace is her points for th
     tab.press("enter")
   }
 
-  points = json.decode<History>(tab.stored(:local, history_key) else "").rounds()[2].points
+  points = saved_rounds(tab)[2].points
   paces = if taken == 0s { List<Text>() } else { ["{1m * points / taken} digits a minute"] }
   expect marks(tab)[1..] == paces
 }

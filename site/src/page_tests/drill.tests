@@ -1,9 +1,9 @@
-import test_tabs { BrowserTab, css, wait }
+import test_tabs { css, wait }
+import ../rules/marking { RoundKind }
 import ../rules/notation { round_of }
 import ./support/reading { dials, fits_across, numbers_to_copy, shows_photo, slots }
-import ./support/tagger {
-  enter, glance, leave_review, open_after, play_cleanly, start_shift, type_keys,
-}
+import ./support/starting { open_after, start_after, start_copying, start_shift, start_typing }
+import ./support/tagger { enter, glance, leave_review, play_cleanly, type_keys }
 
 with test_tabs
 
@@ -141,12 +141,6 @@ test "the level that was reached outlasts a reload" {
   expect tab.is_visible("1 runner, 5 digits")
 }
 
-fn start_copying() -> BrowserTab {
-  tab = start_shift()
-  play_cleanly(tab, 2)
-  tab
-}
-
 test "the third round's numbers stay in view, and her pace is measured" {
   tab = start_copying()
   numbers = numbers_to_copy(tab)
@@ -189,8 +183,7 @@ test "a swap in copying leaves the level alone, and puts later swaps down to her
 }
 
 test "two digits that she mixed up make up far more than a fifth of the next photos" {
-  tab = open_after([round_of("482", "432")])
-  tab.click("Carry on with the shift")
+  tab = start_after([round_of("482", "432")])
   var seen = ""
   for _ in 0..30 {
     seen.add(glance(tab).join(""))
@@ -230,11 +223,8 @@ test "each photo is kept with the level that it was played at" {
 test "an entry holds ten keys, which all stay in view, and so does their lineup" {
   set_time_limit(120s)
   (width, height) = each((320, 560), (568, 320), (1280, 600))
-  is_copying = each(false, true)
-  tab = open_after(List.filled(if is_copying { 2 } else { 0 }, round_of("482", "482")))
+  tab = start_typing(each(RoundKind.photo, :copying))
   tab.resize(width, height)
-  tab.click(css(".hero button"))
-  wait(10s)
   type_keys(tab, "420??????12")
   expect slots(tab)[0] == "420??????1"
   expect not tab.overflows_horizontally(css(".slot[aria-current]"))

@@ -1,14 +1,12 @@
 // What's kept of a batch, how the report lists it, and what it leaves alone.
-import json
 import test_tabs { BrowserTab, css, open_tab, wait }
-import ../rules/batch_log { log_of }
+import ../rules/history { rounds_of }
 import ../rules/notation { round_of }
-import ../rules/score { Score, score_of }
+import ../rules/score { score_of }
 import ./support/reading { bibs_in_photo, dials, figures, fits_across }
-import ./support/tagger {
-  batches_key, enter, glance, history_key, open_after, play_cleanly, start_batch, start_shift,
-  tag_blindly,
-}
+import ./support/saved { save_scores, saved_text }
+import ./support/starting { open_after, start_batch, start_shift }
+import ./support/tagger { enter, glance, play_cleanly, tag_blindly }
 
 with test_tabs
 
@@ -19,10 +17,6 @@ fn rows(tab: BrowserTab) -> List<Text> {
 fn rows_in_report(tab: BrowserTab) -> List<Text> {
   tab.click("My report")
   rows(tab)
-}
-
-fn save(tab: BrowserTab, scores: [Score], is_heard: Bool = true) {
-  tab.store(:local, batches_key, json.encode(log_of(scores)), is_heard: is_heard)
 }
 
 // Plays a batch in this time. Her first entries are these, and the rest are right.
@@ -72,18 +66,18 @@ test "a round that's open in another tab still counts after a batch" {
 
 test "a batch in the middle of a shift leaves the saved shifts just as they were" {
   tab = open_after([round_of("482", "432")])
-  shifts = tab.stored(:local, history_key)
+  shifts = saved_text(tab)
   tab.click("My report")
   tab.click("Start a batch")
   tag_blindly(tab, 12, "838")
-  expect rows_in_report(tab).size == 1 and tab.stored(:local, history_key) == shifts
+  expect rows_in_report(tab).size == 1 and saved_text(tab) == shifts
   tab.click("Carry on with the shift")
   expect tab.is_visible("Round 2 of 12")
 }
 
 test "of 21 batches the latest 20 are listed, with two that were open at once, until Start over" {
   one = open_tab("/")
-  save(one, List.filled(19, score_of(26, 0, 1m)))
+  save_scores(one, List.filled(19, score_of(26, 0, 1m)))
   one.click("Start a batch")
   other = start_batch()
   tag_blindly(one, 12)
@@ -108,14 +102,14 @@ test "of 21 batches the latest 20 are listed, with two that were open at once, u
 
 test "a batch is added to what's saved, even by a tab that hadn't heard of it" {
   tab = start_batch()
-  save(tab, [score_of(30, 0, 1m)], is_heard: false)
+  save_scores(tab, [score_of(30, 0, 1m)], is_heard: false)
   tag_blindly(tab, 12)
   expect rows_in_report(tab).map(row => Text(row.cut('|').0)) == ["Batch 2 ", "Batch 1 Best "]
 }
 
 test "a batch that's open during another tab's Start over is kept" {
-  other = open_after([round_of("482", "482")])
-  save(other, [score_of(30, 0, 1m)])
+  other = open_after(rounds_of(1))
+  save_scores(other, [score_of(30, 0, 1m)])
   tab = start_batch()
   for button in ["My report", "Start over", "Erase"] { other.click(button) }
   expect other.is_visible("Nothing to report yet")
@@ -150,6 +144,6 @@ test "a batch gets its result when the browser has no room to save it" {
 test "a full list of batches fits the narrowest phone" {
   tab = open_tab("/")
   tab.resize(320, 560)
-  save(tab, List.filled(20, score_of(30, 0, 4.8s)))
+  save_scores(tab, List.filled(20, score_of(30, 0, 4.8s)))
   expect rows_in_report(tab).size == 20 and fits_across(tab)
 }

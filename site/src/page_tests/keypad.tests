@@ -1,7 +1,9 @@
-import test_tabs { BoundingBox, BrowserTab, css, open_tab, wait }
+import test_tabs { BoundingBox, BrowserTab, css, wait }
 import ../rules/likeness { Keyboard }
 import ./support/reading { remarks, slots }
-import ./support/tagger { enter, glance, history_key, start_shift, type_keys }
+import ./support/saved { hardest_rung }
+import ./support/starting { start_at_rung, start_shift }
+import ./support/tagger { enter, glance, type_keys }
 
 with test_tabs
 
@@ -79,10 +81,8 @@ test "the keys that touch on the screen are those that count as neighbors" {
 test "the keypad stays under her thumb when the photo gives way to its entries" {
   set_time_limit(120s)
   (width, height) = each((320, 560), (390, 800), (480, 320), (320, 200))
-  tab = open_tab("/")
-  tab.store(:local, history_key, `{"level":{"rung":9}}`)
+  tab = start_at_rung(hardest_rung)
   tab.resize(width, height)
-  tab.click("Start a shift")
   wait(1s)
   keypad = tab.bounding_box(css(".keypad"))
   tab.press("7")

@@ -1,12 +1,10 @@
 // Two bibs in one entry, as the page takes them.
-import json
-import test_tabs { BrowserTab, css, open_tab, wait }
-import ../rules/history { History }
+import test_tabs { BrowserTab, css, wait }
 import ../rules/notation { round_of }
 import ./support/reading { bibs_in_photo, dials, figures, marks, numbers_to_copy, remarks, slots }
-import ./support/tagger {
-  enter, glance, history_key, leave_review, open_after, start_batch, tag_first_photo, tag_rightly,
-}
+import ./support/saved { hardest_rung, saved_rounds }
+import ./support/starting { start_at_rung, start_batch, start_copying }
+import ./support/tagger { enter, glance, leave_review, tag_first_photo, tag_rightly }
 
 with test_tabs
 
@@ -42,9 +40,7 @@ test "nor is an entry that's a key short of two bibs" {
 }
 
 test "two missed Enters in the hardest photo are both forgiven, and she's told once" {
-  tab = open_tab("/")
-  tab.store(:local, history_key, `{"level":{"rung":9}}`)
-  tab.click("Start a shift")
+  tab = start_at_rung(hardest_rung)
   bibs = glance(tab)
   wait(10s)
   enter(tab, ["", bibs[3] + bibs[0], "", bibs[1] + bibs[2]])
@@ -54,14 +50,13 @@ test "two missed Enters in the hardest photo are both forgiven, and she's told o
 test "the round is saved as if the halves had been typed apart" {
   halves = each("286 420", "319 286", "402 2?6", "420 420", "777 ???")
   tab = tag_first_photo([halves.replace(" ", ""), ""])
-  saved = json.decode<History>(tab.stored(:local, history_key) else "").rounds()[0]
+  saved = saved_rounds(tab)[0]
   apart = round_of("42~0 28~6", halves)
   expect saved == apart
 }
 
 test "nothing is split in copying" {
-  tab = open_after(List.filled(2, round_of("482", "482")))
-  tab.click("Carry on with the shift")
+  tab = start_copying()
   numbers = numbers_to_copy(tab)
   enter(tab, [numbers[0] + numbers[1], numbers[2], numbers[3], ""])
   expect slots(tab) == [numbers[0] + numbers[1], numbers[2], numbers[3], ""]

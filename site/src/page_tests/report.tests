@@ -1,11 +1,13 @@
 import test_tabs { BrowserTab, css, open_tab, wait }
+import ../rules/history { rounds_of }
 import ../rules/level { Level }
 import ../rules/likeness { Keyboard }
 import ../rules/marking { RoundKind }
 import ../rules/notation { round_of }
 import ../rules/outcome { Outcome }
 import ./support/reading { figures }
-import ./support/tagger { enter, glance, open_after, play_cleanly, start_shift }
+import ./support/starting { report_after, start_after, start_shift }
+import ./support/tagger { enter, glance, play_cleanly }
 
 with test_tabs
 
@@ -17,12 +19,6 @@ fn mixed_rounds() -> List<Outcome> {
     round_of("8012 7355", "3021 1355"),
     round_of("4821 7305", "3821"),
   ]
-}
-
-fn report_after(rounds: [Outcome]) -> BrowserTab {
-  tab = open_after(rounds)
-  tab.click("My report")
-  tab
 }
 
 test "there's nothing to report at first" {
@@ -65,12 +61,11 @@ test "an arrow runs from the key that was meant to the one that was hit" {
 }
 
 test "the map is of the keys that she last used, even after a photo that she left blank" {
-  tab = open_after([
+  tab = start_after([
     round_of("482", "382"),
     round_of("482", "182", :photo, :number_pad),
     round_of("482", "482", :copying, :number_pad),
   ])
-  tab.click("Carry on with the shift")
   _ = glance(tab)
   wait(10s)
   enter(tab, ["", ""])
@@ -103,12 +98,12 @@ test "the chart has a stack for each photo, with a block for each digit" {
 }
 
 test "all the shifts can be seen together, with the latest first" {
-  tab = report_after(List.filled(12, round_of("482 917", "582 917")) + mixed_rounds())
+  tab = report_after(rounds_of(12, photo: round_of("482 917", "582 917")) + mixed_rounds())
   expect tab.texts(css("h1")) == ["It was mainly your memory."]
   tab.click("All shifts")
   expect tab.texts(css("h1")) == ["It was mainly your fingers."]
-  expect figures(tab)[..2] == ["14 of 32", "79 of 102"]
-  expect tab.texts(css("tbody tr > *")).join(",") == "Shift 2,8,2,3,6,1,150,Shift 1,24,12,0,0,12,"
+  expect figures(tab)[..2] == ["12 of 28", "69 of 90"]
+  expect tab.texts(css("tbody tr > *")).join(",") == "Shift 2,8,2,3,6,1,150,Shift 1,20,10,0,0,10,"
 }
 
 test "starting over has to be confirmed" {
@@ -136,8 +131,7 @@ test "the headline names each cause that lost the most, and the advice is for th
 }
 
 test "only the twelfth round's review leads to the report" {
-  tab = open_after(List.filled(10, round_of("482", "482")))
-  tab.click("Carry on with the shift")
+  tab = start_after(rounds_of(10))
   enter(tab, glance(tab))
   expect tab.is_visible("Next")
   tab.click("My report")
@@ -149,32 +143,36 @@ test "only the twelfth round's review leads to the report" {
   expect tab.is_visible("Shift 1")
 }
 
+// Copying can only come after two photos, so it gets two clean ones before it.
+fn report_on(round: Outcome) -> BrowserTab {
+  report_after(rounds_of(if round.kind == :copying { 2 } else { 0 }) + [round])
+}
+
 test "her fingers didn't hold up if they slipped in copying" {
-  tab = report_after([round_of("482", "482"), round_of("48215 73066", "59326 84177", :copying)])
+  tab = report_on(round_of("48215 73066", "59326 84177", :copying))
   expect tab.texts(css("h1")) == ["Your fingers slipped, but only in copying."]
 }
 
 test "she isn't promised harder photos while her guesses at covers hold them back" {
-  tab = report_after([round_of("4?2", "482")])
+  tab = report_on(round_of("4?2", "482"))
   expect tab.has_text(css("hgroup p"), "Type a question mark")
 }
 
 test "no slip of any kind, in any kind of round, gets the heading of a perfect shift" {
   (shown, kind) = each(("48?1", RoundKind.photo), ("4821", RoundKind.copying))
-  perfect = report_after([round_of(shown, shown, kind)]).texts(css("hgroup"))
+  perfect = report_on(round_of(shown, shown, kind)).texts(css("hgroup"))
   for typed in ["43?1", "58?1", "84?1", "8?1", "488?1", "4851", "481"] {
-    expect report_after([round_of(shown, typed, kind)]).texts(css("hgroup")) != perfect
+    expect report_on(round_of(shown, typed, kind)).texts(css("hgroup")) != perfect
   }
 }
 
 test "extra keys in copying aren't counted among the digits that she mistyped" {
-  tab = report_after([round_of("33579 24682", "0000000 1111111", :copying)])
+  tab = report_on(round_of("33579 24682", "0000000 1111111", :copying))
   expect tab.texts(css(".fingerwork p")).last()
     == "In plain copying, you mistyped 10 of 10 digits, and hit 4 extra keys."
 }
 
 test "the digits that she mistyped in copying are just those that earned no point" (typed: u32) {
   round = round_of("48215", "{typed}", :copying)
-  expect report_after([round])
-    .has_text(css(".fingerwork"), "mistyped {5 - round.points} of 5 digits")
+  expect report_on(round).has_text(css(".fingerwork"), "mistyped {5 - round.points} of 5 digits")
 }

@@ -1,7 +1,8 @@
 import test_tabs { BrowserTab, css }
 import ./support/digit_shapes { digit_drawn }
 import ./support/reading { dials, numbers_to_copy, remarks }
-import ./support/tagger { enter, glance, leave_review, play_cleanly, start_shift, tag_first_photo }
+import ./support/starting { start_shift }
+import ./support/tagger { enter, glance, leave_review, play_cleanly, tag_first_photo }
 
 with test_tabs
 
@@ -62,6 +63,7 @@ test "a hand that's one key along is told so once, and doesn't get an easier pho
 }
 
 test "in copying, each number that's one key along is told so once, and the level stays" {
+  // The photos are played, and not just saved, since these are the numbers that are dealt then.
   tab = start_shift()
   play_cleanly(tab, 2)
   expect numbers_to_copy(tab) == ["76314", "31679", "99037", "81875"]

@@ -1,6 +1,8 @@
 import test_tabs { css, open_tab, wait }
 import ./support/reading { bibs_in_photo, figures, fits_across }
-import ./support/tagger { enter, glance, leave_review, play_cleanly, start_shift }
+import ./support/saved { damaged_history, history_key }
+import ./support/starting { start_shift }
+import ./support/tagger { enter, glance, leave_review, play_cleanly }
 
 with test_tabs
 
@@ -73,7 +75,7 @@ test "a shift goes on when the browser has no room to save it" {
 
 test "a saved history that's damaged gives a fresh start" {
   tab = open_tab("/")
-  tab.store(:local, "bib-numbers-at-a-glance", `{"level":{"rung":99}}`)
+  tab.store(:local, history_key, damaged_history)
   tab.reload()
   tab.click("Start a shift")
   expect tab.is_visible("2 runners, 3 digits")

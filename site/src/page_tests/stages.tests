@@ -1,15 +1,16 @@
 // What each stage of a round ignores. These are the ways to see a photo for too long, or to have a
 // round count twice or not at all.
 import test_tabs { BrowserTab, css, wait }
+import ../rules/marking { RoundKind }
 import ../rules/notation { round_of }
 import ./support/reading { numbers_to_copy, shows_photo, slots }
-import ./support/tagger { enter, glance, open_after, press_all, start_shift, type_keys }
+import ./support/starting { start_after, start_copying, start_shift, start_typing }
+import ./support/tagger { enter, glance, press_all, type_keys }
 
 with test_tabs
 
 test "a photo is flashed for its own level's time" {
-  tab = open_after([round_of("482", "432")])
-  tab.click("Carry on with the shift")
+  tab = start_after([round_of("482", "432")])
   wait(900ms + 3550ms)
   expect shows_photo(tab)
   expect tab.attribute(css(".time-left"), "style")?.contains("3600ms") == true
@@ -53,8 +54,7 @@ test "a marked round can't be changed, paused or handed in again" {
 }
 
 test "the numbers that she copied stay as they were marked" {
-  tab = open_after([round_of("482", "482"), round_of("482", "482")])
-  tab.click("Carry on with the shift")
+  tab = start_copying()
   numbers = numbers_to_copy(tab)
   enter(tab, numbers)
   press_all(tab, "backspace 4")
@@ -110,9 +110,7 @@ test "Tab between two bibs doesn't make the next Enter throw the round away" {
 test "wherever the focus was, once she types, Enter and Space belong to the round" {
   set_time_limit(120s)
   (key, ending) = each(("1", "enter"), ("/", "space"), ("backspace", "enter"), ("left", "space"))
-  tab = open_after(List.filled(each(0, 2), round_of("482", "482")))
-  tab.click(css(".hero button"))
-  wait(10s)
+  tab = start_typing(each(RoundKind.photo, :copying))
   type_keys(tab, "48")
   tab.focus(each("Bib Numbers at a Glance", "My report", "Erase"))
   press_all(tab, "{key} {ending} 7")

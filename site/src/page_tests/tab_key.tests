@@ -1,8 +1,9 @@
 // Tab moves among the entries while they're on show, and is the browser's at other times.
-import test_tabs { BrowserTab, css, wait }
-import ../rules/notation { round_of }
+import test_tabs { BrowserTab, css }
+import ../rules/marking { RoundKind }
 import ./support/reading { slots }
-import ./support/tagger { glance, open_after, press_all, start_shift, tag_first_photo }
+import ./support/starting { start_shift, start_typing }
+import ./support/tagger { glance, press_all, tag_first_photo }
 
 with test_tabs
 
@@ -58,12 +59,10 @@ type Strokes = List<Stroke> where it.size <= 14
 
 test "in either kind of round, digits and Tabs fill the entries of a plain form" (
   strokes: Strokes,
-  is_copying: Bool,
+  kind: RoundKind,
 ) {
   set_time_limit(120s)
-  tab = open_after(List.filled(if is_copying { 2 } else { 0 }, round_of("482", "482")))
-  tab.click(css(".hero button"))
-  wait(10s)
+  tab = start_typing(kind)
 
   // The masthead's two buttons come before the entries, so they're at -2 and -1.
   var entries = slots(tab), at = 0

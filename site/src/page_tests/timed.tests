@@ -1,10 +1,10 @@
 // Playing a batch: its photos, its keys and its clock.
 import test_tabs { BoundingBox, BrowserTab, css, open_tab, wait }
+import ../rules/history { rounds_of }
 import ../rules/notation { round_of }
 import ./support/reading { bibs_in_photo, figures, is_inside, slots }
-import ./support/tagger {
-  enter, open_after, press_all, start_batch, tag_blindly, tag_rightly, type_keys,
-}
+import ./support/starting { open_after, start_batch }
+import ./support/tagger { enter, press_all, tag_blindly, tag_rightly, type_keys }
 
 with test_tabs
 
@@ -132,7 +132,7 @@ test "a batch that's left or reloaded is discarded, and the next has fresh photo
 }
 
 test "her level and practice digits play no part in a batch, even during a shift" {
-  tab = open_after(List.filled(each(0, 5), round_of("482", "432")))
+  tab = open_after(rounds_of(each(0, 6), photo: round_of("482", "432")))
   tab.click("Start a batch")
   tag_blindly(tab, 3)
 

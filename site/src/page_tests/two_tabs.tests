@@ -1,17 +1,15 @@
 // A round is kept only if the saved history is still the one that it was dealt from.
 import json
 import test_tabs { BrowserTab, css, open_tab, wait }
-import ../rules/history { History }
+import ../rules/history { Shift, rounds_of }
 import ../rules/marking { RoundKind }
 import ../rules/notation { round_of }
 import ./support/reading { bibs_in_photo, dials, figures, numbers_to_copy }
-import ./support/tagger {
-  enter, glance, history_key, leave_review, open_after, play_cleanly, start_shift,
-}
+import ./support/saved { history_key, save_rounds, saved_rounds, saved_text }
+import ./support/starting { open_after, start_after, start_shift }
+import ./support/tagger { enter, glance, leave_review, play_cleanly }
 
 with test_tabs
-
-fn saved_in(tab: BrowserTab) -> Text { tab.stored(:local, history_key) else "" }
 
 fn start_over(tab: BrowserTab) {
   tab.reload()
@@ -35,10 +33,10 @@ test "a round that's handed in from two tabs counts once, and the second goes on
   other = open_round()
   (bibs, other_bibs) = (glance(one), bibs_in_photo(other))
   enter(one, bibs)
-  saved = saved_in(one)
+  saved = saved_text(one)
   enter(other, other_bibs)
   expect says_it_did_not_count(other) and not says_it_did_not_count(one)
-  expect saved_in(other) == saved and other.count(css(".review")) == 0
+  expect saved_text(other) == saved and other.count(css(".review")) == 0
 
   wait(500ms)
   if each(true, false) { other.press("enter") } else { other.click("Carry on") }
@@ -69,8 +67,7 @@ fn hand_in_blindly(tab: BrowserTab) {
 }
 
 test "a second Enter doesn't skip the news, and after the twelfth round comes the report" {
-  one = open_after(List.filled(11, round_of("482", "482")))
-  one.click("Carry on with the shift")
+  one = start_after(rounds_of(11))
   other = open_round()
   for tab in [one, other] { hand_in_blindly(tab) }
   other.press("enter")
@@ -82,40 +79,37 @@ test "a second Enter doesn't skip the news, and after the twelfth round comes th
 test "Enter carries on after a round that was handed in with the keypad's own button" {
   tab = start_shift()
   _ = glance(tab)
-  tab.store(:local, history_key, history_after(1))
+  save_rounds(tab, rounds_of(1))
   for key in ["4", "Next bib", "Check"] { tab.click(key) }
   expect says_it_did_not_count(tab)
   leave_review(tab)
   expect tab.is_visible("Round 2 of 12")
 }
 
-fn history_after(rounds: Int) -> Text {
-  var history = History()
-  for _ in 0..rounds { history.add(round_of("482", "482")) }
-  json.encode(history)
-}
-
 test "a tab that didn't hear of another's round leaves it alone, and then catches up" {
+  (played, next) = each((2, "Round 3 of 12"), (12, "Shift 1"))
   tab = start_shift()
-  tab.store(:local, history_key, history_after(each(2, 12)), is_heard: false)
-  saved = saved_in(tab)
+  save_rounds(tab, rounds_of(played), is_heard: false)
+  saved = saved_text(tab)
   hand_in_blindly(tab)
-  expect says_it_did_not_count(tab) and saved_in(tab) == saved
+  expect says_it_did_not_count(tab) and saved_text(tab) == saved
   leave_review(tab)
-  expect tab.is_visible(if saved == history_after(2) { "Round 3 of 12" } else { "Shift 1" })
+  expect tab.is_visible(next)
 }
 
 test "a round is dealt from what's saved, even by a tab that hadn't heard of it" {
   tab = open_tab("/")
-  tab.store(:local, history_key, history_after(1), is_heard: false)
+  save_rounds(tab, rounds_of(1), is_heard: false)
   tab.click("Start a shift")
   enter(tab, glance(tab))
   expect tab.is_visible("Round 2 of 12") and tab.is_visible("2 of 2 tagged")
 }
 
 test "a shift that an older version left without its copying round can still be played on" {
+  // Round 3 is a photo on purpose. `History.add` rules that out, so the shift is written as text.
+  shift = Shift { number: 1, rounds: List.filled(3, round_of("482", "482")) }
   tab = open_tab("/")
-  tab.store(:local, history_key, history_after(3))
+  tab.store(:local, history_key, "\{\"shifts\":[{json.encode(shift)}]}")
   tab.click("Carry on with the shift")
   enter(tab, glance(tab))
   expect tab.is_visible("Round 4 of 12") and tab.is_visible("2 of 2 tagged")
@@ -132,24 +126,24 @@ test "however three tabs take turns, each shift has copying as rounds 3 and 9" (
 ) {
   set_time_limit(120s)
   kinds = List.filled_by(12, at => if at + 1 is 3 | 9 { RoundKind.copying } else { :photo })
-  watcher = open_after(kinds[..played].map(kind => round_of("482", "482", kind)))
+  watcher = open_after(rounds_of(played))
   tabs = [open_round(), open_round(), open_round()]
 
-  var kept: Int = played, dealt_from = tabs.map(tab => saved_in(tab))
+  var kept: Int = played, dealt_from = tabs.map(tab => saved_text(tab))
   for move in moves {
     match move {
       :play(which) => {
-        (tab, before) = (tabs[which], saved_in(watcher))
+        (tab, before) = (tabs[which], saved_text(watcher))
         hand_in_blindly(tab)
         if before == dealt_from[which] {
           kept += 1
         } else {
-          expect says_it_did_not_count(tab) and saved_in(tab) == before
+          expect says_it_did_not_count(tab) and saved_text(tab) == before
         }
 
         leave_review(tab)
         if tab.is_visible("Start a shift") { tab.click("Start a shift") }
-        dealt_from[which] = saved_in(tab)
+        dealt_from[which] = saved_text(tab)
       }
       :start_over => if kept > 0 {
         start_over(watcher)
@@ -157,7 +151,6 @@ test "however three tabs take turns, each shift has copying as rounds 3 and 9" (
       }
     }
 
-    expect json.decode<History>(saved_in(watcher)).rounds().map(round => round.kind)
-      == (copy kinds + kinds).first_items(kept)
+    expect saved_rounds(watcher).map(round => round.kind) == (copy kinds + kinds).first_items(kept)
   }
 }

@@ -1,11 +1,11 @@
 // Saved shifts or batches that can't be read give a fresh start, and she's told so.
 import json
 import test_tabs { BrowserTab, open_tab }
-import ../rules/history { History }
+import ../rules/history { History, history_of, rounds_of }
 import ../rules/notation { round_of }
-import ./support/tagger {
-  batches_key, enter, glance, history_key, open_after, start_shift, tag_blindly,
-}
+import ./support/saved { batches_key, damaged_history, history_key, saved_text }
+import ./support/starting { open_after, start_shift }
+import ./support/tagger { enter, glance, tag_blindly }
 
 with test_tabs
 
@@ -28,7 +28,7 @@ fn notices(tab: BrowserTab, words: Str = notice) -> (Bool, Bool) {
 }
 
 test "the first screen and the report say so until a round is handed in" {
-  tab = open_with(`{"level":{"rung":99}}`)
+  tab = open_with(damaged_history)
   expect notices(tab) == (true, true)
   tab.click("Start a shift")
   expect notices(tab) == (true, true)
@@ -47,9 +47,7 @@ test "however a history is damaged, she's told just when it can't be read" (
   damage: Damage,
   place: u16,
 ) {
-  var history = History()
-  history.add(round_of("4~821 9?73", "4321 9573"))
-  text = json.encode(history)
+  text = json.encode(history_of([round_of("4~821 9?73", "4321 9573")]))
   at = Int(place) % text.size
   saved = match damage {
     :cut_short => "{text[..at]}"
@@ -64,7 +62,7 @@ test "however a history is damaged, she's told just when it can't be read" (
 }
 
 test "the notice stays while the new history can't be saved" {
-  tab = open_with(`{"level":{"rung":99}}`)
+  tab = open_with(damaged_history)
   tab.set_storage_full(true)
   tab.click("Start a shift")
   enter(tab, glance(tab))
@@ -74,15 +72,15 @@ test "the notice stays while the new history can't be saved" {
 test "a round that's open doesn't silently replace what another tab has saved and it can't read" {
   tab = start_shift()
   bibs = glance(tab)
-  tab.store(:local, history_key, `{"level":{"rung":99}}`, is_heard: each(true, false))
+  tab.store(:local, history_key, damaged_history, is_heard: each(true, false))
   enter(tab, bibs)
   expect tab.is_visible("That round didn't count")
-  expect tab.stored(:local, history_key) == `{"level":{"rung":99}}`
+  expect saved_text(tab) == damaged_history
   expect notices(tab) == (true, true)
 }
 
 test "batches that can't be read are announced until one is finished, and spare her shifts" {
-  tab = open_after([round_of("482", "482")])
+  tab = open_after(rounds_of(1))
   expect notices(tab, batches_notice) == (false, false)
   tab.store(
     :local,
@@ -102,7 +100,7 @@ test "batches that can't be read are announced until one is finished, and spare 
 }
 
 test "shifts that can't be read spare her batches, and a batch doesn't replace them" {
-  tab = open_with(`{"level":{"rung":99}}`)
+  tab = open_with(damaged_history)
   tab.store(
     :local,
     batches_key,
@@ -111,5 +109,5 @@ test "shifts that can't be read spare her batches, and a batch doesn't replace t
   tab.click("Start a batch")
   tag_blindly(tab, 12)
   expect notices(tab) == (true, true) and tab.is_visible("Batch 2") and tab.is_visible("1,800")
-  expect tab.stored(:local, history_key) == `{"level":{"rung":99}}`
+  expect saved_text(tab) == damaged_history
 }

@@ -1,18 +1,7 @@
 // Plays the page as a tagger would.
-import json
-import test_tabs { BrowserTab, css, open_tab, wait }
-import ../../rules/history { History }
-import ../../rules/outcome { Outcome }
+import test_tabs { BrowserTab, css, wait }
 import ./reading { bibs_in_photo, numbers_to_copy, shows_photo }
-
-pub const history_key = "bib-numbers-at-a-glance"
-pub const batches_key = "bib-numbers-at-a-glance-batches"
-
-pub fn start_shift() -> BrowserTab {
-  tab = open_tab("/")
-  tab.click("Start a shift")
-  tab
-}
+import ./starting { start_shift }
 
 // Waits for the photo that's coming, and reads it.
 pub fn glance(tab: BrowserTab) -> List<Text> {
@@ -59,12 +48,6 @@ pub fn play_cleanly(tab: BrowserTab, rounds: Int) {
   }
 }
 
-pub fn start_batch() -> BrowserTab {
-  tab = open_tab("/")
-  tab.click("Start a batch")
-  tab
-}
-
 // Tags this many of a batch's photos rightly, and takes this long over each.
 pub fn tag_rightly(tab: BrowserTab, photos: Int, time: Duration = 5s) {
   for _ in 0..photos {
@@ -79,13 +62,4 @@ pub fn tag_blindly(tab: BrowserTab, photos: Int, entry: Str = "") {
     wait(500ms)
     enter(tab, List.filled(tab.count(css(".slot")), Text(entry)))
   }
-}
-
-// Opens the page as if these rounds had been played.
-pub fn open_after(rounds: [Outcome]) -> BrowserTab {
-  var history = History()
-  for round in rounds { history.add(copy round) }
-  tab = open_tab("/")
-  tab.store(:local, history_key, json.encode(history))
-  tab
 }
