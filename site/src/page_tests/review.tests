@@ -2,7 +2,7 @@ import test_tabs { BrowserTab, css }
 import ./support/digit_shapes { digit_drawn }
 import ./support/reading { dials, numbers_to_copy, remarks }
 import ./support/starting { start_shift }
-import ./support/tagger { enter, glance, leave_review, play_cleanly, tag_first_photo }
+import ./support/tagger { enter, glance, leave_review, play_cleanly, press_all, tag_first_photo }
 
 with test_tabs
 
@@ -82,4 +82,14 @@ test "in copying, each number that's one key along is told so once, and the leve
   expect dials(tab)[..3] == ["2", "4", "3.2 s"]
   tab.click("My report")
   expect tab.is_visible("In plain copying, you mistyped 15 of 20 digits.")
+}
+
+test "a marked round can't be changed, paused or handed in again" {
+  tab = start_shift()
+  enter(tab, glance(tab))
+  review = tab.screen()
+  press_all(tab, "4 / backspace left escape")
+  tab.hide()
+  tab.show()
+  expect tab.screen() == review
 }

@@ -18,6 +18,13 @@ test "Tab goes to the next entry, and Enter after it hands the round in" {
   expect after_first_photo("4 2 0 tab 2 8 6 tab enter").is_visible("2 of 2 tagged")
 }
 
+test "Tab between two bibs doesn't make the next Enter throw the round away" {
+  tab = start_shift()
+  _ = glance(tab)
+  press_all(tab, "4 2 0 tab 2 8 6 enter")
+  expect tab.is_visible("2 of 2 tagged")
+}
+
 test "Shift+Tab goes to the entry before" {
   expect slots(after_first_photo("4 2 tab 2 8 6 shift+tab 0")) == ["420", "286"]
 }

@@ -27,6 +27,15 @@ fn open_round() -> BrowserTab {
   tab
 }
 
+test "of the rounds that are played in two tabs at once, only the first is kept" {
+  (one, other) = (start_shift(), start_shift())
+  (bibs, other_bibs) = (glance(one), bibs_in_photo(other))
+  enter(one, bibs)
+  enter(other, other_bibs)
+  one.click("My report")
+  expect figures(one)[0] == "2 of 2"
+}
+
 test "a round that's handed in from two tabs counts once, and the second goes on to copying" {
   one = start_shift()
   play_cleanly(one, 1)

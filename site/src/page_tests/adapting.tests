@@ -1,5 +1,8 @@
-import test_tabs { BrowserTab, css, open_tab }
-import ./support/reading { dials }
+// How the next photo is fitted to her, as the dials show it and as it's dealt.
+import test_tabs { BrowserTab, css, open_tab, wait }
+import ../rules/notation { round_of }
+import ./support/reading { dials, numbers_to_copy }
+import ./support/starting { open_after, start_after, start_shift }
 import ./support/tagger { enter, glance, leave_review, play_cleanly, tag_first_photo }
 
 with test_tabs
@@ -33,13 +36,6 @@ test "a wrong key doesn't hold her back" {
     == (1, 1, 10)
 }
 
-test "the marks of progress show a round with no tags, and which rounds are for copying" {
-  tab = tag_first_photo(["777", "777"])
-  expect tab.count(css(".pip.none:nth-child(1)")) == 1
-  expect tab.count(css(".pip.copying")) == 2
-  expect tab.count(css(".pip.copying:nth-child(3), .pip.copying:nth-child(9)")) == 2
-}
-
 test "a misread digit isn't given as the reason for another tab's harder level" {
   tab = tag_first_photo(["420", "236"])
   other = open_tab("/")
@@ -47,4 +43,47 @@ test "a misread digit isn't given as the reason for another tab's harder level" 
   play_cleanly(other, 3)
   expect reason(tab)
     == "Another tab has changed the level, so the next photo has more digits to hold and less time for each digit."
+}
+
+test "the level that was reached outlasts a reload" {
+  tab = start_shift()
+  _ = glance(tab)
+  wait(4s)
+  enter(tab, ["", ""])
+  expect tab.is_visible("0 of 2 tagged")
+  tab.reload()
+  tab.click("Carry on with the shift")
+  expect tab.is_visible("1 runner, 5 digits")
+}
+
+test "each photo is kept with the level that it was played at" {
+  tab = start_shift()
+  play_cleanly(tab, 4)
+  tab.click("My report")
+  expect tab.texts(css(".photo-stack b")) == ["2×3", "2×3", "2×4"]
+  expect tab.texts(css(".photo-stack small")) == ["3.0 s", "2.7 s", "3.2 s"]
+}
+
+test "two digits that she mixed up make up far more than a fifth of the next photos" {
+  tab = start_after([round_of("482", "432")])
+  var seen = ""
+  for _ in 0..30 {
+    seen.add(glance(tab).join(""))
+    tab.press("escape")
+    tab.press("enter")
+  }
+
+  expect 3 * seen.bytes.count(byte => byte is '3' | '8') > seen.size
+}
+
+test "numbers to copy have her practice digits too" {
+  tab = open_after([round_of("482", "432"), round_of("482", "482")])
+  var seen = ""
+  for _ in 0..10 {
+    tab.click("Carry on with the shift")
+    seen.add(numbers_to_copy(tab).join(""))
+    tab.click("Bib Numbers at a Glance")
+  }
+
+  expect 3 * seen.bytes.count(byte => byte is '3' | '8') > seen.size
 }

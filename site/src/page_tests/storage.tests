@@ -1,11 +1,12 @@
-// Saved shifts or batches that can't be read give a fresh start, and she's told so.
+// Storage that's damaged, full or from an older version. What can't be read gives a fresh start,
+// and she's told so.
 import json
 import test_tabs { BrowserTab, open_tab }
 import ../rules/history { History, history_of, rounds_of }
 import ../rules/notation { round_of }
 import ./support/saved { batches_key, damaged_history, history_key, saved_text }
 import ./support/starting { open_after, start_shift }
-import ./support/tagger { enter, glance, tag_blindly }
+import ./support/tagger { enter, glance, play_cleanly, tag_blindly }
 
 with test_tabs
 
@@ -25,6 +26,14 @@ fn notices(tab: BrowserTab, words: Str = notice) -> (Bool, Bool) {
   on_first_screen = tab.is_visible(words)
   tab.click("My report")
   (on_first_screen, tab.is_visible(words))
+}
+
+test "a saved history that's damaged gives a fresh start" {
+  tab = open_tab("/")
+  tab.store(:local, history_key, damaged_history)
+  tab.reload()
+  tab.click("Start a shift")
+  expect tab.is_visible("2 runners, 3 digits")
 }
 
 test "the first screen and the report say so until a round is handed in" {
@@ -110,4 +119,12 @@ test "shifts that can't be read spare her batches, and a batch doesn't replace t
   tag_blindly(tab, 12)
   expect notices(tab) == (true, true) and tab.is_visible("Batch 2") and tab.is_visible("1,800")
   expect saved_text(tab) == damaged_history
+}
+
+test "a shift goes on when the browser has no room to save it" {
+  tab = open_tab("/")
+  tab.set_storage_full(true)
+  tab.click("Start a shift")
+  play_cleanly(tab, 2)
+  expect tab.is_visible("Round 3 of 12")
 }
