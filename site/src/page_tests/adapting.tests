@@ -1,13 +1,11 @@
 // How the next photo is fitted to her, as the dials show it and as it's dealt.
-import test_tabs { BrowserTab, css, open_tab, wait }
+import test_tabs { css, wait }
 import ../rules/notation { round_of }
-import ./support/reading { dials, numbers_to_copy }
+import ./support/reading { dials, numbers_to_copy, reason }
 import ./support/starting { open_after, start_after, start_shift }
 import ./support/tagger { enter, glance, leave_review, play_cleanly, tag_first_photo }
 
 with test_tabs
-
-fn reason(tab: BrowserTab) -> Text { tab.texts(css(".reason")).join("") }
 
 test "a misread digit earns more time, and extra practice" {
   tab = tag_first_photo(["420", "236"])
@@ -34,15 +32,6 @@ test "a wrong key doesn't hold her back" {
   expect tab.is_visible("Round 2 of 12")
   expect (tab.count(css(".pip.some")), tab.count(css(".pip.all")), tab.count(css(".pip.ahead")))
     == (1, 1, 10)
-}
-
-test "a misread digit isn't given as the reason for another tab's harder level" {
-  tab = tag_first_photo(["420", "236"])
-  other = open_tab("/")
-  other.click("Carry on with the shift")
-  play_cleanly(other, 3)
-  expect reason(tab)
-    == "Another tab has changed the level, so the next photo has more digits to hold and less time for each digit."
 }
 
 test "the level that was reached outlasts a reload" {

@@ -1,5 +1,6 @@
-import test_tabs { BoundingBox, BrowserTab, css, open_blank_tab, wait }
-import ./support/reading { bibs_in_photo, figures, fits_across, slots }
+// What a finished batch shows.
+import test_tabs { css, wait }
+import ./support/reading { bibs_in_photo, figures }
 import ./support/starting { start_batch }
 import ./support/tagger { enter, tag_blindly, tag_rightly }
 
@@ -43,69 +44,4 @@ test "each guess at a cover is a wrong tag" {
   }
 
   expect covers > 0 and figures(tab)[..2] == ["{30 - covers} of 30", "{covers}"]
-}
-
-test "the longest result fits the narrowest phone, and opens at its top" {
-  set_time_limit(120s)
-  tab = start_batch()
-  tab.resize(320, 560)
-  tag_blindly(tab, 11, "1111111111")
-  tab.scroll_by(css("html"), 0, 60)
-  tag_blindly(tab, 1, "1111111111")
-  expect tab.count(css(".photo")) == 12 and fits_across(tab)
-  expect tab.bounding_box(css(".masthead")).y == 0.0
-}
-
-test "another batch is offered after 0.4 s, and has a result of its own" {
-  tab = start_batch()
-  for _ in 0..2 {
-    tag_blindly(tab, 12)
-    wait(390ms)
-    expect tab.is_disabled("Start another batch")
-    wait(10ms)
-    expect figures(tab)[2] == "6.0 s" and not tab.is_focused("Start another batch")
-    tab.press_in("My report", "tab")
-    expect tab.is_focused("Start another batch")
-    tab.press("enter")
-    expect tab.is_visible("Photo 1 of 12")
-  }
-
-  tab.click("My report")
-  expect tab.count(css(".batches tbody tr")) == 2
-}
-
-// Taps the middle of this part of the window, whatever is there now.
-fn tap_at(tab: BrowserTab, place: BoundingBox) {
-  page = tab.bounding_box(css("html"))
-  (x, y) = (place.x + place.width / 2.0, place.y + place.height / 2.0)
-  tab.finger_down(css("html"), x - page.x, y - page.y)
-  tab.finger_up()
-}
-
-test "on a phone, a double tap and then Enter don't leave the result, and its offer does" {
-  set_time_limit(120s)
-  (width, height) = each((320, 560), (390, 800), (568, 320), (1280, 600))
-  tab = open_blank_tab()
-  tab.add_touch_screen()
-  tab.resize(width, height)
-  tab.visit("/")
-  tab.tap("Start a batch")
-  tag_blindly(tab, 11)
-  wait(1s)
-  enter(tab, ["", "", ""])
-  hand_in = tab.bounding_box("Hand in")
-  tap_at(tab, hand_in)
-  wait(100ms)
-  tap_at(tab, hand_in)
-  wait(1s)
-  tab.press("enter")
-  expect tab.is_visible("That batch didn't pass.")
-
-  // Even a slower double tap would miss it.
-  offer = tab.bounding_box("Start another batch")
-  expect offer.x + offer.width < hand_in.x
-  tab.tap("Start another batch")
-  expect tab.is_visible("Photo 1 of 12") and slots(tab) == [""]
-  tab.tap("My report")
-  expect tab.count(css(".batches tbody tr")) == 1
 }

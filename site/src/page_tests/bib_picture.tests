@@ -1,3 +1,4 @@
+// How the bibs in a photo are drawn: their digits, tilt and wear.
 import test_tabs { BoundingBox, BrowserTab, css, open_tab }
 import ./support/reading { is_inside }
 import ./support/saved { hardest_rung, save_rung }

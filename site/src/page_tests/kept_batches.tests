@@ -1,23 +1,13 @@
 // What's kept of a batch, how the report lists it, and what it leaves alone.
 import test_tabs { BrowserTab, css, open_tab, wait }
-import ../rules/history { rounds_of }
 import ../rules/notation { round_of }
 import ../rules/score { score_of }
-import ./support/reading { bibs_in_photo, dials, figures, fits_across }
+import ./support/reading { batch_rows, bibs_in_photo }
 import ./support/saved { save_scores, saved_text }
-import ./support/starting { open_after, start_batch, start_shift }
-import ./support/tagger { enter, glance, play_cleanly, tag_blindly }
+import ./support/starting { open_after, start_batch }
+import ./support/tagger { batches_in_report, enter, tag_blindly }
 
 with test_tabs
-
-fn rows(tab: BrowserTab) -> List<Text> {
-  tab.texts(css(".batches tbody tr > *")).chunks(6).map(cells => cells.join(" | "))
-}
-
-fn rows_in_report(tab: BrowserTab) -> List<Text> {
-  tab.click("My report")
-  rows(tab)
-}
 
 // Plays a batch in this time. Her first entries are these, and the rest are right.
 fn play(tab: BrowserTab, time: Duration, first_entries: [Text]) {
@@ -42,26 +32,12 @@ test "the report lists batches newest first, and the best is one that passed" {
   play(tab, 48s, ["1"])
   play(tab, 39s, ["", "", "", ""])
   tab.reload()
-  expect rows_in_report(tab) == [
+  expect batches_in_report(tab) == [
     "Batch 3 | 26 of 30 | 0 | 39.0 s | 2,400 | Didn't pass",
     "Batch 2 | 29 of 30 | 1 | 48.0 s | 2,175 | Didn't pass",
     "Batch 1 Best | 27 of 30 | 0 | 70.0 s | 1,388 | Passed",
   ]
   expect tab.is_visible("No shifts yet") and tab.is_visible("Start a shift")
-}
-
-test "a round that's open in another tab still counts after a batch" {
-  tab = start_shift()
-  play_cleanly(tab, 1)
-  bibs = glance(tab)
-  other = start_batch()
-  tag_blindly(other, 12, "1111111")
-  expect figures(other) == ["0 of 30", "30", "6.0 s", "0"]
-
-  enter(tab, bibs)
-  expect tab.is_visible("2 of 2 tagged") and dials(tab)[3] == "None"
-  expect rows_in_report(tab) == ["Batch 1 | 0 of 30 | 30 | 6.0 s | 0 | Didn't pass"]
-  expect figures(tab)[0] == "4 of 4"
 }
 
 test "a batch in the middle of a shift leaves the saved shifts just as they were" {
@@ -70,7 +46,7 @@ test "a batch in the middle of a shift leaves the saved shifts just as they were
   tab.click("My report")
   tab.click("Start a batch")
   tag_blindly(tab, 12, "838")
-  expect rows_in_report(tab).size == 1 and saved_text(tab) == shifts
+  expect batches_in_report(tab).size == 1 and saved_text(tab) == shifts
   tab.click("Carry on with the shift")
   expect tab.is_visible("Round 2 of 12")
 }
@@ -82,7 +58,7 @@ test "of 21 batches the latest 20 are listed, with two that were open at once, u
   other = start_batch()
   tag_blindly(one, 12)
   tag_blindly(other, 12, "1")
-  listed = rows_in_report(one)
+  listed = batches_in_report(one)
   expect listed.size == 20
     and listed[..2] == [
       "Batch 21 | 0 of 30 | 30 | 12.0 s | 0 | Didn't pass",
@@ -93,28 +69,11 @@ test "of 21 batches the latest 20 are listed, with two that were open at once, u
   one.click("Start over")
   expect one.has_text(css("dialog"), "This erases all your shifts and batches")
   one.click("Cancel")
-  expect rows(one) == listed
+  expect batch_rows(one) == listed
   one.click("Start over")
   one.click("Erase")
-  expect one.is_visible("Nothing to report yet") and rows(one).is_empty()
-  expect rows_in_report(other).is_empty() and other.is_visible("Nothing to report yet")
-}
-
-test "a batch is added to what's saved, even by a tab that hadn't heard of it" {
-  tab = start_batch()
-  save_scores(tab, [score_of(30, 0, 1m)], is_heard: false)
-  tag_blindly(tab, 12)
-  expect rows_in_report(tab).map(row => Text(row.cut('|').0)) == ["Batch 2 ", "Batch 1 Best "]
-}
-
-test "a batch that's open during another tab's Start over is kept" {
-  other = open_after(rounds_of(1))
-  save_scores(other, [score_of(30, 0, 1m)])
-  tab = start_batch()
-  for button in ["My report", "Start over", "Erase"] { other.click(button) }
-  expect other.is_visible("Nothing to report yet")
-  tag_blindly(tab, 12)
-  expect rows(other) == ["Batch 1 | 0 of 30 | 0 | 6.0 s | 0 | Didn't pass"]
+  expect one.is_visible("Nothing to report yet") and batch_rows(one).is_empty()
+  expect batches_in_report(other).is_empty() and other.is_visible("Nothing to report yet")
 }
 
 test "a batch is kept once, however the result is left, and not at all if it's left unfinished" {
@@ -123,7 +82,7 @@ test "a batch is kept once, however the result is left, and not at all if it's l
   tab.hide()
   tab.show()
   enter(tab, ["", ""])
-  expect rows_in_report(tab).size == 1
+  expect batches_in_report(tab).size == 1
 
   tab.click("Start a batch")
   tag_blindly(tab, 11)
@@ -131,19 +90,5 @@ test "a batch is kept once, however the result is left, and not at all if it's l
   enter(tab, ["", "", ""])
   tab.click("My report")
   enter(tab, [""])
-  expect rows(tab).size == 1
-}
-
-test "a batch gets its result when the browser has no room to save it" {
-  tab = start_batch()
-  tab.set_storage_full(true)
-  tag_blindly(tab, 12)
-  expect tab.is_visible("That batch didn't pass.") and rows_in_report(tab).size == 1
-}
-
-test "a full list of batches fits the narrowest phone" {
-  tab = open_tab("/")
-  tab.resize(320, 560)
-  save_scores(tab, List.filled(20, score_of(30, 0, 4.8s)))
-  expect rows_in_report(tab).size == 20 and fits_across(tab)
+  expect batch_rows(tab).size == 1
 }

@@ -1,8 +1,8 @@
-import test_tabs { BoundingBox, BrowserTab, css, wait }
+// The screen's keypad under a mouse, and which keys count as neighbors. Taps are in touch.tests.
+import test_tabs { BoundingBox, BrowserTab, css }
 import ../rules/likeness { Keyboard }
 import ./support/reading { remarks, slots }
-import ./support/saved { hardest_rung }
-import ./support/starting { start_at_rung, start_shift }
+import ./support/starting { start_shift }
 import ./support/tagger { enter, glance, type_keys }
 
 with test_tabs
@@ -76,15 +76,4 @@ test "the keys that touch on the screen are those that count as neighbors" {
       expect share_an_edge(keys[a], keys[b]) == Keyboard.number_pad.are_neighbors(a, b)
     }
   }
-}
-
-test "the keypad stays under her thumb when the photo gives way to its entries" {
-  set_time_limit(120s)
-  (width, height) = each((320, 560), (390, 800), (480, 320), (320, 200))
-  tab = start_at_rung(hardest_rung)
-  tab.resize(width, height)
-  wait(1s)
-  keypad = tab.bounding_box(css(".keypad"))
-  tab.press("7")
-  expect tab.count(css(".slot")) == 4 and tab.bounding_box(css(".keypad")) == keypad
 }

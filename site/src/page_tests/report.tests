@@ -1,3 +1,4 @@
+// What the report says of her shifts. Its batches are in kept_batches.tests.
 import test_tabs { BrowserTab, css, open_tab, wait }
 import ../rules/history { rounds_of }
 import ../rules/level { Level }

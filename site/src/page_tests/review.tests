@@ -1,3 +1,4 @@
+// What a marked round shows.
 import test_tabs { BrowserTab, css }
 import ./support/digit_shapes { digit_drawn }
 import ./support/reading { dials, numbers_to_copy, remarks }

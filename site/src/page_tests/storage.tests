@@ -2,11 +2,11 @@
 // and she's told so.
 import json
 import test_tabs { BrowserTab, open_tab }
-import ../rules/history { History, history_of, rounds_of }
+import ../rules/history { History, Shift, history_of, rounds_of }
 import ../rules/notation { round_of }
 import ./support/saved { batches_key, damaged_history, history_key, saved_text }
-import ./support/starting { open_after, start_shift }
-import ./support/tagger { enter, glance, play_cleanly, tag_blindly }
+import ./support/starting { open_after, start_batch, start_shift }
+import ./support/tagger { batches_in_report, enter, glance, play_cleanly, tag_blindly }
 
 with test_tabs
 
@@ -127,4 +127,21 @@ test "a shift goes on when the browser has no room to save it" {
   tab.click("Start a shift")
   play_cleanly(tab, 2)
   expect tab.is_visible("Round 3 of 12")
+}
+
+test "a batch gets its result when the browser has no room to save it" {
+  tab = start_batch()
+  tab.set_storage_full(true)
+  tag_blindly(tab, 12)
+  expect tab.is_visible("That batch didn't pass.") and batches_in_report(tab).size == 1
+}
+
+test "a shift that an older version left without its copying round can still be played on" {
+  // Round 3 is a photo on purpose. `History.add` rules that out, so the shift is written as text.
+  shift = Shift { number: 1, rounds: List.filled(3, round_of("482", "482")) }
+  tab = open_tab("/")
+  tab.store(:local, history_key, "\{\"shifts\":[{json.encode(shift)}]}")
+  tab.click("Carry on with the shift")
+  enter(tab, glance(tab))
+  expect tab.is_visible("Round 4 of 12") and tab.is_visible("2 of 2 tagged")
 }

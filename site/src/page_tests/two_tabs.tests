@@ -1,13 +1,15 @@
-// A round is kept only if the saved history is still the one that it was dealt from.
-import json
+// What one tab's play does to another's. A round is kept only if the saved history is still the one
+// that it was dealt from, and a batch is always kept.
 import test_tabs { BrowserTab, css, open_tab, wait }
-import ../rules/history { Shift, rounds_of }
+import ../rules/history { rounds_of }
 import ../rules/marking { RoundKind }
-import ../rules/notation { round_of }
-import ./support/reading { bibs_in_photo, dials, figures, numbers_to_copy }
-import ./support/saved { history_key, save_rounds, saved_rounds, saved_text }
-import ./support/starting { open_after, start_after, start_shift }
-import ./support/tagger { enter, glance, leave_review, play_cleanly }
+import ../rules/score { score_of }
+import ./support/reading { batch_rows, bibs_in_photo, dials, figures, numbers_to_copy, reason }
+import ./support/saved { save_rounds, save_scores, saved_rounds, saved_text }
+import ./support/starting { open_after, start_after, start_batch, start_shift }
+import ./support/tagger {
+  batches_in_report, enter, glance, leave_review, play_cleanly, tag_blindly, tag_first_photo,
+}
 
 with test_tabs
 
@@ -114,16 +116,6 @@ test "a round is dealt from what's saved, even by a tab that hadn't heard of it"
   expect tab.is_visible("Round 2 of 12") and tab.is_visible("2 of 2 tagged")
 }
 
-test "a shift that an older version left without its copying round can still be played on" {
-  // Round 3 is a photo on purpose. `History.add` rules that out, so the shift is written as text.
-  shift = Shift { number: 1, rounds: List.filled(3, round_of("482", "482")) }
-  tab = open_tab("/")
-  tab.store(:local, history_key, "\{\"shifts\":[{json.encode(shift)}]}")
-  tab.click("Carry on with the shift")
-  enter(tab, glance(tab))
-  expect tab.is_visible("Round 4 of 12") and tab.is_visible("2 of 2 tagged")
-}
-
 type Which = Int where 0 <= it <= 2
 type Move = play(Which) | start_over
 type Moves = List<Move> where it.size <= 12
@@ -162,4 +154,44 @@ test "however three tabs take turns, each shift has copying as rounds 3 and 9" (
 
     expect saved_rounds(watcher).map(round => round.kind) == (copy kinds + kinds).first_items(kept)
   }
+}
+
+test "a misread digit isn't given as the reason for another tab's harder level" {
+  tab = tag_first_photo(["420", "236"])
+  other = open_tab("/")
+  other.click("Carry on with the shift")
+  play_cleanly(other, 3)
+  expect reason(tab)
+    == "Another tab has changed the level, so the next photo has more digits to hold and less time for each digit."
+}
+
+test "a round that's open in another tab still counts after a batch" {
+  tab = start_shift()
+  play_cleanly(tab, 1)
+  bibs = glance(tab)
+  other = start_batch()
+  tag_blindly(other, 12, "1111111")
+  expect figures(other) == ["0 of 30", "30", "6.0 s", "0"]
+
+  enter(tab, bibs)
+  expect tab.is_visible("2 of 2 tagged") and dials(tab)[3] == "None"
+  expect batches_in_report(tab) == ["Batch 1 | 0 of 30 | 30 | 6.0 s | 0 | Didn't pass"]
+  expect figures(tab)[0] == "4 of 4"
+}
+
+test "a batch is added to what's saved, even by a tab that hadn't heard of it" {
+  tab = start_batch()
+  save_scores(tab, [score_of(30, 0, 1m)], is_heard: false)
+  tag_blindly(tab, 12)
+  expect batches_in_report(tab).map(row => Text(row.cut('|').0)) == ["Batch 2 ", "Batch 1 Best "]
+}
+
+test "a batch that's open during another tab's Start over is kept" {
+  other = open_after(rounds_of(1))
+  save_scores(other, [score_of(30, 0, 1m)])
+  tab = start_batch()
+  for button in ["My report", "Start over", "Erase"] { other.click(button) }
+  expect other.is_visible("Nothing to report yet")
+  tag_blindly(tab, 12)
+  expect batch_rows(other) == ["Batch 1 | 0 of 30 | 0 | 6.0 s | 0 | Didn't pass"]
 }

@@ -32,8 +32,16 @@ pub fn remarks(tab: BrowserTab) -> List<Text> { tab.texts(css(".remark")) }
 // A photo's runners, digits each, viewing time and extra practice.
 pub fn dials(tab: BrowserTab) -> List<Text> { tab.texts(css(".dial dd")) }
 
+// Why the next photo will differ from the one that was marked.
+pub fn reason(tab: BrowserTab) -> Text { tab.texts(css(".reason")).join("") }
+
 // The row of figures in the report, or in a batch's result.
 pub fn figures(tab: BrowserTab) -> List<Text> { tab.texts(css(".stats dd")) }
+
+// The report's list of batches, with a bar between the cells.
+pub fn batch_rows(tab: BrowserTab) -> List<Text> {
+  tab.texts(css(".batches tbody tr > *")).chunks(6).map(cells => cells.join(" | "))
+}
 
 pub fn fits_across(tab: BrowserTab) -> Bool { not tab.overflows_horizontally(css("html")) }
 

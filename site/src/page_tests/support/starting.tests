@@ -1,9 +1,10 @@
 // Opens the page at the place where a test begins.
-import test_tabs { BrowserTab, open_tab, wait }
+import test_tabs { BrowserTab, open_blank_tab, open_tab, wait }
 import ../../rules/history { rounds_of }
 import ../../rules/marking { RoundKind }
 import ../../rules/outcome { Outcome }
 import ./saved { save_rounds, save_rung }
+import ./tagger { tag_blindly }
 
 pub fn start_shift() -> BrowserTab {
   tab = open_tab("/")
@@ -51,5 +52,23 @@ pub fn start_at_rung(rung: Int) -> BrowserTab {
 pub fn report_after(rounds: [Outcome]) -> BrowserTab {
   tab = open_after(rounds)
   tab.click("My report")
+  tab
+}
+
+// Opens the first screen on a touch screen.
+pub fn open_on_phone(width: Int = 390, height: Int = 800) -> BrowserTab {
+  tab = open_blank_tab()
+  tab.add_touch_screen()
+  tab.resize(width, height)
+  tab.visit("/")
+  tab
+}
+
+// Goes on to a photo of two runners there, in a batch or in the drill.
+pub fn start_on_phone(is_batch: Bool) -> BrowserTab {
+  tab = open_on_phone()
+  tab.tap(if is_batch { "Start a batch" } else { "Start a shift" })
+  if is_batch { tag_blindly(tab, 1) }
+  wait(1s)
   tab
 }

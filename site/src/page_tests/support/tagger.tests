@@ -1,6 +1,6 @@
 // Plays the page as a tagger would.
 import test_tabs { BrowserTab, css, wait }
-import ./reading { bibs_in_photo, numbers_to_copy, shows_photo }
+import ./reading { batch_rows, bibs_in_photo, numbers_to_copy, shows_photo }
 import ./starting { start_shift }
 
 // Waits for the photo that's coming, and reads it.
@@ -17,6 +17,10 @@ pub fn type_keys(tab: BrowserTab, keys: Str) {
 // Presses each key that's named, as in "4 shift+tab enter".
 pub fn press_all(tab: BrowserTab, keys: Str) {
   for key in keys.words() { tab.press(key) }
+}
+
+pub fn put_down(tab: BrowserTab, key: Str, finger: Int = 1) {
+  tab.finger_down(key, 20.0, 20.0, finger: finger)
 }
 
 // Types each entry, and presses Enter after it.
@@ -62,4 +66,10 @@ pub fn tag_blindly(tab: BrowserTab, photos: Int, entry: Str = "") {
     wait(500ms)
     enter(tab, List.filled(tab.count(css(".slot")), Text(entry)))
   }
+}
+
+// Goes to the report, and reads its list of batches.
+pub fn batches_in_report(tab: BrowserTab) -> List<Text> {
+  tab.click("My report")
+  batch_rows(tab)
 }

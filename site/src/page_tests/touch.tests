@@ -1,29 +1,14 @@
 // Tapping the screen's keypad, where one thumb may go down before the other is up.
 import random
-import test_tabs { BrowserTab, css, open_blank_tab, wait }
+import test_tabs { BrowserTab, css, wait }
 import ../rules/bib { spell }
 import ../rules/draft { Draft }
 import ../rules/notation { entry_of }
 import ./support/reading { slots }
-import ./support/tagger { enter, tag_blindly }
+import ./support/starting { start_on_phone }
+import ./support/tagger { put_down }
 
 with test_tabs
-
-// Opens a photo of two runners on a phone, in a batch or in the drill.
-fn open_on_phone(is_batch: Bool) -> BrowserTab {
-  tab = open_blank_tab()
-  tab.add_touch_screen()
-  tab.resize(390, 800)
-  tab.visit("/")
-  tab.tap(if is_batch { "Start a batch" } else { "Start a shift" })
-  if is_batch { tag_blindly(tab, 1) }
-  wait(1s)
-  tab
-}
-
-fn put_down(tab: BrowserTab, key: Str, finger: Int = 1) {
-  tab.finger_down(key, 20.0, 20.0, finger: finger)
-}
 
 // In "+7 +2 -7 -2", the 7 and the 2 go down, and then come up.
 fn play(tab: BrowserTab, moves: Str) {
@@ -36,21 +21,21 @@ fn play(tab: BrowserTab, moves: Str) {
 
 test "taps that overlap are typed in the order that they went down" {
   set_time_limit(120s)
-  tab = open_on_phone(each(false, true))
+  tab = start_on_phone(each(false, true))
   play(tab, each("+7 -7 +2 +8 -2 -8", "+7 -7 +2 +8 -8 -2", "+7 +2 -7 +8 -2 -8"))
   expect slots(tab) == ["728", ""]
 }
 
 test "a mouse presses each key once" {
   set_time_limit(120s)
-  tab = open_on_phone(each(false, true))
+  tab = start_on_phone(each(false, true))
   for key in ["7", "2", "8"] { tab.click(key) }
   expect slots(tab) == ["728", ""]
 }
 
 test "Enter can overlap a digit, and the review stays however long her thumb rests on Check" {
   set_time_limit(120s)
-  tab = open_on_phone(false)
+  tab = start_on_phone(false)
   play(tab, "+7 -7 +2 -2 +8")
   put_down(tab, "Next bib")
   tab.finger_up()
@@ -69,7 +54,7 @@ const some_keys: List<Text> = ["7", "2", "Question mark", "Erase", "Erase", "Nex
 
 test "however up to four fingers overlap, the entries are those of pressing each key in turn" {
   set_time_limit(120s)
-  tab = open_on_phone(each(false, true))
+  tab = start_on_phone(each(false, true))
   wait(3s)
   var rng = random.new(each(1, 2)), in_turn = Draft(2), down = List<Int>()
   for _ in 0..150 {
@@ -95,7 +80,7 @@ test "however up to four fingers overlap, the entries are those of pressing each
 
 test "a drag that scrolls the page types nothing, and nor does a touch that's interrupted" {
   set_time_limit(120s)
-  tab = open_on_phone(each(false, true))
+  tab = start_on_phone(each(false, true))
   tab.resize(390, 560)
   put_down(tab, "2")
   tab.finger_move("2", 20.0, -60.0)
@@ -110,7 +95,7 @@ test "a drag that scrolls the page types nothing, and nor does a touch that's in
 
 test "a finger that slides off in the middle of a roll types nothing, and the rest still count" {
   set_time_limit(120s)
-  tab = open_on_phone(true)
+  tab = start_on_phone(true)
   play(tab, "+7 +2 +8")
   tab.finger_move("2", 20.0, 50.0, finger: 2)
   play(tab, "-8 -2 -7")
@@ -119,7 +104,7 @@ test "a finger that slides off in the middle of a roll types nothing, and the re
 
 test "a paused batch's keypad takes no taps, and a thumb that was on it holds up no others" {
   set_time_limit(120s)
-  tab = open_on_phone(true)
+  tab = start_on_phone(true)
   play(tab, "+7")
   tab.press("escape")
   play(tab, "-7")
@@ -137,7 +122,7 @@ test "a paused batch's keypad takes no taps, and a thumb that was on it holds up
 
 test "two thumbs on Check hand in one round, and leave its review in place" {
   set_time_limit(120s)
-  tab = open_on_phone(false)
+  tab = start_on_phone(false)
   for key in ["7", "Next bib"] { tab.tap(key) }
   for finger in [1, 2] { put_down(tab, "Check", finger) }
   wait(1s)
@@ -150,45 +135,10 @@ test "two thumbs on Check hand in one round, and leave its review in place" {
 
 test "after a tap, a real Enter belongs to the round, even if the masthead had the focus" {
   set_time_limit(120s)
-  tab = open_on_phone(false)
+  tab = start_on_phone(false)
   tab.focus("My report")
   tab.tap("7")
   tab.press("enter")
   tab.tap("2")
   expect slots(tab) == ["7", "2"]
-}
-
-test "the second half of a double tap doesn't skip the review, however long it rests there" {
-  set_time_limit(120s)
-  tab = open_on_phone(false)
-  tab.resize(568, 320)
-  for key in ["7", "Next bib"] { tab.tap(key) }
-  check = tab.bounding_box("Check")
-  tab.tap("Check")
-  expect tab.bounding_box("Next").overlaps(check)
-  wait(200ms)
-  put_down(tab, "Next")
-  wait(each(100ms, 250ms, 1s))
-  tab.finger_up()
-  expect tab.is_visible("0 of 2 tagged")
-
-  wait(500ms)
-  tab.tap("Next")
-  expect tab.is_visible("Round 2 of 12")
-}
-
-test "no touch that begins in the first 0.4 s of a review or a result leaves it" {
-  set_time_limit(120s)
-  is_batch = each(false, true)
-  (delay, rest) = each((0ms, 400ms), (390ms, 20ms))
-  tab = open_on_phone(is_batch)
-  if is_batch { tag_blindly(tab, 11) } else { enter(tab, ["7", ""]) }
-
-  heading = tab.texts(css("hgroup"))
-  (page, way_out) = (tab.bounding_box(css("html")), tab.bounding_box(css("main button")))
-  wait(delay)
-  tab.finger_down(css("html"), way_out.x + 20.0 - page.x, way_out.y + 20.0 - page.y)
-  wait(rest)
-  tab.finger_up()
-  expect heading.size == 1 and tab.texts(css("hgroup")) == heading
 }

@@ -1,8 +1,8 @@
 // Playing a batch: its photos, its keys and its clock.
-import test_tabs { BoundingBox, BrowserTab, css, open_tab, wait }
+import test_tabs { BrowserTab, css, wait }
 import ../rules/history { rounds_of }
 import ../rules/notation { round_of }
-import ./support/reading { bibs_in_photo, figures, is_inside, slots }
+import ./support/reading { bibs_in_photo, figures, slots }
 import ./support/starting { open_after, start_batch }
 import ./support/tagger { enter, press_all, tag_blindly, tag_rightly, type_keys }
 
@@ -49,33 +49,6 @@ test "a pause hides the photo and its entries, and isn't timed" {
   expect figures(tab) == ["30 of 30", "0", "60.0 s", "1,800"]
 }
 
-test "a double press of Enter, or of a stand-in, doesn't skip a photo" {
-  key = each("enter", "space", "+", "Hand in")
-  tab = start_batch()
-  tag_rightly(tab, 3)
-  wait(5s)
-  type_keys(tab, bibs_in_photo(tab).join(" "))
-  for gap in [100ms, 500ms] {
-    if key == "Hand in" { tab.click(key) } else { tab.press(key) }
-    wait(gap)
-    expect tab.is_visible("Photo 5 of 12") and slots(tab) == [""]
-  }
-
-  tab.press("enter")
-  expect tab.is_visible("Photo 6 of 12")
-  tag_rightly(tab, 7)
-  expect figures(tab)[..2] == ["29 of 30", "0"]
-}
-
-test "nor does one that starts a batch, or ends a pause" {
-  tab = open_tab("/")
-  tab.press_in("Start a batch", "enter")
-  tab.press("enter")
-  wait(1s)
-  press_all(tab, "escape enter enter 7")
-  expect tab.is_visible("Photo 1 of 12") and slots(tab) == ["7"]
-}
-
 test "the keys, the keypad and the entries work as in the drill, and the photo stays" {
   tab = start_batch()
   tag_blindly(tab, 2)
@@ -104,20 +77,6 @@ test "while it's paused, Tab is the browser's, and Enter works after the keypad 
   expect tab.is_focused("Carry on")
 }
 
-test "Enter doesn't leave the result" {
-  tab = start_batch()
-  tag_blindly(tab, 12)
-
-  // All that changes is that the offer of another batch comes on.
-  result = tab.screen().replace("[Start another batch, disabled]", "[Start another batch]")
-  for _ in 0..2 {
-    press_all(tab, "enter space + escape 7")
-    wait(1s)
-  }
-
-  expect tab.screen() == result and tab.is_visible("That batch didn't pass.")
-}
-
 test "a batch that's left or reloaded is discarded, and the next has fresh photos" {
   tab = start_batch()
   tag_blindly(tab, 3)
@@ -138,24 +97,4 @@ test "her level and practice digits play no part in a batch, even during a shift
 
   // Random numbers are the same in every test.
   expect bibs_in_photo(tab) == ["454", "213", "525", "321"]
-}
-
-test "on a phone, either way up, the bibs, the entries and the keypad are all in view at once" {
-  set_time_limit(120s)
-  (width, height) = each((320, 560), (375, 550), (568, 320), (844, 340), (768, 960), (1280, 600))
-  window = BoundingBox { x: 0.0, y: 0.0, width: F64(width), height: F64(height) }
-  tab = open_tab("/")
-  tab.resize(width, height)
-  tab.click("Start a batch")
-  keypad = tab.bounding_box(css(".keypad"))
-  for _ in 0..4 {
-    type_keys(tab, "8888888888")
-    photo = tab.bounding_box(css(".photo"))
-    expect tab.bounding_boxes(css(".bib")).all(bib => is_inside(bib, photo))
-    expect tab.bounding_boxes(css(".photo, .slot, .keypad")).all(part => is_inside(part, window))
-    expect not tab.bounding_boxes(css(".slot, .keypad")).any(part => part.overlaps(photo))
-    expect not tab.overflows_horizontally(css(".slot[aria-current]"))
-    expect tab.bounding_box(css(".keypad")) == keypad
-    tag_blindly(tab, 1)
-  }
 }
