@@ -1,8 +1,8 @@
 // Playing and marking a copying round. Its pace has a file of its own.
-import test_tabs { css, wait }
+import test_tabs { BrowserTab, css, wait }
 import ./support/reading { dials, numbers_to_copy, slots }
 import ./support/starting { start_copying, start_shift }
-import ./support/tagger { enter, glance, leave_review, play_cleanly, press_all }
+import ./support/tagger { enter, glance, leave_review, play_cleanly, press_all, type_keys }
 
 with test_tabs
 
@@ -25,6 +25,24 @@ test "a copying round isn't handed in until every number has an entry" {
   expect slots(tab) == numbers[..3].list() + [""]
   enter(tab, [numbers[3]])
   expect tab.is_visible("4 of 4 copied")
+}
+
+fn enter_key(tab: BrowserTab) -> Text { tab.texts(css(".keypad .enter")).join("") }
+
+test "Enter goes to the first empty entry, and its key reads Check once there's none" {
+  tab = start_copying()
+  numbers = numbers_to_copy(tab)
+  press_all(tab, "tab tab tab")
+  type_keys(tab, numbers[3])
+  expect enter_key(tab) == "Next bib"
+  tab.press("enter")
+  expect tab.name_of(css(".slot[aria-current]")) == "Entry 1: empty"
+
+  enter(tab, numbers[..2])
+  expect tab.name_of(css(".slot[aria-current]")) == "Entry 3: empty"
+  expect enter_key(tab) == "Next bib"
+  tab.press("7")
+  expect slots(tab) == [numbers[0], numbers[1], "7", numbers[3]] and enter_key(tab) == "Check"
 }
 
 test "in copying, even a wild entry is taken as a try at the number that's left" {

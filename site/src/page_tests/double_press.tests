@@ -1,10 +1,23 @@
 // For 0.4 s, a second press or tap doesn't skip what the first one brought up.
 import test_tabs { BoundingBox, BrowserTab, css, open_tab, wait }
-import ./support/reading { bibs_in_photo, figures, slots }
+import ./support/reading { bibs_in_photo, figures, marks, slots }
 import ./support/starting { open_on_phone, start_batch, start_on_phone, start_shift }
-import ./support/tagger { enter, glance, press_all, put_down, tag_blindly, tag_rightly, type_keys }
+import ./support/tagger {
+  enter, glance, press_all, put_down, tag_blindly, tag_first_photo, tag_rightly, type_keys,
+}
 
 with test_tabs
+
+test "a review can't be left at 0.39 s, by Enter or by a click, and can at 0.4 s" {
+  tab = tag_first_photo(["319175", ""])
+  wait(390ms)
+  tab.press("enter")
+  tab.click("Next")
+  expect tab.is_visible("Round 1 of 12") and marks(tab) == ["0 of 2 tagged", "0 of 6 points"]
+  wait(10ms)
+  tab.press("enter")
+  expect tab.is_visible("Round 2 of 12")
+}
 
 test "Enter that's pressed twice or held down doesn't skip the review" {
   tab = start_shift()

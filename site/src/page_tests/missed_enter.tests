@@ -29,6 +29,18 @@ test "a slip in one half is only that slip" {
   expect remarks(tab) == ["Misseen. 8 looks like 3."]
 }
 
+test "each half can be a shifted hand, which doesn't hold her back" {
+  tab = tag_first_photo(["319175", ""])
+  expect marks(tab) == ["0 of 2 tagged", "0 of 6 points"] and times_told(tab) == 1
+  expect tab.texts(css(".verdict .typed")).join("") == "319175"
+  for bib in 1..=2 {
+    expect tab.texts(css(".verdict:nth-child({bib}) .remark"))
+      == ["Wrong key. Your hand was one key along."]
+  }
+
+  expect dials(tab)[2] == "3.0 s → 2.7 s"
+}
+
 test "with no entry left empty, nothing is split" {
   tab = tag_first_photo(["420286", "286"])
   expect marks(tab)[0] == "1 of 2 tagged" and times_told(tab) == 0

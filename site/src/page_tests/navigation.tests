@@ -1,8 +1,8 @@
-// Leaving a round by the masthead, and whose the keys are before and after.
+// Leaving a round or a batch by the masthead, and whose the keys are before and after.
 import test_tabs { wait }
 import ../rules/marking { RoundKind }
 import ./support/reading { slots }
-import ./support/starting { start_shift, start_typing }
+import ./support/starting { start_mixed_batch, start_shift, start_typing }
 import ./support/tagger { glance, press_all, type_keys }
 
 with test_tabs
@@ -39,4 +39,22 @@ test "wherever the focus was, once she types, Enter and Space belong to the roun
   tab.focus(each("Bib Numbers at a Glance", "My report", "Erase"))
   press_all(tab, "{key} {ending} 7")
   expect slots(tab).get(1) == "7"
+}
+
+test "a batch that was left paused has no hold on the next round's pause or its keys" {
+  tab = start_mixed_batch()
+  press_all(tab, "7 escape")
+  tab.click("My report")
+  tab.click("Start a shift")
+  first = glance(tab)
+  tab.hide()
+  tab.show()
+  expect tab.is_visible("That photo won't count. You'll get a new one.")
+
+  tab.press("enter")
+  expect tab.is_visible("Round 1 of 12") and glance(tab) != first
+  tab.press("4")
+  expect slots(tab) == ["4", ""]
+  tab.click("My report")
+  expect tab.is_visible("Nothing to report yet")
 }

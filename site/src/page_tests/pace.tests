@@ -64,6 +64,25 @@ test "an interruption counts for 5 s, whether a digit or an Enter comes after it
   expect marks(tab) == ["4 of 4 copied", "123 digits a minute"]
 }
 
+test "keys before the first digit aren't timed, and an arrow ends a wait but a letter doesn't" {
+  (key, time, pace) = each(("x", 9.75s, 123), ("left", 12.75s, 94))
+  tab = start_copying()
+  for early in ["backspace", "enter"] {
+    tab.press(early)
+    wait(3s)
+  }
+
+  var entries = numbers_to_copy(tab)
+  tab.press(entries[0][..1])
+  wait(4s)
+  tab.press(key)
+  wait(4s)
+  entries[0] = Text(entries[0][1..])
+  copy_evenly(tab, entries)
+  expect marks(tab) == ["4 of 4 copied", "{pace} digits a minute"]
+  expect saved_rounds(tab)[2].microseconds == Size(time.micros())
+}
+
 table Key | pressed: Str {
   digit   | "7"
   query   | "/"

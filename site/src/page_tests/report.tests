@@ -7,7 +7,7 @@ import ../rules/marking { RoundKind }
 import ../rules/notation { round_of }
 import ../rules/outcome { Outcome }
 import ./support/reading { figures }
-import ./support/starting { report_after, start_after, start_shift }
+import ./support/starting { report_after, start_after, start_shift, start_typing }
 import ./support/tagger { enter, glance, play_cleanly }
 
 with test_tabs
@@ -28,6 +28,18 @@ test "there's nothing to report at first" {
   expect tab.is_visible("Nothing to report yet")
   tab.click("Start a shift")
   expect tab.is_visible("Round 1 of 12")
+}
+
+test "a first photo that's left empty is all her memory's, and there's no pace yet" {
+  tab = start_typing(:photo)
+  enter(tab, ["", ""])
+  tab.click("My report")
+  expect tab.texts(css("h1")) == ["It was mainly your memory."]
+  expect figures(tab) == ["0 of 2", "0 of 6", "None yet", "0", "Not yet"]
+  expect tab.texts(css(".lost"))
+    == ["0 digits misseen in photos", "6 digits forgotten in photos", "0 digits mistyped in photos"]
+  expect tab.texts(css(".findings li")) == ["In bibs that got away 6"]
+  expect tab.is_visible("A copying round will measure your fingers alone.")
 }
 
 test "the figures leave copying out of the score" {
@@ -105,6 +117,22 @@ test "all the shifts can be seen together, with the latest first" {
   expect tab.texts(css("h1")) == ["It was mainly your fingers."]
   expect figures(tab)[..2] == ["12 of 28", "69 of 90"]
   expect tab.texts(css("tbody tr > *")).join(",") == "Shift 2,8,2,3,6,1,150,Shift 1,20,10,0,0,10,"
+}
+
+// Each row's shift, and the bibs that were tagged in it.
+fn tagged_by_shift(tab: BrowserTab) -> List<Text> {
+  tab.texts(css(".shifts tbody tr > *")).chunks(7).map(cells => "{cells[0]}: {cells[2]}")
+}
+
+test "the shifts can be sorted by the bibs that were tagged, either way" {
+  tab = start_shift()
+  play_cleanly(tab, 12)
+  tab.click("Start a shift")
+  enter(tab, glance(tab))
+  for button in ["My report", "All shifts", "Tagged"] { tab.click(button) }
+  expect tagged_by_shift(tab) == ["Shift 2: 4", "Shift 1: 24"]
+  tab.click("Tagged")
+  expect tagged_by_shift(tab) == ["Shift 1: 24", "Shift 2: 4"]
 }
 
 test "starting over has to be confirmed" {

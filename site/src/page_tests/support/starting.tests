@@ -4,7 +4,7 @@ import ../../rules/history { rounds_of }
 import ../../rules/marking { RoundKind }
 import ../../rules/outcome { Outcome }
 import ./saved { save_rounds, save_rung }
-import ./tagger { tag_blindly }
+import ./tagger { tag_blindly, tag_rightly }
 
 pub fn start_shift() -> BrowserTab {
   tab = open_tab("/")
@@ -70,5 +70,14 @@ pub fn start_on_phone(is_batch: Bool) -> BrowserTab {
   tab.tap(if is_batch { "Start a batch" } else { "Start a shift" })
   if is_batch { tag_blindly(tab, 1) }
   wait(1s)
+  tab
+}
+
+// Plays a batch as far as photo 4, with one photo right, one empty and one wrong.
+pub fn start_mixed_batch() -> BrowserTab {
+  tab = start_batch()
+  tag_rightly(tab, 1)
+  tag_blindly(tab, 1)
+  tag_blindly(tab, 1, "1")
   tab
 }
