@@ -2,6 +2,7 @@ import icons { Icon }
 import widgets/dialog
 import ./drill
 import ./keys { command_for }
+import ./navigation
 import ./screens/home { Home }
 import ./screens/report { Report }
 import ./screens/round { BatchScreen, RoundScreen }
@@ -19,25 +20,23 @@ claim never uses Storage.set except [
   timed.finish,
 ]
 
-// Which entry she's in, or none if there are no entries on show.
-live cursor: Int? = if drill.has_entries_on_show {
-  drill.typed.cursor
-} else if timed.has_entries_on_show {
-  timed.batch?.typed.cursor
-} else {
-  none
+type Game = drill | batch
+
+// `cursor` is the entry that she's in, or none if there are no entries on show.
+data KeyOwner { game: Game, cursor: Int? }
+
+// This is none when the keys are the browser's.
+live key_owner: KeyOwner? = match navigation.screen {
+  :round => KeyOwner { game: :drill, cursor: drill.cursor }
+  :batch if timed.is_playing => KeyOwner { game: :batch, cursor: timed.cursor }
+  else => none
 }
 
 view Page() {
-  <div
-    id="page"
-    class="page"
-    tabindex="-1"
-    on.keydown={if drill.screen == :round or timed.is_playing { take_key(event) }}
-  >
+  <div id="page" class="page" tabindex="-1" on.keydown={take_key(event)}>
     <Masthead/>
     <main>
-      match drill.screen {
+      match navigation.screen {
         :home => <Home/>
         :round => <RoundScreen/>
         :batch => <BatchScreen/>
@@ -49,23 +48,24 @@ view Page() {
 }
 
 fn take_key(event: KeyEvent) {
+  owner = @key_owner else return
   command = command_for(event) else return
-  if command is :tab(_) and @cursor is none { return }
+  if command is :tab(_) and owner.cursor is none { return }
   event.prevent_default()
   if event.repeat and command != :erase { return }
 
   // Tab may have left the focus on the masthead, where her next Enter would leave the round.
   Window.focus("page")
-  match command {
-    :tab(-1) if @cursor == 0 => Window.focus("my-report")
-    _ if timed.is_playing => timed.obey(command)
-    else => drill.obey(command)
+  match owner.game {
+    _ if command == :tab(-1) and owner.cursor == 0 => Window.focus("my-report")
+    :drill => drill.obey(command)
+    :batch => timed.obey(command)
   }
 }
 
 // The entries come next after the masthead, but they aren't among the browser's own Tab stops.
 fn tab_to_entries(event: KeyEvent) {
-  if @cursor is none { return }
+  if @key_owner?.cursor is none { return }
   event.prevent_default()
   Window.focus("page")
 }
@@ -76,14 +76,14 @@ view Masthead() {
     class="masthead"
     on.keydown={if event.key is "Enter" | " " | "Tab" { event.stop_propagation() }}
   >
-    <button class="plain wordmark" on.click={drill.go_to(:home)}>
+    <button class="plain wordmark" on.click={navigation.go_to(:home)}>
       <img src="/icon.svg" alt=""/>"Bib Numbers at a Glance"
     </button>
-    if drill.screen != :report {
+    if navigation.screen != :report {
       <button
         id="my-report"
         class="ghost"
-        on.click={drill.go_to(:report)}
+        on.click={navigation.go_to(:report)}
         on.keydown.tab={tab_to_entries(event)}
       >
         <Icon name={icons.chart_column}/>"My report"

@@ -1,6 +1,5 @@
 // A test's tab can't lose the focus while it's showing, so this only sees what the page listens
 // for.
-import ./drill { wait_until_away }
 
 test "the page listens for a window that loses the focus, as well as a tab that's hidden" {
   await wait_until_away()

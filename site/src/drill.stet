@@ -1,7 +1,9 @@
 // The state of the drill, and all that a tagger can do to it.
 import random
 import storage
+import ./away { wait_until_away }
 import ./keys { Command }
+import ./navigation
 import ./rules/bib { Digit, Symbol }
 import ./rules/dealing { Runner, deal_copying, deal_photo }
 import ./rules/diagnosis { Setting }
@@ -18,7 +20,6 @@ const focusing_time = 900ms
 // A review can't be left this soon, or a double press of Enter would skip it.
 const shortest_review = 400ms
 
-pub type Screen = home | round | batch | report
 pub type Stage = focusing | viewing | paused | typing | marked(Review) | overtaken
 
 pub data Round {
@@ -37,7 +38,6 @@ live saved = storage.slot("bib-numbers-at-a-glance", History())
 pub live past = @saved.value
 pub live is_unreadable = @saved.is_unreadable
 
-pub var screen = Screen.home
 pub var stage = Stage.paused
 pub var round = Round {}
 pub var typed = Draft(1)
@@ -46,9 +46,12 @@ pub var typed = Draft(1)
 var keyboard = Keyboard.top_row
 var stopwatch = Stopwatch()
 
-pub live can_type = @screen == :round and @stage is :viewing | :typing
-pub live has_entries_on_show = @screen == :round and @stage == :typing
+live is_on_screen = navigation.screen == :round
+pub live can_type = @is_on_screen and @stage is :viewing | :typing
 pub live is_review_held = hold_review.running
+
+// Which entry she's in, or none if there are no entries on show.
+pub live cursor: Int? = if @is_on_screen and @stage == :typing { @typed.cursor } else { none }
 
 // Where Enter goes, or none if it hands the round in. A bib may be left out, but a number to copy
 // can't.
@@ -57,7 +60,7 @@ pub live slot_after_this: Int? = match @round.kind {
   :copying => @typed.first_empty_slot()
 }
 
-live is_flashing = @screen == :round and @stage is :focusing | :viewing
+live is_flashing = @is_on_screen and @stage is :focusing | :viewing
 
 // This always deals afresh, so no photo is flashed twice.
 pub fn start_round() {
@@ -85,15 +88,7 @@ pub fn start_round() {
   }
 
   @stage = if kind == :photo { :focusing } else { :typing }
-  go_to(:round)
-}
-
-// A round that's left before it's marked doesn't count.
-pub fn go_to(next: Screen) {
-  @screen = next
-
-  // After a long review, the next photo would otherwise be flashed above the top of a phone.
-  Window.scroll("html", 0, 0)
+  navigation.go_to(:round)
 }
 
 pub fn start_over() { @saved.set(History()) }
@@ -118,9 +113,6 @@ task pause_when_away {
     pause()
   }
 }
-
-// Another window can take the focus and hide the photo while this tab still counts as showing.
-pub fn wait_until_away() { await Window.wait_for(["blur", "visibilitychange"]) }
 
 pub fn obey(command: Command) {
   @stopwatch.note_key(command is :press(_, _), Clock.monotonic())
@@ -161,7 +153,7 @@ pub fn go_on() {
 }
 
 fn play_on() {
-  if @past.position() == 0 { go_to(:report) } else { start_round() }
+  if @past.position() == 0 { navigation.go_to(:report) } else { start_round() }
 }
 
 // Another tab may have finished the shift, or started over and left nothing to report.

@@ -1,8 +1,10 @@
 // The state of the timed batch, and all that a tagger can do to it.
 import random
 import storage
-import ./drill
+import ./away { wait_until_away }
+import ./drill  // Only the claims on `obey` name it.
 import ./keys { Command }
+import ./navigation
 import ./rules/batch { Batch }
 import ./rules/batch_log { BatchLog }
 import ./rules/score { Score }
@@ -14,8 +16,14 @@ pub live is_unreadable = @saved.is_unreadable
 
 pub var batch: Batch? = none
 
-pub live is_playing = drill.screen == :batch and @batch?.is_over() == false
-pub live has_entries_on_show = @is_playing and @batch?.is_running() == true
+pub live is_playing = navigation.screen == :batch and @batch?.is_over() == false
+
+// Which entry she's in, or none if there are no entries on show.
+pub live cursor: Int? = if @is_playing and @batch is some(batch) and batch.is_running() {
+  batch.typed.cursor
+} else {
+  none
+}
 
 // This is the only way to the batch's screen, so one that she has left is never seen again.
 pub fn start() {
@@ -23,14 +31,14 @@ pub fn start() {
 
   var rng = random.new(Random.bytes(8).load_le64(0))
   @batch = Batch(edit rng, Clock.monotonic())
-  drill.go_to(:batch)
+  navigation.go_to(:batch)
 }
 
 pub fn start_over() { @saved.set(BatchLog()) }
 
 task pause_when_away {
   loop {
-    await drill.wait_until_away()
+    await wait_until_away()
     obey(:pause)
   }
 }
