@@ -3,9 +3,10 @@ import widgets/dialog
 import ./drill
 import ./keys { command_for }
 import ./navigation
+import ./screens/batch { BatchScreen }
 import ./screens/home { Home }
 import ./screens/report { Report }
-import ./screens/round { BatchScreen, RoundScreen }
+import ./screens/round { RoundScreen }
 import ./timed
 
 // She starts over only once she has said yes. Only that, handing in a round and finishing a batch

@@ -9,7 +9,7 @@ fn grade(round: read Outcome?) -> Literal {
   if played.tagged == played.bibs { "all" } else if played.tagged > 0 { "some" } else { "none" }
 }
 
-pub view Progress() {
+pub view ShiftProgress() {
   position = drill.round.position
   done = if drill.stage is :marked(_) { position + 1 } else { position }
   played = drill.past.rounds().last_items(done).list()

@@ -1,25 +1,46 @@
-.round {
-  display: grid;
-  grid-template-columns: minmax(0, 1fr) min(22rem, 38%);
-  grid-template-rows: auto auto 1fr;
-  gap: 1rem 1.5rem;
-  align-items: start;
+.brackets {
+  width: 18cqw;
+  height: 12cqw;
+  border: 3px solid #ffd23f;
+  mask: conic-gradient(at 20px 20px, #0000 75%, #000 0) 0 0 / calc(100% - 20px) calc(100% - 20px);
+  animation: focus 0.9s ease-out;
 }
 
-aside {
-  grid-area: 1 / 2 / span 3;
+@keyframes focus {
+  from {
+    scale: 1.7;
+    opacity: 0.2;
+  }
 }
 
-@media (width < 62rem) and (orientation: portrait) {
-  .round {
-    grid-template-columns: minmax(0, 1fr);
-    gap: 0.75rem;
-    max-width: 44rem;
-    margin-inline: auto;
-    --keypad-below: calc(max(11rem, 30vh) + 1.75rem);
+.time-left {
+  position: absolute;
+  inset: auto 0 0;
+  height: 7px;
+  background: #ffd23f;
+  animation: run-out linear forwards;
+}
+
+@keyframes run-out {
+  to {
+    scale: 0 1;
+  }
+}
+
+.to-copy {
+  font: 700 5.4cqw / 1.5 var(--font-digits);
+}
+
+@media (width < 44rem) and (orientation: portrait) {
+  .viewfinder:not(.copying) {
+    aspect-ratio: var(--crowd-width) / 540;
   }
 
-  aside {
-    grid-area: auto;
+  .viewfinder.copying {
+    aspect-ratio: auto;
+  }
+
+  .to-copy {
+    font-size: 8cqw;
   }
 }

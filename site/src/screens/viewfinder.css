@@ -20,42 +20,13 @@
   padding: 0.75rem min(0.75rem, 4cqw);
   text-align: center;
 
-  h2 {
+  :global(h2) {
     font-size: clamp(1rem, 3.4cqw, 1.7rem);
   }
 
-  p {
+  :global(p) {
     color: #c6c9d4;
     font-size: clamp(0.8rem, 2.1cqw, 1.05rem);
-  }
-}
-
-.brackets {
-  width: 18cqw;
-  height: 12cqw;
-  border: 3px solid #ffd23f;
-  mask: conic-gradient(at 20px 20px, #0000 75%, #000 0) 0 0 / calc(100% - 20px) calc(100% - 20px);
-  animation: focus 0.9s ease-out;
-}
-
-@keyframes focus {
-  from {
-    scale: 1.7;
-    opacity: 0.2;
-  }
-}
-
-.time-left {
-  position: absolute;
-  inset: auto 0 0;
-  height: 7px;
-  background: #ffd23f;
-  animation: run-out linear forwards;
-}
-
-@keyframes run-out {
-  to {
-    scale: 0 1;
   }
 }
 
@@ -97,23 +68,7 @@
   }
 }
 
-.to-copy {
-  font: 700 5.4cqw / 1.5 var(--font-digits);
-}
-
 @media (width < 44rem) and (orientation: portrait) {
-  .viewfinder.copying {
-    aspect-ratio: auto;
-  }
-
-  .to-copy {
-    font-size: 8cqw;
-  }
-
-  .viewfinder {
-    aspect-ratio: var(--crowd-width) / 540;
-  }
-
   .slot {
     width: 42cqw;
     height: 16cqw;
@@ -126,38 +81,5 @@
 @media (width < 62rem) and (orientation: portrait) {
   .viewfinder:not(.copying) {
     min-height: 0;
-  }
-}
-
-/* Every photo of a batch is one size, so the keypad never moves under her thumb. In a low window
-   it loses some sky and road, which leaves room for the entries and the keypad. */
-.viewfinder.batch {
-  --entries-height: clamp(3.25rem, 12dvh, 6rem);
-  --room: calc(100dvh - 7rem - var(--entries-height) - var(--keypad-below, 0rem));
-  --photo-height: clamp(24cqw, var(--room), 100cqw * 540 / 904);
-  aspect-ratio: auto;
-
-  :global(.photo) {
-    height: var(--photo-height);
-    aspect-ratio: auto;
-  }
-
-  .message {
-    min-height: calc(var(--photo-height) + var(--entries-height));
-  }
-
-  .slots {
-    flex-wrap: nowrap;
-    gap: 1.6cqw;
-    height: var(--entries-height);
-    padding: 0.45rem 1.6cqw;
-  }
-
-  .slot {
-    width: 23cqw;
-    height: auto;
-    padding: 0;
-    border-top-width: 1.2cqw;
-    --type-size: min(5cqw, 2rem, 0.45 * var(--entries-height));
   }
 }
