@@ -2,6 +2,7 @@
 import random
 import storage
 import ./away { wait_until_away }
+import ./hold
 import ./keys { Command }
 import ./navigation
 import ./rules/bib { Digit, Symbol }
@@ -16,9 +17,6 @@ import ./rules/outcome { Outcome }
 import ./rules/pace { Stopwatch }
 
 const focusing_time = 900ms
-
-// A review can't be left this soon, or a double press of Enter would skip it.
-const shortest_review = 400ms
 
 pub type Stage = focusing | viewing | paused | typing | marked(Review) | overtaken
 
@@ -48,7 +46,6 @@ var stopwatch = Stopwatch()
 
 live is_on_screen = navigation.screen == :round
 pub live can_type = @is_on_screen and @stage is :viewing | :typing
-pub live is_review_held = hold_review.running
 
 // Which entry she's in, or none if there are no entries on show.
 pub live cursor: Int? = if @is_on_screen and @stage == :typing { @typed.cursor } else { none }
@@ -147,8 +144,8 @@ pub fn go_on() {
     :focusing | :viewing => return
     :paused => start_round()
     :typing => if @slot_after_this is some(slot) { move_to(slot) } else { hand_in() }
-    :marked(_) => if not hold_review.running { play_on() }
-    :overtaken => if not hold_review.running { catch_up() }
+    :marked(_) => if not hold.is_on { play_on() }
+    :overtaken => if not hold.is_on { catch_up() }
   }
 }
 
@@ -172,7 +169,7 @@ fn hand_in() {
   is_kept = keep(outcome, @round)
   review = Review { marks, setting, outcome, has_missed_enter }
   @stage = if is_kept { :marked(review) } else { :overtaken }
-  hold_review()
+  hold.begin()
 }
 
 // Returns false, and writes nothing, if the saved history has changed since the round was dealt.
@@ -189,10 +186,4 @@ fn keep(outcome: Outcome, played: Round) -> Bool {
   }
 
   true
-}
-
-action hold_review() {
-  restart if running
-
-  await sleep(shortest_review)
 }

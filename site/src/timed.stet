@@ -3,6 +3,7 @@ import random
 import storage
 import ./away { wait_until_away }
 import ./drill  // Only the claims on `obey` name it.
+import ./hold
 import ./keys { Command }
 import ./navigation
 import ./rules/batch { Batch }
@@ -65,5 +66,6 @@ pub fn obey(command: Command) {
 
 fn finish(score: Score) {
   @saved.change(latest => latest.add(score))
+  hold.begin()
   Window.scroll("html", 0, 0)
 }

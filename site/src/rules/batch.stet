@@ -2,13 +2,11 @@
 import random { Rng }
 import ./bib { Bib, Entry, Symbol }
 import ./dealing { Runner, deal_batch, is_batch, photos_in_batch }
+import ./double_press { hold_time }
 import ./draft { Draft }
 import ./missed_enter { split_run_together }
 import ./score { Score }
 import ./tags { count_tagged, count_wrong_tags }
-
-// Enter does nothing this soon after a photo appears, or a double press would skip it.
-const shortest_look = 400ms
 
 // A photo that has been handed in, with an entry for each runner, which may be empty.
 pub data Answered { key position: Int, runners: List<Runner>, entries: List<Entry> }
@@ -139,7 +137,7 @@ pub fn Batch.go_on(edit self, now: MonotonicTime) {
     return
   }
 
-  if now - appeared_at < shortest_look { return }
+  if now - appeared_at < hold_time { return }
   if @typed.is_on_last_slot() { @hand_in(now) } else { @move_to(@typed.cursor + 1) }
 }
 

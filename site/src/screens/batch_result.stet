@@ -1,5 +1,6 @@
 // How a finished batch went.
 import icons { Icon }
+import ../hold
 import ../pictures/photo { Photo }
 import ../rules/batch { Answered }
 import ../rules/bib { Bib, Entry, answer_to, spell }
@@ -7,19 +8,8 @@ import ../rules/score { Score, bibs_in_batch }
 import ../rules/tags { is_tagged, tag_of }
 import ./batch_offer { BatchOffer }
 
-// The offer is off for this long, or a double tap on the keypad could press it. A touch that
-// begins meanwhile doesn't count, whenever it ends.
-const shortest_result = 400ms
-
 // The offer doesn't take the focus, so a second press of Enter can't leave the result.
 pub view BatchResult(score: Score, to_review: List<Answered>) {
-  var is_held = true
-
-  task hold_result {
-    await sleep(shortest_result)
-    @is_held = false
-  }
-
   <section class="result" tabindex="-1" autofocus>
     <hgroup role="status">
       <h1>
@@ -35,8 +25,8 @@ pub view BatchResult(score: Score, to_review: List<Answered>) {
     </dl>
     <BatchOffer
       label="Start another batch"
-      disabled={@is_held}
-      on.touchstart={if @is_held { event.prevent_default() }}
+      disabled={hold.is_on}
+      on.touchstart={hold.ignore_early_touch(event)}
     />
     if not to_review.is_empty() {
       <h2>"Photos with an untagged bib"</h2>

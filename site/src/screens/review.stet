@@ -1,5 +1,6 @@
 // What's shown beside the photo once a round is marked.
 import ../drill { Review }
+import ../hold
 import ../rules/bib { spell }
 import ../rules/pace { copying_pace }
 import ./lineup_card { LineupCard }
@@ -19,10 +20,9 @@ pub view ReviewPanel(review: Review) {
           if copying_pace([outcome]) is some(pace) { <p>"{pace} digits a minute"</p> }
         }
       </hgroup>
-      // A double tap's second touch may not come up until the review can be left.
       <button
         class="primary"
-        on.touchstart={if drill.is_review_held { event.prevent_default() }}
+        on.touchstart={hold.ignore_early_touch(event)}
         on.click={drill.go_on()}
       >
         if drill.past.position() == 0 { "Report" } else { "Next" }
