@@ -10,8 +10,8 @@ import ./rules/dealing { Runner, deal_copying, deal_photo }
 import ./rules/diagnosis { Setting }
 import ./rules/draft { Draft }
 import ./rules/history { History, Overtaken, kind_of_round }
+import ./rules/keyboards { Keyboard }
 import ./rules/level { Level }
-import ./rules/likeness { Keyboard }
 import ./rules/marking { Marks, RoundKind, mark }
 import ./rules/outcome { Outcome }
 import ./rules/pace { Stopwatch }

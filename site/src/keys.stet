@@ -1,6 +1,6 @@
 // What each key of a real keyboard means during a round or a batch.
 import ./rules/bib { Digit, Symbol }
-import ./rules/likeness { Keyboard }
+import ./rules/keyboards { Keyboard }
 
 pub type Command = press(Symbol, Keyboard) | erase | go_on | move(by: Int) | tab(by: Int) | pause
 

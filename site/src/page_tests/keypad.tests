@@ -1,6 +1,6 @@
 // The screen's keypad under a mouse, and which keys count as neighbors. Taps are in touch.tests.
 import test_tabs { BoundingBox, BrowserTab, css }
-import ../rules/likeness { Keyboard }
+import ../rules/keyboards { Keyboard }
 import ./support/reading { remarks, slots }
 import ./support/starting { start_shift }
 import ./support/tagger { enter, glance, type_keys }

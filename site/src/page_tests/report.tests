@@ -1,8 +1,8 @@
 // What the report says of her shifts. Its batches are in kept_batches.tests.
 import test_tabs { BrowserTab, css, open_tab, wait }
 import ../rules/history { rounds_of }
+import ../rules/keyboards { Keyboard }
 import ../rules/level { Level }
-import ../rules/likeness { Keyboard }
 import ../rules/marking { RoundKind }
 import ../rules/notation { round_of }
 import ../rules/outcome { Outcome }

@@ -1,6 +1,6 @@
 // Her keyboard, with an arrow from each key that she aimed at to the one that she hit.
 import ../rules/bib { Digit }
-import ../rules/likeness { Keyboard }
+import ../rules/keyboards { Keyboard }
 import ../rules/summary { MixUp }
 
 const key_size = 40.0

@@ -1,8 +1,9 @@
 // Puts each slip down to the eyes, the memory or the fingers.
 import json { Json }
 import ./bib { Bib, Digit, Entry, Place, Symbol }
-import ./likeness { Keyboard, look_alike }
+import ./keyboards { Keyboard }
 import ./lineup { Step, is_shifted_hand }
+import ./lookalikes { look_alike }
 import ./marking { RoundKind, Verdict, is_matched_as_shifted, mark }
 
 // `cover` is for a covered digit that didn't get its question mark, which is none of the others.

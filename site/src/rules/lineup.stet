@@ -2,7 +2,8 @@
 // explain.
 import json { Json }
 import ./bib { Bib, Digit, Entry, Place, Symbol, answer_to }
-import ./likeness { Direction, Keyboard, is_one_along, look_alike }
+import ./keyboards { Direction, Keyboard, is_one_along }
+import ./lookalikes { look_alike }
 
 pub type Step = typed(Place, Symbol) | swapped(Place, Place) | dropped(Place) | extra(Symbol)
 

@@ -1,7 +1,7 @@
 // Marks a round: which entry was meant for which bib, and how they line up.
 import json { Json }
 import ./bib { Bib, Entry, Symbol, answer_to }
-import ./likeness { Direction, Keyboard, is_one_along }
+import ./keyboards { Direction, Keyboard, is_one_along }
 import ./lineup { Step, is_shifted_hand, line_up }
 import ./pairing { Fit, pair_up }
 

@@ -1,8 +1,8 @@
 // Tests write bibs and entries as text.
 import ./bib { Bib, Entry, Place, Symbol }
 import ./diagnosis { Setting }
+import ./keyboards { Keyboard }
 import ./level { Level }
-import ./likeness { Keyboard }
 import ./marking { RoundKind, mark }
 import ./outcome { Outcome }
 

@@ -4,8 +4,8 @@ import random
 import ./bib { Bib, Entry, Symbol, answer_to }
 import ./dealing { deal_photo }
 import ./diagnosis { Setting, diagnose }
+import ./keyboards { Keyboard }
 import ./level { Level }
-import ./likeness { Keyboard }
 import ./lineup { Step }
 import ./marking { mark }
 import ./notation { entry_of }

@@ -2,8 +2,8 @@
 import json { Json }
 import ./bib { Digit }
 import ./diagnosis { Cause, Habits, Pattern, Setting, Slip, diagnose }
+import ./keyboards { Keyboard }
 import ./level { Level }
-import ./likeness { Keyboard }
 import ./marking { Marks, RoundKind }
 
 pub data Outcome {

@@ -3,8 +3,8 @@ import random { Rng }
 import ./bib { Bib, Entry, Symbol, answer_to, spell }
 import ./dealing { deal_copying, deal_photo }
 import ./diagnosis { Habits, Setting }
+import ./keyboards { Keyboard }
 import ./level { Level }
-import ./likeness { Keyboard }
 import ./lineup { line_up }
 import ./marking { mark }
 import ./notation { bibs_of, entries_of, entry_of, round_of }

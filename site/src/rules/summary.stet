@@ -1,7 +1,8 @@
 // The figures of a report, for any run of rounds.
 import ./bib { Digit }
 import ./diagnosis { Cause, Slip }
-import ./likeness { Keyboard, look_alike }
+import ./keyboards { Keyboard }
+import ./lookalikes { look_alike }
 import ./outcome { Outcome, digits_lost, of_kind, slips_in }
 
 pub const main_causes: List<Cause> = [:eyes, :memory, :fingers]

@@ -1,6 +1,6 @@
 // Marks a photo of a timed batch, by which bibs were tagged and which entries are wrong tags.
 import ./bib { Bib, Entry, Symbol, answer_to }
-import ./likeness { Keyboard }
+import ./keyboards { Keyboard }
 import ./marking { mark }
 
 // A safe entry can't send the photo to the wrong runner, even if it tags nobody.

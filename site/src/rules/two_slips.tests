@@ -4,8 +4,9 @@ import random { Rng }
 import ./bib { Bib, Digit, Entry, Place, Symbol, answer_to }
 import ./dealing { deal_photo }
 import ./diagnosis { Cause, Setting, diagnose }
+import ./keyboards { Keyboard }
 import ./level { Level }
-import ./likeness { Keyboard, look_alike }
+import ./lookalikes { look_alike }
 import ./marking { mark }
 
 // It has to show a third digit, since an entry with none right is like no bib.
