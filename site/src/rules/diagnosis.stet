@@ -46,10 +46,6 @@ pub data Habits { hits_neighbors: Bool = false, swaps_keys: Bool = false }
 
 pub data Setting { kind: RoundKind, keyboard: Keyboard, habits: Habits = Habits {} }
 
-pub fn has_shifted_hand(verdict: Verdict, setting: Setting) -> Bool {
-  is_shifted_hand(verdict.steps, setting.keyboard)
-}
-
 pub fn diagnose(verdict: Verdict, setting: Setting) -> List<Slip> {
   // Each step that isn't right is one slip. A number that wasn't copied says nothing of the
   // fingers.
@@ -76,7 +72,7 @@ pub fn diagnose(verdict: Verdict, setting: Setting) -> List<Slip> {
 
   // The level and her habits go by these patterns.
   claim every slip in result { has_true_pattern(slip, verdict, setting.keyboard) }
-  claim if has_shifted_hand(verdict, setting) and verdict.entry is not none {
+  claim if is_shifted_hand(verdict.steps, setting.keyboard) and verdict.entry is not none {
     every slip in result { slip.cause == :fingers and slip.pattern == :neighbor }
   }
 
@@ -118,7 +114,7 @@ spec fn due_causes(verdict: Verdict, setting: Setting, count: Int) -> [Cause] {
 // This is README.md's table. It's kept apart from the patterns, so that it can check them.
 spec fn due_cause(verdict: Verdict, at: Int, setting: Setting) -> Cause {
   if verdict.entry is none or verdict.steps[at].has_traded_places(verdict.steps) { return :memory }
-  if has_shifted_hand(verdict, setting) { return :fingers }
+  if is_shifted_hand(verdict.steps, setting.keyboard) { return :fingers }
   match verdict.steps[at] {
     :typed(:covered, _) | :dropped(:covered) => :cover
     :typed(:clear(shown), :digit(typed)) =>
@@ -174,7 +170,7 @@ spec fn is_fair(slip: Slip, verdict: Verdict, setting: Setting) -> Bool {
     // This makes the next photo harder, so it takes a key or a hand that's to blame, or a habit.
     :fingers => slip.step is :extra(_)
       or (is_next_key and (not is_doubtful or setting.habits.hits_neighbors))
-      or (is_next_key and has_shifted_hand(verdict, setting))
+      or (is_next_key and is_shifted_hand(verdict.steps, setting.keyboard))
       or (slip.step is :swapped(_, _) and setting.habits.swaps_keys)
   }
 }
@@ -206,7 +202,7 @@ table cause_of(pattern: Pattern, kind: RoundKind, habits: Habits) -> Cause {
 fn pattern_at(at: Int, verdict: Verdict, setting: Setting) -> Pattern {
   keyboard = setting.keyboard
   if verdict.entry is none { return :missed_bib }
-  if has_shifted_hand(verdict, setting) { return :neighbor }
+  if is_shifted_hand(verdict.steps, keyboard) { return :neighbor }
   if verdict.steps[at].has_traded_places(verdict.steps) { return :traded_places }
   match verdict.steps[at] {
     :typed(:covered, _) | :dropped(:covered) => :unmarked_cover

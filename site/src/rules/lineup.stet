@@ -1,5 +1,5 @@
-// Lines one entry up with one bib, place by place, in the way that takes the fewest slips to
-// explain.
+// Lines one entry up with one bib: as a shifted hand if it's one, and otherwise in the way that
+// takes the fewest slips to explain.
 import json { Json }
 import ./bib { Bib, Digit, Entry, Place, Symbol, answer_to }
 import ./keyboards { Direction, Keyboard, is_one_along }
@@ -112,6 +112,16 @@ pub fn line_up(bib: Bib, entry: Entry, keyboard: Keyboard) -> List<Step> {
   claim result.flat_map(step => step.symbols()) == entry
   claim result.all(step => step.is_right()) == (entry == answer_to(bib))
 
+  // A shifted hand is lined up place for place, even if another lineup would earn points.
+  if entry.size == bib.size {
+    place_for_place = List.filled_by(bib.size, at => Step.typed(bib[at], entry[at]))
+    if is_shifted_hand(place_for_place, keyboard) { return place_for_place }
+  }
+
+  cheapest_lineup(bib, entry, keyboard)
+}
+
+fn cheapest_lineup(bib: Bib, entry: Entry, keyboard: Keyboard) -> List<Step> {
   costs = costs_to_finish(bib, entry, keyboard)
   var steps = List<Step>(), place = 0, symbol = 0
   while place < bib.size or symbol < entry.size {

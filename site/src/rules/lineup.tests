@@ -23,6 +23,11 @@ expect lined_up("4?21", "4?21") == "4 ? 2 1"
 expect lined_up("4?21", "4821") == "4 ?>8 2 1"
 expect lined_up("4?21", "421") == "4 ?> 2 1"
 
+test "a shifted hand isn't slid along to earn points, but one that's partly shifted is" {
+  expect lined_up("4567", "5678") == "4>5 5>6 6>7 7>8"
+  expect lined_up("4567", "5671") == "4> 5 6 7 >1"
+}
+
 test "a guess isn't slid along to stand for the digit beside it" {
   expect lined_up("1?23", "1293") == "1 ?>2 2>9 3"
 }
@@ -77,6 +82,10 @@ fn text_of(choices: [Choice]) -> Text {
 test "no lineup is cheaper than the one that's found" (shown: List<Choice>, typed: List<Choice>) {
   places = bib_of(text_of(shown.first_items(5)))
   symbols = entry_of(text_of(typed.first_items(6)))
-  expect line_up(places, symbols, :top_row).sum(step => step.cost(:top_row))
-    == least_cost(places, symbols)
+  cheapest = cheapest_lineup(places, symbols, :top_row)
+  expect cheapest.sum(step => step.cost(:top_row)) == least_cost(places, symbols)
+
+  // That's the one that she sees, unless her hand was shifted.
+  seen = line_up(places, symbols, :top_row)
+  expect seen == cheapest or is_shifted_hand(seen, :top_row)
 }

@@ -132,18 +132,8 @@ fn verdict_on(bib: Bib, entry: Int?, entries: [Entry], keyboard: Keyboard) -> Ve
   claim result.is_tagged() == has_exact_entry(result, entries)
   claim shows_any_shift(result, entries, keyboard)
 
-  steps = steps_for(bib, if entry is some(at) { entries[at] } else { [] }, keyboard)
+  steps = line_up(bib, if entry is some(at) { entries[at] } else { [] }, keyboard)
   Verdict { bib, entry, steps }
-}
-
-// A shifted hand is lined up place for place, even if another lineup would earn points.
-fn steps_for(bib: Bib, entry: Entry, keyboard: Keyboard) -> List<Step> {
-  if entry.size == bib.size {
-    place_for_place = List.filled_by(bib.size, at => Step.typed(bib[at], entry[at]))
-    if is_shifted_hand(place_for_place, keyboard) { return place_for_place }
-  }
-
-  line_up(bib, entry, keyboard)
 }
 
 // Pairs with one slip come first, then shifted hands, then more pairs, and then cheaper lineups. So
@@ -163,7 +153,7 @@ fn fit_of(bib: Bib, entry: Entry, crowd: [Bib], kind: RoundKind, keyboard: Keybo
   // A bib that's entered twice doesn't count as a try at another one.
   if crowd.any(other => entry == answer_to(other)) { return :unlike }
 
-  steps = steps_for(bib, entry, keyboard)
+  steps = line_up(bib, entry, keyboard)
   is_shifted = is_shifted_hand(steps, keyboard)
 
   // When the numbers are in plain view, even a wild entry was meant for one of them.

@@ -1,7 +1,8 @@
 // Lays out and explains a verdict for the tagger.
 import ./bib { answer_to, spell }
-import ./diagnosis { Cause, Setting, Slip, diagnose, has_shifted_hand }
+import ./diagnosis { Cause, Setting, Slip, diagnose }
 import ./level { Level }
+import ./lineup { is_shifted_hand }
 import ./marking { RoundKind, Verdict }
 
 // One step of a lineup, with what the bib had above what she typed. Either may be empty.
@@ -29,7 +30,7 @@ pub data Remark { cause: Cause, sentence: Text }
 
 // A missed bib or a shifted hand gets one remark, and not one for each digit.
 pub fn remarks(verdict: Verdict, setting: Setting) -> List<Remark> {
-  if has_shifted_hand(verdict, setting) {
+  if is_shifted_hand(verdict.steps, setting.keyboard) {
     return [Remark { cause: :fingers, sentence: "Your hand was one key along." }]
   }
 
