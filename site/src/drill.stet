@@ -12,9 +12,10 @@ import ./rules/draft { Draft }
 import ./rules/history { History, Overtaken, kind_of_round }
 import ./rules/keyboards { Keyboard }
 import ./rules/level { Level }
-import ./rules/marking { Marks, RoundKind, mark }
+import ./rules/marking { Marks, mark }
 import ./rules/outcome { Outcome }
 import ./rules/pace { Stopwatch }
+import ./rules/round_kind { RoundKind }
 
 const focusing_time = 900ms
 

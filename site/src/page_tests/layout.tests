@@ -1,6 +1,6 @@
 // What fits in a small window. test/real_browser.mjs tries more windows, and large text.
 import test_tabs { BoundingBox, css, open_tab, wait }
-import ../rules/marking { RoundKind }
+import ../rules/round_kind { RoundKind }
 import ../rules/score { score_of }
 import ./support/reading { fits_across, is_inside, slots }
 import ./support/saved { hardest_rung, save_scores }

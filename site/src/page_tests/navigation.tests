@@ -1,6 +1,6 @@
 // Leaving a round or a batch by the masthead, and whose the keys are before and after.
 import test_tabs { wait }
-import ../rules/marking { RoundKind }
+import ../rules/round_kind { RoundKind }
 import ./support/reading { slots }
 import ./support/starting { start_mixed_batch, start_shift, start_typing }
 import ./support/tagger { glance, press_all, type_keys }

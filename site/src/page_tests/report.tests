@@ -3,9 +3,9 @@ import test_tabs { BrowserTab, css, open_tab, wait }
 import ../rules/history { rounds_of }
 import ../rules/keyboards { Keyboard }
 import ../rules/level { Level }
-import ../rules/marking { RoundKind }
 import ../rules/notation { round_of }
 import ../rules/outcome { Outcome }
+import ../rules/round_kind { RoundKind }
 import ./support/reading { figures }
 import ./support/starting { report_after, start_after, start_shift, start_typing }
 import ./support/tagger { enter, glance, play_cleanly }

@@ -1,6 +1,6 @@
 // Tab moves among the entries while they're on show, and is the browser's at other times.
 import test_tabs { BrowserTab, css }
-import ../rules/marking { RoundKind }
+import ../rules/round_kind { RoundKind }
 import ./support/reading { slots }
 import ./support/starting { start_shift, start_typing }
 import ./support/tagger { glance, press_all, tag_first_photo }

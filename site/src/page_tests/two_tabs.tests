@@ -2,7 +2,7 @@
 // that it was dealt from, and a batch is always kept.
 import test_tabs { BrowserTab, css, open_tab, wait }
 import ../rules/history { rounds_of }
-import ../rules/marking { RoundKind }
+import ../rules/round_kind { RoundKind }
 import ../rules/score { score_of }
 import ./support/reading { batch_rows, bibs_in_photo, dials, figures, numbers_to_copy, reason }
 import ./support/saved { save_rounds, save_scores, saved_rounds, saved_text }

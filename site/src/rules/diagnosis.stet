@@ -4,7 +4,8 @@ import ./bib { Bib, Digit, Entry, Place, Symbol }
 import ./keyboards { Keyboard }
 import ./lineup { Step, is_shifted_hand }
 import ./lookalikes { look_alike }
-import ./marking { RoundKind, Verdict, is_matched_as_shifted, mark }
+import ./marking { Verdict, is_matched_as_shifted, mark }
+import ./round_kind { RoundKind }
 
 // `cover` is for a covered digit that didn't get its question mark, which is none of the others.
 pub table Cause | label: Str {

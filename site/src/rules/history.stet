@@ -3,8 +3,8 @@ import json { Json }
 import ./bib { Digit }
 import ./diagnosis { Habits }
 import ./level { Level }
-import ./marking { RoundKind }
 import ./outcome { Outcome, habits_in, weak_digits }
+import ./round_kind { RoundKind }
 
 pub const shift_length = 12
 pub const shifts_kept = 20

@@ -3,8 +3,9 @@ import ./bib { Bib, Entry, Place, Symbol }
 import ./diagnosis { Setting }
 import ./keyboards { Keyboard }
 import ./level { Level }
-import ./marking { RoundKind, mark }
+import ./marking { mark }
 import ./outcome { Outcome }
+import ./round_kind { RoundKind }
 
 // In "4~8?", the 4 is clear, the 8 is obscured and the last place is covered.
 pub fn bib_of(text: Str) -> Bib {

@@ -4,7 +4,8 @@ import ./bib { Digit }
 import ./diagnosis { Cause, Habits, Pattern, Setting, Slip, diagnose }
 import ./keyboards { Keyboard }
 import ./level { Level }
-import ./marking { Marks, RoundKind }
+import ./marking { Marks }
+import ./round_kind { RoundKind }
 
 pub data Outcome {
   kind: RoundKind,

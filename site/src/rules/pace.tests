@@ -1,5 +1,5 @@
-import ./marking { RoundKind }
 import ./notation { round_of }
+import ./round_kind { RoundKind }
 
 fn timed(typed: Str, microseconds: Size?, kind: RoundKind = :copying) -> Outcome {
   Outcome { ..round_of("48215 73066", typed, kind), microseconds }

@@ -3,7 +3,8 @@ import ./bib { answer_to, spell }
 import ./diagnosis { Cause, Setting, Slip, diagnose }
 import ./level { Level }
 import ./lineup { is_shifted_hand }
-import ./marking { RoundKind, Verdict }
+import ./marking { Verdict }
+import ./round_kind { RoundKind }
 
 // One step of a lineup, with what the bib had above what she typed. Either may be empty.
 pub data Column { shown: Text, typed: Text, is_right: Bool, cause: Cause? }

@@ -1,7 +1,7 @@
 // Opens the page at the place where a test begins.
 import test_tabs { BrowserTab, open_blank_tab, open_tab, wait }
 import ../../rules/history { rounds_of }
-import ../../rules/marking { RoundKind }
+import ../../rules/round_kind { RoundKind }
 import ../../rules/outcome { Outcome }
 import ./saved { save_rounds, save_rung }
 import ./tagger { tag_blindly, tag_rightly }
