@@ -8,6 +8,9 @@ pub type Pairing = List<Int?>
 
 // `fits[bib][entry]` is how well those two fit. An exact pair is always made, and the rest are
 // chosen to be worth the most together. This tries every way, since a crowd is small.
+//
+// It pairs the last bib and then calls itself for the others. `taken` has the positions of the
+// entries that later bibs have got, which these can't have. Any other caller leaves it empty.
 pub fn pair_up(fits: [List<Fit>], taken: List<Int> = []) -> Pairing {
   claim is_pairing(result, fits, taken)
   claim every bib in 0..fits.size {

@@ -9,7 +9,7 @@ data BatchRow {
   tagged: Text,
   wrong_tags: Int,
   time: Text,
-  pace: Text,
+  bibs_an_hour: Text,
   passed: Text,
   is_best: Bool,
 }
@@ -23,7 +23,7 @@ fn row_for(log: BatchLog, at: Int) -> BatchRow {
     tagged: "{score.tagged} of {bibs_in_batch}",
     wrong_tags: score.wrong_tags,
     time: score.time_label(),
-    pace: score.bibs_an_hour().with_commas(),
+    bibs_an_hour: score.bibs_an_hour().with_commas(),
     passed: if score.passes() { "Passed" } else { "Didn't pass" },
     is_best: log.best() == at,
   }
@@ -35,7 +35,7 @@ pub view BatchTable(log: BatchLog) {
     data_table.column("tagged", "Bibs tagged", sortable: false, numeric: true),
     data_table.column("wrong_tags", "Wrong tags", sortable: false, numeric: true),
     data_table.column("time", "Time", sortable: false, numeric: true),
-    data_table.column("pace", "Bibs an hour", sortable: false, numeric: true),
+    data_table.column("bibs_an_hour", "Bibs an hour", sortable: false, numeric: true),
     data_table.column("passed", "Result", sortable: false),
   ]
   live rows = List.filled_by(log.scores.size, at => row_for(log, at)).reversed()
