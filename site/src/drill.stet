@@ -6,7 +6,7 @@ import ./hold
 import ./keys { Command }
 import ./navigation
 import ./rules/bib { Digit, Symbol }
-import ./rules/dealing { Runner, deal_copying, deal_photo }
+import ./rules/dealing { Runner, bibs_on, deal_copying, deal_photo }
 import ./rules/diagnosis { Setting }
 import ./rules/draft { Draft }
 import ./rules/history { History, Overtaken, kind_of_round }
@@ -161,8 +161,8 @@ fn catch_up() {
 
 fn hand_in() {
   setting = Setting { kind: @round.kind, keyboard: @keyboard, habits: @past.habits() }
-  bibs = @round.runners.map(runner => runner.bib())
-  handed_in = if setting.kind == :photo { @typed.with_missed_enters(bibs[0].size) } else { @typed }
+  bibs = bibs_on(@round.runners)
+  handed_in = if setting.kind == :photo { @typed.with_missed_enters_split(bibs) } else { @typed }
   has_missed_enter = handed_in.slots != @typed.slots
   marks = mark(bibs, handed_in.entries(), setting.kind, setting.keyboard)
   microseconds: Size? = if setting.kind == :copying { Size(@stopwatch.time.micros()) } else { none }

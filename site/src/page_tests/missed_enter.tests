@@ -51,7 +51,7 @@ test "nor is an entry that's a key short of two bibs" {
   expect marks(tab) == ["0 of 2 tagged", "3 of 6 points"] and times_told(tab) == 0
 }
 
-test "two missed Enters in the hardest photo are both forgiven, and she's told once" {
+test "two missed Enters in the hardest photo are both split, and she's told once" {
   tab = start_at_rung(hardest_rung)
   bibs = glance(tab)
   wait(10s)

@@ -1,17 +1,17 @@
 // A timed batch as it's played: which photo is up, what has been typed, and the clock.
 import random { Rng }
 import ./bib { Bib, Entry, Symbol }
-import ./dealing { Runner, deal_batch, is_batch, photos_in_batch }
+import ./dealing { Runner, bibs_on, deal_batch, is_batch, photos_in_batch }
 import ./double_press { hold_time }
 import ./draft { Draft }
-import ./missed_enter { split_run_together }
+import ./missed_enter { split_missed_enters }
 import ./score { Score }
 import ./tags { count_tagged, count_wrong_tags }
 
 // A photo that has been handed in, with an entry for each runner, which may be empty.
 pub data Answered { key position: Int, runners: List<Runner>, entries: List<Entry> }
 
-pub fn Answered.bibs(self) -> List<Bib> { @runners.map(runner => runner.bib()) }
+pub fn Answered.bibs(self) -> List<Bib> { bibs_on(@runners) }
 
 pub fn Answered.tagged(self) -> Int { count_tagged(@bibs(), @entries) }
 
@@ -123,11 +123,11 @@ pub fn Batch.go_on(edit self, now: MonotonicTime) {
   claim if before.shown_at is some(then) and now - then < 400ms { self == before }
 
   // After that, Enter in the last entry hands in just what she typed, with any missed Enter
-  // forgiven, and nothing else does. The bibs have three digits, and one more every fourth photo.
+  // split, and nothing else does. The bibs have three digits, and one more every fourth photo.
   spec hands_in = before.shown_at is some(then)
     and now - then >= 400ms
     and before.typed.cursor == before.typed.slots.size - 1
-  spec entries = split_run_together(before.typed.slots, 3 + before.position() / 4)
+  spec entries = split_missed_enters(before.typed.slots, 3 + before.position() / 4)
   claim @answered.map(photo => photo.entries)
     == before.answered.map(photo => photo.entries) + if hands_in { [entries] } else { [] }
 
@@ -147,7 +147,7 @@ fn Batch.hand_in(edit self, now: MonotonicTime) {
   @pause(now)
   position = @position()
   runners = @photos[position]
-  entries = split_run_together(@typed.slots, runners[0].number.size)
+  entries = @typed.with_missed_enters_split(bibs_on(runners)).slots
   @answered.push(Answered { position, runners, entries })
   next = @photos.get(position + 1) else return
   @typed = Draft(next.size)

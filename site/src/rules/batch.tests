@@ -45,7 +45,7 @@ test "Enter works from 0.4 s after a photo appears, or comes back" {
 type Tenths = Int where 0 <= it <= 6
 type Move = seven | sevens | erase | back | enter | escape | wait(Tenths)
 
-// This is written from the ticket's words, and counts time in tenths of a second.
+// This is written from README.md's rules, and counts time in tenths of a second.
 data Model {
   photo: Int = 0,
   entries: List<Text> = [""],
@@ -57,7 +57,7 @@ data Model {
 }
 
 // Her entries that aren't empty, once each missed Enter has used up an empty one.
-fn Model.forgiven(self) -> List<Text> {
+fn Model.after_splitting(self) -> List<Text> {
   length = 3 + @photo / 4
   var kept = List<Text>()
   for entry in @entries {
@@ -89,7 +89,7 @@ fn Model.make(edit self, move: Move) {
     :enter if @in_view_for < 4 => return
     :enter if @cursor + 1 < @entries.size => @cursor += 1
     :enter => {
-      @handed_in.push(@forgiven())
+      @handed_in.push(@after_splitting())
       @photo += 1
       (@entries, @cursor, @in_view_for) = (List.filled(@photo % 4 + 1, Text()), 0, 0)
     }

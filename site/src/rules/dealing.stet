@@ -19,6 +19,8 @@ pub fn Runner.bib(self) -> Bib {
   List.filled_by(@number.size, at => place_of(@number[at], at, @wear))
 }
 
+pub fn bibs_on(runners: [Runner]) -> List<Bib> { runners.map(runner => runner.bib()) }
+
 fn place_of(digit: Digit, at: Int, wear: Wear) -> Place {
   match wear {
     :cover(place) if at == place => :covered

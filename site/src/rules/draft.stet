@@ -1,7 +1,7 @@
 // The entries that are being typed, in a slot for each runner. With no more slots than runners, a
 // tagger can't try several spellings of one bib without giving up another.
-import ./bib { Entry, Symbol }
-import ./missed_enter { split_run_together }
+import ./bib { Bib, Entry, Symbol }
+import ./missed_enter { split_missed_enters }
 
 // This leaves room for two of the longest bibs, with no Enter between them.
 const longest_entry = 10
@@ -25,12 +25,12 @@ pub fn Draft.entries(self) -> List<Entry> {
   @slots.filter(slot => not slot.is_empty())
 }
 
-// The draft that's marked, for a photo whose bibs are this long.
-pub fn Draft.with_missed_enters(self, bib_length: Size) -> Draft {
-  require bib_length > 0
-  claim result.slots == split_run_together(@slots, bib_length)
+// The draft that's marked for a photo with these bibs, which are all of one length.
+pub fn Draft.with_missed_enters_split(self, bibs: [Bib]) -> Draft {
+  require bibs.size > 0 and bibs[0].size > 0
+  claim result.slots == split_missed_enters(@slots, bibs[0].size)
 
-  Draft { ..self, slots: split_run_together(@slots, bib_length) }
+  Draft { ..self, slots: split_missed_enters(@slots, bibs[0].size) }
 }
 
 pub fn Draft.is_on_last_slot(self) -> Bool { @cursor == @slots.size - 1 }

@@ -1,10 +1,10 @@
-// Forgives a missed Enter between two bibs, by splitting the entry that has both.
+// A missed Enter leaves two bibs in one entry. That entry is split, so that it costs nothing.
 import ./bib { Bib, Entry }
 import ./tags { count_wrong_tags, is_masked, question_marks_add_no_wrong_tag }
 
 // There's a slot for each runner, and each second half uses up an empty one. If too few are empty,
 // nothing is split, since any choice would go by her order or by her digits.
-pub fn split_run_together(slots: [Entry], bib_length: Size) -> List<Entry> {
+pub fn split_missed_enters(slots: [Entry], bib_length: Size) -> List<Entry> {
   require bib_length > 0
 
   spec missed = missed_enters(slots, bib_length)
@@ -18,13 +18,13 @@ pub fn split_run_together(slots: [Entry], bib_length: Size) -> List<Entry> {
   claim result.size == slots.size
   claim result.flat_map(entry => entry) == slots.flat_map(slot => slot)
 
-  run_together = slots.count(slot => slot.size == 2 * bib_length)
+  to_split = slots.count(slot => slot.size == 2 * bib_length)
   empty = slots.count(slot => slot.is_empty())
-  if run_together == 0 or run_together > empty { return slots.list() }
+  if to_split == 0 or to_split > empty { return slots.list() }
 
   var entries = slots.flat_map(slot => entries_in(slot, bib_length))
   proof adds_up(slots, bib_length)
-  entries.grow_by(empty - run_together, Entry())
+  entries.grow_by(empty - to_split, Entry())
   entries
 }
 
@@ -74,8 +74,8 @@ pub proof fn same_as_typed_apart(
   require is_permutation(apart, others + [first, second])
   require missed_enters(others, length) <= empty_slots(others)
 
-  spec one = split_run_together(together, length)
-  spec other = split_run_together(apart, length)
+  spec one = split_missed_enters(together, length)
+  spec other = split_missed_enters(apart, length)
   claim is_permutation(one, other)
 
   prove missed_enters(together, length) == missed_enters(others, length) + 1
@@ -111,8 +111,8 @@ proof fn two_more_slots(
 pub proof fn order_plays_no_part(one: [Entry], other: [Entry], bib_length: Size) {
   require bib_length > 0 and is_permutation(one, other)
 
-  spec one_split = split_run_together(one, bib_length)
-  spec other_split = split_run_together(other, bib_length)
+  spec one_split = split_missed_enters(one, bib_length)
+  spec other_split = split_missed_enters(other, bib_length)
   claim is_permutation(one_split, other_split)
 
   prove missed_enters(one, bib_length) == missed_enters(other, bib_length)
@@ -132,7 +132,7 @@ proof fn count_after_splitting(slots: [Entry], bib_length: Size, entry: Entry) {
   require bib_length > 0
 
   spec spare = empty_slots(slots) - missed_enters(slots, bib_length)
-  claim split_run_together(slots, bib_length).count_of(entry)
+  claim split_missed_enters(slots, bib_length).count_of(entry)
     == if spare < 0 {
       slots.count_of(entry)
     } else {
@@ -158,14 +158,14 @@ proof fn counts_by_slot(slots: [Entry], bib_length: Size, entry: Entry) {
 pub proof fn question_marks_stay_safe(bibs: [Bib], bold: [Entry], wary: [Entry], bib_length: Size) {
   require bib_length > 0
   require wary.size == bold.size and every at, entry in bold { is_masked(entry, wary[at]) }
-  claim count_wrong_tags(bibs, split_run_together(wary, bib_length))
-    <= count_wrong_tags(bibs, split_run_together(bold, bib_length))
+  claim count_wrong_tags(bibs, split_missed_enters(wary, bib_length))
+    <= count_wrong_tags(bibs, split_missed_enters(bold, bib_length))
 
   masks_the_halves(bold, wary, bib_length)
   question_marks_add_no_wrong_tag(
     bibs,
-    split_run_together(bold, bib_length),
-    split_run_together(wary, bib_length),
+    split_missed_enters(bold, bib_length),
+    split_missed_enters(wary, bib_length),
   )
 }
 

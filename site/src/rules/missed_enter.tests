@@ -6,7 +6,7 @@ import ./tags { Tag, count_tagged, tag_of }
 
 // Commas part the slots.
 fn split(slots: Str, bib_length: Size) -> Text {
-  split_run_together(slots.split(',').list().map(slot => entry_of(slot)), bib_length)
+  split_missed_enters(slots.split(',').list().map(slot => entry_of(slot)), bib_length)
     .map(spell)
     .join(",")
 }
@@ -38,7 +38,7 @@ test "a half needs a question mark for a cover, in the drill and in a batch" {
   bibs = runners.map(runner => runner.bib())
   (typed, tagged, points, second_tag) =
     each(("48213?56", 2, 8, Tag.safe), ("48213056", 1, 7, Tag.wrong))
-  entries = split_run_together([entry_of(typed), []], 4)
+  entries = split_missed_enters([entry_of(typed), []], 4)
   expect entries.map(spell) == [typed[..4], typed[4..]]
 
   verdicts = mark(bibs, entries, :photo, :top_row).verdicts
