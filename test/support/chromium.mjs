@@ -1,4 +1,5 @@
 // Serves the built site on the loopback address, and drives it by Chromium's DevTools protocol.
+import assert from "node:assert/strict";
 import { spawn } from "node:child_process";
 import { once } from "node:events";
 import { mkdtemp, readFile, rm } from "node:fs/promises";
@@ -78,20 +79,33 @@ async function openTab(call, address) {
       throw new Error(`Nothing matched ${selector}: ${await tab.run(() => document.body.innerText)}`);
     },
 
+    click: (selector) => tab.run((selector) => document.querySelector(selector).click(), selector),
+
     async press(key, code = key, { shift = false } = {}) {
       const modifiers = shift ? 8 : 0;
       for (const type of ["keyDown", "keyUp"]) await send("Input.dispatchKeyEvent", { type, key, code, modifiers });
     },
+
+    // `fontSize` is the browser's own setting. This fails unless the page sees all three sizes.
+    async resize({ width, height, fontSize = 16, pixelRatio = 2, isPhone = false }) {
+      await send("Emulation.setDeviceMetricsOverride", { width, height, deviceScaleFactor: pixelRatio, mobile: isPhone });
+      await send("Page.setFontSizes", { fontSizes: { standard: fontSize } });
+      assert.deepEqual(
+        await tab.run(() => [innerWidth, innerHeight, parseFloat(getComputedStyle(document.documentElement).fontSize)]),
+        [width, height, fontSize]);
+    },
+
+    close: () => call("Target.disposeBrowserContext", { browserContextId }),
   };
 
   await send("Emulation.setFocusEmulationEnabled", { enabled: true });
-  await send("Emulation.setDeviceMetricsOverride", { width: 1280, height: 800, deviceScaleFactor: 2, mobile: false });
+  await tab.resize({ width: 1280, height: 800 });
   await send("Page.navigate", { url: address });
   await tab.waitFor(".hero");
   return tab;
 }
 
-// Runs each check in a tab with storage of its own.
+// Runs each check in a tab with storage of its own. One that fails is reported, and the rest still run.
 export async function runChecks(checks) {
   const server = await serve(process.env.SITE);
   const profile = await mkdtemp(join(tmpdir(), "bib-numbers-"));
@@ -102,8 +116,16 @@ export async function runChecks(checks) {
 
   async function runAll() {
     for (const [title, check] of Object.entries(checks)) {
-      console.log(title);
-      await check(await openTab(call, `http://127.0.0.1:${server.address().port}/`));
+      const tab = await openTab(call, `http://127.0.0.1:${server.address().port}/`);
+      try {
+        await check(tab);
+        console.log(`passed: ${title}`);
+      } catch (error) {
+        console.error(`FAILED: ${title}\n${error.stack}`);
+        process.exitCode = 1;
+      }
+
+      await tab.close();
     }
   }
 

@@ -1,4 +1,4 @@
-// What fits in a small window. test/real_browser.mjs tries more windows, and large text.
+// What fits in a small window. test/layout.mjs tries more windows, and large text.
 import test_tabs { BoundingBox, css, open_tab, wait }
 import ../rules/round_kind { RoundKind }
 import ../rules/score { score_of }
