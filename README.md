@@ -42,9 +42,9 @@ These hold for all bibs and entries, whenever the code returns. All but the last
 - **A missed Enter.** Entries are split exactly by the rule, and no key is lost, made up or moved. If you left enough entries empty, two bibs in one entry get the marks that they'd have got apart.
 - **Causes.** Each wrong step of an entry's lineup is one slip, with the cause that the table and your habits give it. Every slip in copying is the fingers', and so is each digit of an entry that's matched as a shifted hand. Neighbors, and the habits that given rounds earn, follow their rules.
 - **Pace.** It follows from the rounds' points and saved times by its rule, and the stopwatch counts each wait up to 5 s. A round that took longer and got no more right never has the better pace.
-- **The next photo.** Your saved level changes as the table says, so a slip of the eyes or the memory never makes it harder. A photo has its level's runners and digits, and no two of its bibs read the same. Up to four of the most troublesome digits are in the pool three times.
+- **The next photo.** Your saved level changes as the table says, so a slip of the eyes or the memory never makes it harder. A photo has its level's runners and digits, and no two of its bibs read the same. The practice digits are those that were counted as most troublesome, up to four.
 - **A batch.** It has its 12 photos, whatever your level, and tags a bib just when a shift would. Each entry is empty, safe or a wrong tag by the rule, and question marks in place of digits never add a wrong tag. There's a photo to see just while the clock runs, and Enter can't skip one in its first 0.4 s. The totals, bibs an hour, the pass and the best follow from the photos' counts and the clock.
-- **Typing.** Waiting taps are typed once each, in the order that they went down. A key goes on the end of the current entry, and changes no other.
+- **Typing.** Waiting taps are typed once each, in the order that they went down. A key goes on the end of the current entry, up to ten, and changes no other.
 - **Keeping.** A round is kept as it was marked, and is refused just when the history differs from an earlier copy. Adding a round or a batch loses nothing but the oldest of 20 shifts or batches.
 - **The page.** However many tabs you use, copying is added only as rounds 3 and 9. A batch never hands in a round. Only handing one in, finishing a batch and a confirmed "Start over" write to storage. This rests on Stet's experimental model of a page.
 
@@ -94,7 +94,7 @@ Saved data is checked as it's read. Any index or sum that isn't proved safe is c
 | Each digit of a shifted hand, whatever its wear, its lookalikes or your habits | The fingers |
 | A covered digit that's guessed or skipped | None of those, and it's counted apart |
 
-A question mark for a digit that could be read counts as leaving it out, so for a clear digit it's the memory's, however short the flash. One that's extra or out of order is a slip like any other key's. A missed bib is all the memory's, and even its covered place counts as a forgotten digit. *Neighbors* are keys that share an edge, on the top row or the number pad, whichever the round's last digit was typed on.
+A question mark for a digit that could be read counts as leaving it out, so for a clear digit it's the memory's, however short the flash. A question mark that's extra or out of order is a slip, as a digit would be. A missed bib is all the memory's, and even its covered place counts as a forgotten digit. *Neighbors* are keys that share an edge, on the top row or the number pad, whichever the round's last digit was typed on.
 
 Every slip in a copying round is the fingers', but a number that's passed over is no slip. Copying also settles two doubtful cases in photos: a swap of digits that are side by side, and a neighboring key that could as well be a misreading. They go to the fingers if you have that *habit*, which means that over your last 36 rounds you've made that kind of slip in copying, and at least half as often per digit as in photos.
 
