@@ -2,8 +2,8 @@
 import test_tabs { css, wait }
 import ../rules/notation { round_of }
 import ./support/reading { dials, numbers_to_copy, reason }
-import ./support/starting { open_after, start_after, start_shift }
-import ./support/tagger { enter, glance, leave_review, play_cleanly, tag_first_photo }
+import ./support/starting { open_after, start_after, start_shift, tag_first_photo }
+import ./support/tagger { enter, glance, leave_review, play_cleanly }
 
 with test_tabs
 

@@ -1,10 +1,10 @@
 // For 0.4 s, a second press or tap doesn't skip what the first one brought up.
 import test_tabs { BoundingBox, BrowserTab, css, open_tab, wait }
 import ./support/reading { bibs_in_photo, figures, marks, slots }
-import ./support/starting { open_on_phone, start_batch, start_on_phone, start_shift }
-import ./support/tagger {
-  enter, glance, press_all, put_down, tag_blindly, tag_first_photo, tag_rightly, type_keys,
+import ./support/starting {
+  open_on_phone, start_batch, start_on_phone, start_shift, tag_first_photo,
 }
+import ./support/tagger { enter, glance, press_all, put_down, tag_blindly, tag_rightly, type_keys }
 
 with test_tabs
 

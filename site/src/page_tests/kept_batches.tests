@@ -10,7 +10,7 @@ import ./support/tagger { batches_in_report, enter, tag_blindly }
 with test_tabs
 
 // Plays a batch in this time. Her first entries are these, and the rest are right.
-fn play(tab: BrowserTab, time: Duration, first_entries: [Text]) {
+fn play_batch(tab: BrowserTab, time: Duration, first_entries: [Text]) {
   tab.click("Start a batch")
   wait(time - 12s)
   var entered = 0
@@ -28,9 +28,9 @@ fn play(tab: BrowserTab, time: Duration, first_entries: [Text]) {
 test "the report lists batches newest first, and the best is one that passed" {
   set_time_limit(120s)
   tab = open_tab("/")
-  play(tab, 70s, ["", "", ""])
-  play(tab, 48s, ["1"])
-  play(tab, 39s, ["", "", "", ""])
+  play_batch(tab, 70s, ["", "", ""])
+  play_batch(tab, 48s, ["1"])
+  play_batch(tab, 39s, ["", "", "", ""])
   tab.reload()
   expect batches_in_report(tab) == [
     "Batch 3 | 26 of 30 | 0 | 39.0 s | 2,400 | Didn't pass",

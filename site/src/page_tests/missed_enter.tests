@@ -3,8 +3,8 @@ import test_tabs { BrowserTab, css, wait }
 import ../rules/notation { round_of }
 import ./support/reading { bibs_in_photo, dials, figures, marks, numbers_to_copy, remarks, slots }
 import ./support/saved { hardest_rung, saved_rounds }
-import ./support/starting { start_at_rung, start_batch, start_copying }
-import ./support/tagger { enter, glance, leave_review, tag_first_photo, tag_rightly }
+import ./support/starting { start_at_rung, start_batch, start_copying, tag_first_photo }
+import ./support/tagger { enter, glance, leave_review, tag_rightly }
 
 with test_tabs
 

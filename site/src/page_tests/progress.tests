@@ -1,7 +1,6 @@
 // The marks that show how far a shift or a batch has got.
 import test_tabs { css }
-import ./support/starting { start_mixed_batch }
-import ./support/tagger { tag_first_photo }
+import ./support/starting { start_mixed_batch, tag_first_photo }
 
 with test_tabs
 

@@ -2,8 +2,8 @@
 import test_tabs { BrowserTab, css }
 import ./support/digit_shapes { digit_drawn }
 import ./support/reading { dials, numbers_to_copy, remarks }
-import ./support/starting { start_shift }
-import ./support/tagger { enter, glance, leave_review, play_cleanly, press_all, tag_first_photo }
+import ./support/starting { start_shift, tag_first_photo }
+import ./support/tagger { enter, glance, leave_review, play_cleanly, press_all }
 
 with test_tabs
 

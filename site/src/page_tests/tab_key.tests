@@ -2,8 +2,8 @@
 import test_tabs { BrowserTab, css }
 import ../rules/round_kind { RoundKind }
 import ./support/reading { slots }
-import ./support/starting { start_shift, start_typing }
-import ./support/tagger { glance, press_all, tag_first_photo }
+import ./support/starting { start_shift, start_typing, tag_first_photo }
+import ./support/tagger { glance, press_all }
 
 with test_tabs
 

@@ -6,9 +6,9 @@ import ../rules/round_kind { RoundKind }
 import ../rules/score { score_of }
 import ./support/reading { batch_rows, bibs_in_photo, dials, figures, numbers_to_copy, reason }
 import ./support/saved { save_rounds, save_scores, saved_rounds, saved_text }
-import ./support/starting { open_after, start_after, start_batch, start_shift }
+import ./support/starting { open_after, start_after, start_batch, start_shift, tag_first_photo }
 import ./support/tagger {
-  batches_in_report, enter, glance, leave_review, play_cleanly, tag_blindly, tag_first_photo,
+  batches_in_report, enter, glance, leave_review, play_cleanly, tag_blindly,
 }
 
 with test_tabs

@@ -1,14 +1,22 @@
 // Opens the page at the place where a test begins.
 import test_tabs { BrowserTab, open_blank_tab, open_tab, wait }
 import ../../rules/history { rounds_of }
-import ../../rules/round_kind { RoundKind }
 import ../../rules/outcome { Outcome }
+import ../../rules/round_kind { RoundKind }
 import ./saved { save_rounds, save_rung }
-import ./tagger { tag_blindly, tag_rightly }
+import ./tagger { enter, glance, tag_blindly, tag_rightly }
 
 pub fn start_shift() -> BrowserTab {
   tab = open_tab("/")
   tab.click("Start a shift")
+  tab
+}
+
+// Random numbers are the same in every test, and so is the first photo.
+pub fn tag_first_photo(entries: [Text]) -> BrowserTab {
+  tab = start_shift()
+  expect glance(tab) == ["420", "286"]
+  enter(tab, entries)
   tab
 }
 

@@ -1,7 +1,6 @@
 // Plays the page as a tagger would.
 import test_tabs { BrowserTab, css, wait }
 import ./reading { batch_rows, bibs_in_photo, numbers_to_copy, shows_photo }
-import ./starting { start_shift }
 
 // Waits for the photo that's coming, and reads it.
 pub fn glance(tab: BrowserTab) -> List<Text> {
@@ -34,14 +33,6 @@ pub fn enter(tab: BrowserTab, entries: [Text]) {
 pub fn leave_review(tab: BrowserTab) {
   wait(500ms)
   tab.press("enter")
-}
-
-// Random numbers are the same in every test, and so is the first photo.
-pub fn tag_first_photo(entries: [Text]) -> BrowserTab {
-  tab = start_shift()
-  expect glance(tab) == ["420", "286"]
-  enter(tab, entries)
-  tab
 }
 
 // Plays this many rounds without a slip, and leaves each one's review.
